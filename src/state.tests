@@ -1,0 +1,45 @@
+// These tests break each rule on purpose. The routes never do, so nothing else would notice if a
+// rule were weakened or removed.
+
+// The segments "main" and "east", which branches off it.
+fn small_canal() -> State {
+  var state = State {}
+  state.segments.put(0, Segment { id: "main", upstream: none, capacity: 100 })
+  state.segments.put(1, Segment { id: "east", upstream: 0, capacity: 60 })
+  state
+}
+
+// Returns the rule that `user_id` would break by this edit, or "" if it's allowed.
+fn broken_by(before: State, user_id: Str, make_edit: fn(edit State)) -> Text {
+  role = if user_id == "manager" { access.manager_role } else { 0 }
+  var after = copy before, tx = saved_state.fake_tx(user_id, Moment.epoch(), role)
+  make_edit(edit after)
+  saved_state.run_rules(before, after, edit tx)
+  if tx.broken_rule is some(rule) { "{rule.text()}" } else { "" }
+}
+
+fn put_segment(edit state: State, number: SegmentNumber, upstream: SegmentNumber?) {
+  state.segments.put(number, Segment { id: "s{number}", upstream, capacity: 100 })
+}
+
+test "the canal is a tree that only grows" {
+  (before, rule) = (small_canal(), "the canal is a tree that only grows")
+  expect broken_by(before, "manager", state => put_segment(edit state, 2, 1)) == ""
+  expect broken_by(before, "manager", state => put_segment(edit state, 2, 2)) == rule
+  expect broken_by(before, "manager", state => put_segment(edit state, 3, 1)) == rule
+  expect broken_by(before, "manager", state => put_segment(edit state, 0, 1)) == rule
+  expect broken_by(before, "manager", state => state.segments.remove(1)) == rule
+}
+
+test "only the manager changes the canal" {
+  expect broken_by(small_canal(), "ann", state => put_segment(edit state, 2, 1))
+    == "only the manager changes the canal"
+}
+
+test "the canal has at most 1,000 segments" {
+  for (size, rule) in [(1_000, ""), (1_001, "the canal has too many segments")] {
+    expect rule == broken_by(State {}, "manager", state => {
+      for number in 0..size { put_segment(edit state, number, none) }
+    })
+  }
+}
