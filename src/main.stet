@@ -7,11 +7,13 @@ import server/config
 import server/http
 import server/saved_state
 import ./access
+import ./farmers
 import ./segments
 import ./state { database }
 
 fn add_routes(edit router: http.Router<Text>) {
   segments.add_routes(edit router)
+  farmers.add_routes(edit router)
   router.health("/healthz", () => true)
 }
 

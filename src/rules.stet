@@ -3,30 +3,71 @@
 part of state
 
 const max_segments = 1_000
+const max_farmers = 100_000
 
 pub State is saved_state.Stored {
   fn rules(before: State, after: State, edit tx: Tx) {
     // A new table won't compile until it's listed here.
-    State { segments } = after
+    State { segments: _, farmers: _ } = after
 
-    // A segment can only branch off an earlier one, so water never flows in a circle.
-    is_a_tree = segments.all_changes(before.segments, (number, was, now) => match (was, now) {
-      (_, none) => false
-      (none, some(added)) => number < segments.size() and (added.upstream else -1) < number
-      (some(was_segment), some(edited)) => edited.upstream == was_segment.upstream
-    })
-
-    tx.guard_rule("the canal is a tree that only grows", is_a_tree)
-
-    tx.guard_rule(
-      "only the manager changes the canal",
-      access.is_manager(tx.role) or segments.all_changes(before.segments, (_, _, _) => false),
-    )
-
-    tx.guard_rule(
-      "the canal has a limited size",
-      segments.size() <= max_segments,
-      message: "the canal has too many segments",
-    )
+    segment_rules(before, after, edit tx)
+    farmer_rules(before, after, edit tx)
   }
+
+  fn check_caller(self, user: saved_state.AppUser, _now: Moment) {
+    if user.key_hash is some(hash) { @check_token(user.id, hash) }
+  }
+}
+
+// A token can be replaced while a request that was signed in with it is still running.
+fn State.check_token(self, farmer_id: Str, token_hash: Str) {
+  if @farmer_with_token(token_hash) != farmer_id { fail error.new(401, code: "token_replaced") }
+}
+
+fn segment_rules(before: State, after: State, edit tx: Tx) {
+  segments = after.segments
+
+  // A segment can only branch off an earlier one, so water never flows in a circle.
+  is_a_tree = segments.all_changes(before.segments, (number, was, now) => match (was, now) {
+    (_, none) => false
+    (none, some(added)) => number < segments.size() and (added.upstream else -1) < number
+    (some(was_segment), some(edited)) => edited.upstream == was_segment.upstream
+  })
+
+  tx.guard_rule("the canal is a tree that only grows", is_a_tree)
+
+  tx.guard_rule(
+    "only the manager changes the canal",
+    access.is_manager(tx.role) or segments.all_changes(before.segments, (_, _, _) => false),
+  )
+
+  tx.guard_rule(
+    "the canal has a limited size",
+    segments.size() <= max_segments,
+    message: "the canal has too many segments",
+  )
+}
+
+fn farmer_rules(before: State, after: State, edit tx: Tx) {
+  farmers = after.farmers
+
+  // Moving a gate would move the water of all that farmer's turns, with no check of the capacities.
+  keeps_gate = farmers.all_changes(before.farmers, (_, was, now) => match (was, now) {
+    (_, none) => false
+    (none, some(added)) => after.segments.has(added.gate)
+    (some(was_farmer), some(edited)) => edited.gate == was_farmer.gate
+  })
+
+  tx.guard_rule("a farmer keeps one gate on the canal", keeps_gate)
+
+  tx.guard_rule(
+    "only the manager changes a farmer",
+    access.is_manager(tx.role) or farmers.all_changes(before.farmers, (_, _, _) => false),
+  )
+
+  tx.guard_rule(
+    "the number of farmers is limited",
+    farmers.size() <= max_farmers,
+    message: "the canal has too many farmers",
+  )
 }

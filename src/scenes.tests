@@ -10,14 +10,21 @@ pub fn fake_keys() -> FakeKeys { FakeKeys.with_keys([("MANAGER_TOKEN", manager_t
 
 pub fn with_server(scene: fn()) { scenarios.run(main.main, scene) }
 
-pub fn manager() -> TestClient {
-  as_user("manager").with_header("authorization", "Bearer {manager_token}")
+pub fn signed_in(name: Str, token: Str) -> TestClient {
+  as_user(name).with_header("authorization", "Bearer {token}")
 }
+
+pub fn manager() -> TestClient { signed_in("manager", manager_token) }
 
 pub fn post_segment(id: Str, upstream: Str?, capacity: Int) -> Reply {
   var body = json.object().put("id", id).put("capacity", capacity)
   if upstream is some(name) { body = body.put("upstream", name) }
   manager().post("/segments", body.finish())
+}
+
+pub fn add_farmer(id: Str, gate: Str) -> TestClient {
+  body = json.object().put("id", id).put("name", "Farmer {id}").put("gate", gate).finish()
+  signed_in(id, manager().post("/farmers", body).text_at("token"))
 }
 
 pub fn is_refused(reply: Reply, status: Int, code: Str) -> Bool {

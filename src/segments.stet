@@ -1,16 +1,32 @@
 // The routes for the canal's segments.
 import error
 import json { Json }
-import server/http { Request, Response, Staff }
+import server/http { Request, Response, SignedIn, Staff }
 import server/verbs { Verbs }
 import ./canal { Capacity, Segment, Slug }
+import ./paging { Page, PageWanted }
 import ./state { State, database }
 
-pub fn add_routes(edit router: http.Router<Text>) { router.write("POST /segments", add) }
+pub fn add_routes(edit router: http.Router<Text>) {
+  router.read("GET /segments", list)
+  router.write("POST /segments", add)
+}
 
 // A segment as it's sent and shown.
 data SegmentView { id: Slug, upstream: Slug?, capacity: Capacity }
 SegmentView is Json { writes_null = true }
+
+fn view(state: State, segment: Segment) -> SegmentView {
+  upstream = segment.upstream.map(number => state.segment(number).id)
+  SegmentView { id: segment.id, upstream, capacity: segment.capacity }
+}
+
+fn list(_: SignedIn<Text>, request: Request, wanted: PageWanted) -> Page<SegmentView> {
+  database.read(request, state => {
+    page = state.segments.all().page(wanted.cursor, wanted.limit, (_, row) => view(state, row))
+    Page { items: page.items, next: page.next }
+  })
+}
 
 fn add(manager: Staff<Text>, request: Request, new: SegmentView) -> Response {
   database.write(request, manager, (state, _) => {

@@ -1,6 +1,6 @@
 import keys
 import server/scenarios { anonymous }
-import ./scenes { fake_keys, is_refused, post_segment, with_server }
+import ./scenes { add_farmer, fake_keys, is_refused, post_segment, with_server }
 
 with scenarios
 with Keys, keys.KeyChecks = fake_keys()
@@ -12,6 +12,10 @@ test "a segment branches off the source or off one that exists" {
     expect post_segment("west", "nowhere", 60).text_at("field") == "upstream"
     expect post_segment("loop", "loop", 60).text_at("field") == "upstream"
     expect is_refused(post_segment("east", "main", 10), 409, "taken")
+
+    listed = add_farmer("ann", "east").get("/segments")
+    expect listed.int_at("items.size") == 2
+    expect listed.json_at("items.1") == `{"id":"east","upstream":"main","capacity":60}`
   })
 }
 

@@ -2,10 +2,11 @@
 // rules in rules.stet.
 part rules
 
+import error
 import server/saved_state { Tx }
 import server/store
 import ./access
-import ./canal { Segment, SegmentNumber, Slug }
+import ./canal { Segment, SegmentNumber }
 
 pub data SegmentIndexes { id: store.Index<Text> }
 
@@ -13,8 +14,21 @@ pub SegmentIndexes is store.Indexes<SegmentNumber, Segment> {
   fn add_keys(edit self, _number: SegmentNumber, segment: Segment) { @id.add_unique(segment.id) }
 }
 
+pub type FarmerName = Text
+  where not it.is_blank() and it.char_count() <= 200, "must have 1 to 200 characters"
+
+// `gate` is the segment that the farmer's gate is on.
+pub data Farmer { name: FarmerName, gate: SegmentNumber, token_hash: Text }
+
+pub data FarmerIndexes { token_hash: store.Index<Text> }
+
+pub FarmerIndexes is store.Indexes<Text, Farmer> {
+  fn add_keys(edit self, _id: Text, farmer: Farmer) { @token_hash.add_unique(farmer.token_hash) }
+}
+
 pub type State {
   pub segments: store.Table<SegmentNumber, Segment, store.InMemory, SegmentIndexes> = store.Table(),
+  pub farmers: store.Table<Text, Farmer, store.InMemory, FarmerIndexes> = store.Table(),
 }
 
 pub State is store.Tables
@@ -28,4 +42,9 @@ pub fn State.segment_number(self, id: Str) -> SegmentNumber? {
 
 pub fn State.segment(self, number: SegmentNumber) -> Segment {
   @segments.get(number) else panic("segments are never removed")
+}
+
+pub fn State.farmer_with_token(self, token_hash: Str) -> Text? {
+  (id, _) = try @farmers.find(it => it.token_hash, token_hash)
+  id
 }

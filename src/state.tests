@@ -1,11 +1,14 @@
 // These tests break each rule on purpose. The routes never do, so nothing else would notice if a
 // rule were weakened or removed.
 
-// The segments "main" and "east", which branches off it.
+// The segments "main" and "east", which branches off it. Ann's gate is on the first, and Bo's is on
+// the second.
 fn small_canal() -> State {
   var state = State {}
   state.segments.put(0, Segment { id: "main", upstream: none, capacity: 100 })
   state.segments.put(1, Segment { id: "east", upstream: 0, capacity: 60 })
+  put_farmer(edit state, "ann", 0)
+  put_farmer(edit state, "bo", 1)
   state
 }
 
@@ -42,4 +45,27 @@ test "the canal has at most 1,000 segments" {
       for number in 0..size { put_segment(edit state, number, none) }
     })
   }
+}
+
+fn put_farmer(edit state: State, id: Str, gate: SegmentNumber) {
+  state.farmers.put(id, Farmer { name: id, gate, token_hash: "hash of {id}" })
+}
+
+test "only the manager changes a farmer" {
+  expect broken_by(small_canal(), "manager", state => put_farmer(edit state, "cy", 1)) == ""
+  expect broken_by(small_canal(), "ann", state => put_farmer(edit state, "cy", 1))
+    == "only the manager changes a farmer"
+}
+
+test "a farmer keeps one gate on the canal" {
+  (before, rule) = (small_canal(), "a farmer keeps one gate on the canal")
+  expect broken_by(before, "manager", state => put_farmer(edit state, "cy", 2)) == rule
+  expect broken_by(before, "manager", state => put_farmer(edit state, "ann", 1)) == rule
+  expect broken_by(before, "manager", state => state.farmers.remove("ann")) == rule
+}
+
+test "a request that was under way when its token was replaced saves nothing" {
+  state = small_canal()
+  state.check_token("ann", "hash of ann")
+  expect state.check_token("ann", "hash of her old token") fails error.Error { status: 401, .. }
 }
