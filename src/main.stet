@@ -10,10 +10,12 @@ import ./access
 import ./farmers
 import ./segments
 import ./state { database }
+import ./turns
 
 fn add_routes(edit router: http.Router<Text>) {
   segments.add_routes(edit router)
   farmers.add_routes(edit router)
+  turns.add_routes(edit router)
   router.health("/healthz", () => true)
 }
 

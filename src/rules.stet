@@ -4,14 +4,16 @@ part of state
 
 const max_segments = 1_000
 const max_farmers = 100_000
+const max_upcoming_turns = 50_000
 
 pub State is saved_state.Stored {
   fn rules(before: State, after: State, edit tx: Tx) {
     // A new table won't compile until it's listed here.
-    State { segments: _, farmers: _ } = after
+    State { segments: _, farmers: _, turns: _ } = after
 
     segment_rules(before, after, edit tx)
     farmer_rules(before, after, edit tx)
+    turn_rules(before, after, edit tx)
   }
 
   fn check_caller(self, user: saved_state.AppUser, _now: Moment) {
@@ -69,5 +71,26 @@ fn farmer_rules(before: State, after: State, edit tx: Tx) {
     "the number of farmers is limited",
     farmers.size() <= max_farmers,
     message: "the canal has too many farmers",
+  )
+}
+
+fn turn_rules(before: State, after: State, edit tx: Tx) {
+  turns = after.turns
+
+  has_holder = turns.all_new_values(before.turns, turn => turn.holder, id => after.farmers.has(id))
+  tx.guard_rule("a turn's holder is a farmer", has_holder)
+
+  is_entered_by_manager = turns.all_changes(before.turns, (_, was, now) => match (was, now) {
+    (none, some(added)) => access.is_manager(tx.role) and tx.now < added.starts
+    else => true
+  })
+
+  tx.guard_rule("only the manager enters a turn, and before it starts", is_entered_by_manager)
+
+  tx.guard_rule(
+    "the schedule has a limited size",
+    turns.size() <= before.turns.size()
+      or turns.all_by(it => it.end).after(tx.now).count() <= max_upcoming_turns,
+    message: "the schedule has too many turns that haven't ended",
   )
 }

@@ -27,6 +27,49 @@ pub fn add_farmer(id: Str, gate: Str) -> TestClient {
   signed_in(id, manager().post("/farmers", body).text_at("token"))
 }
 
+pub data Farmers { ann: TestClient, bo: TestClient, cy: TestClient, di: TestClient }
+
+// Runs a scene on this canal, whose capacities are in brackets. It begins on 2027-03-01, at 14:30
+// local time.
+//
+//     main (100) -+- east (60): Ann
+//                 +- west (60): Bo -- tail (30): Cy
+//     spring (100): Di
+pub fn with_canal(scene: fn(Farmers)) {
+  with_server(() => {
+    expect post_segment("main", none, 100).status() == 201
+    expect post_segment("east", "main", 60).status() == 201
+    expect post_segment("west", "main", 60).status() == 201
+    expect post_segment("tail", "west", 30).status() == 201
+    expect post_segment("spring", none, 100).status() == 201
+    scene(Farmers {
+      ann: add_farmer("ann", "east"),
+      bo: add_farmer("bo", "west"),
+      cy: add_farmer("cy", "tail"),
+      di: add_farmer("di", "spring"),
+    })
+  })
+}
+
+// Returns a turn as JSON. Its times are local ones, such as 2027-03-05T06:00.
+pub fn turn(holder: Str, starts: Str, ends: Str, flow: Int) -> Text {
+  json.object()
+    .put("holder", holder)
+    .put("starts", "{starts}:00+05:30")
+    .put("ends", "{ends}:00+05:30")
+    .put("flow", flow)
+    .finish()
+}
+
+pub fn post_turns(turns: [Text]) -> Reply {
+  manager().post("/turns", "\{\"turns\":[{turns.join(",")}]}")
+}
+
+// Returns the new turn's id.
+pub fn add_turn(holder: Str, starts: Str, ends: Str, flow: Int) -> Text {
+  post_turns([turn(holder, starts, ends, flow)]).text_at("turns.0.id")
+}
+
 pub fn is_refused(reply: Reply, status: Int, code: Str) -> Bool {
   reply.status() == status and reply.text_at("error") == code
 }

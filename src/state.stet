@@ -6,7 +6,7 @@ import error
 import server/saved_state { Tx }
 import server/store
 import ./access
-import ./canal { Segment, SegmentNumber }
+import ./canal { Flow, Segment, SegmentNumber }
 
 pub data SegmentIndexes { id: store.Index<Text> }
 
@@ -26,9 +26,23 @@ pub FarmerIndexes is store.Indexes<Text, Farmer> {
   fn add_keys(edit self, _id: Text, farmer: Farmer) { @token_hash.add_unique(farmer.token_hash) }
 }
 
+// A turn has no gate of its own. It's drawn through its holder's, so it can't be left behind by a
+// trade.
+pub data Turn { holder: Text, starts: Moment, ends: Moment, flow: Flow } where starts < ends
+
+pub data TurnIndexes { end: store.Index<Moment>, holder_and_end: store.Index<(Text, Moment)> }
+
+pub TurnIndexes is store.Indexes<Text, Turn> {
+  fn add_keys(edit self, _id: Text, turn: Turn) {
+    @end.add(turn.ends)
+    @holder_and_end.add((turn.holder, turn.ends))
+  }
+}
+
 pub type State {
   pub segments: store.Table<SegmentNumber, Segment, store.InMemory, SegmentIndexes> = store.Table(),
   pub farmers: store.Table<Text, Farmer, store.InMemory, FarmerIndexes> = store.Table(),
+  pub turns: store.Table<Text, Turn, store.InMemory, TurnIndexes> = store.Table(),
 }
 
 pub State is store.Tables
@@ -47,4 +61,8 @@ pub fn State.segment(self, number: SegmentNumber) -> Segment {
 pub fn State.farmer_with_token(self, token_hash: Str) -> Text? {
   (id, _) = try @farmers.find(it => it.token_hash, token_hash)
   id
+}
+
+pub fn State.gate_of(self, farmer_id: Str) -> SegmentNumber {
+  @farmers.read(farmer_id, farmer => farmer.gate) else panic("farmers are never removed")
 }

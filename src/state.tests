@@ -69,3 +69,33 @@ test "a request that was under way when its token was replaced saves nothing" {
   state.check_token("ann", "hash of ann")
   expect state.check_token("ann", "hash of her old token") fails error.Error { status: 401, .. }
 }
+
+fn hour(number: Int) -> Moment { Moment.epoch() + 1h * number }
+
+// A turn of one hour.
+fn turn_at(starts: Int, holder: Str, flow: Flow) -> Turn {
+  Turn { holder, starts: hour(starts), ends: hour(starts + 1), flow }
+}
+
+test "a turn's holder is a farmer" {
+  expect broken_by(small_canal(), "manager", state => state.turns.put("t", turn_at(30, "cy", 1)))
+    == "a turn's holder is a farmer"
+}
+
+test "only the manager enters a turn, and before it starts" {
+  (before, rule) = (small_canal(), "only the manager enters a turn, and before it starts")
+  expect broken_by(before, "manager", state => state.turns.put("t", turn_at(1, "ann", 1))) == ""
+  expect broken_by(before, "manager", state => state.turns.put("t", turn_at(0, "ann", 1))) == rule
+  expect broken_by(before, "ann", state => state.turns.put("t", turn_at(1, "ann", 1))) == rule
+}
+
+test "the schedule has at most 50,000 turns that haven't ended" {
+  set_time_limit(120s)
+  var before = small_canal()
+  for starts in -5..49_999 { before.turns.put("{starts}", turn_at(starts, "ann", 1)) }
+  for (more, rule) in [(1, ""), (2, "the schedule has too many turns that haven't ended")] {
+    expect rule == broken_by(before, "manager", state => {
+      for number in 0..more { state.turns.put("new {number}", turn_at(60_000, "ann", 1)) }
+    })
+  }
+}

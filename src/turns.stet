@@ -1,0 +1,95 @@
+// The routes for the schedule.
+import error
+import json { Json }
+import time { Timestamp }
+import server/http { Request, Response, SignedIn, Staff }
+import server/verbs { Verbs }
+import ./canal { Flow, Slug }
+import ./paging { Page, PageSize }
+import ./state { State, Turn, database }
+
+pub fn add_routes(edit router: http.Router<Text>) {
+  router.read("GET /turns", list)
+  router.read("GET /turns/:id", show)
+  router.with(http.Options { max_body: 1 << 20 }, group => group.write("POST /turns", add))
+}
+
+pub data TurnView {
+  id: Text,
+  holder: Text,
+  gate: Slug,
+  starts: Timestamp,
+  ends: Timestamp,
+  flow: Flow,
+}
+
+pub TurnView is Json
+
+pub fn view(state: State, id: Str, turn: Turn) -> TurnView {
+  TurnView {
+    id,
+    holder: turn.holder,
+    gate: state.segment(state.gate_of(turn.holder)).id,
+    starts: Timestamp.of(turn.starts),
+    ends: Timestamp.of(turn.ends),
+    flow: turn.flow,
+  }
+}
+
+data TurnsWanted is http.Query {
+  holder: Slug?,
+  ends_after: Moment?,
+  cursor: Text = "",
+  limit: PageSize = paging.usual_page_size,
+}
+
+// Everyone sees the whole schedule, since they need it to find a trade.
+fn list(_: SignedIn<Text>, request: Request, wanted: TurnsWanted) -> Page<TurnView> {
+  since = wanted.ends_after else Clock.now()
+  database.read(request, state => {
+    page = if wanted.holder is some(holder) {
+      held = state.turns.all_by(it => it.holder_and_end).under(holder).after((holder, since))
+      held.page(wanted.cursor, wanted.limit, (id, turn) => view(state, id, turn))
+    } else {
+      all = state.turns.all_by(it => it.end).after(since)
+      all.page(wanted.cursor, wanted.limit, (id, turn) => view(state, id, turn))
+    }
+
+    Page { items: page.items, next: page.next }
+  })
+}
+
+fn show(_: SignedIn<Text>, request: Request, id: Str) -> TurnView {
+  database.read(request, state => view(state, id, error.found(state.turns.get(id))))
+}
+
+data NewTurn { holder: Slug, starts: Moment, ends: Moment, flow: Flow }
+  where starts < ends, "must end after it starts"
+
+type Batch = List<NewTurn> where 1 <= it.size <= 1_000, "must have 1 to 1,000 turns"
+
+data NewTurns is Json { turns: Batch }
+data AddedTurns is Json { turns: List<TurnView> }
+
+// Adds all of the turns, or none.
+fn add(manager: Staff<Text>, request: Request, new: NewTurns) -> Response {
+  database.write(request, manager, (state, tx) => {
+    var added = List<TurnView>()
+    for index, NewTurn { holder, starts, ends, flow } in new.turns {
+      if not state.farmers.has(holder) { fail bad_field("turns[{index}].holder", "isn't a farmer") }
+      if starts <= tx.now {
+        fail bad_field("turns[{index}].starts", "must be in the future")
+      }
+
+      (id, turn) = (tx.new_id(), Turn { holder, starts, ends, flow })
+      state.turns.insert(id, turn)
+      added.push(view(state, id, turn))
+    }
+
+    http.json_of(201, AddedTurns { turns: added })
+  })
+}
+
+fn bad_field(field: Str, take reason: error.Sentence) -> error.Error {
+  error.with_field(error.bad_request(reason), field)
+}

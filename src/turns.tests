@@ -1,0 +1,65 @@
+import keys
+import server/scenarios { day, wait }
+import ./scenes { add_turn, fake_keys, manager, post_turns, turn, with_canal }
+
+with scenarios
+with Keys, keys.KeyChecks = fake_keys()
+
+test "a turn is drawn through its holder's gate" {
+  with_canal(farmers => {
+    id = add_turn("ann", "2027-03-05T06:00", "2027-03-05T08:00", 40)
+    expect farmers.bo.get("/turns/{id}").body
+      == json.object()
+        .put("id", id)
+        .put("holder", "ann")
+        .put("gate", "east")
+        .put("starts", "2027-03-05T00:30:00Z")
+        .put("ends", "2027-03-05T02:30:00Z")
+        .put("flow", 40)
+        .finish()
+    expect farmers.bo.get("/turns/unknown").status() == 404
+  })
+}
+
+test "the schedule lists turns as they end, and leaves out those that are over unless asked" {
+  with_canal(farmers => {
+    last = add_turn("ann", "2027-03-07T06:00", "2027-03-07T08:00", 40)
+    first = add_turn("ann", "2027-03-02T06:00", "2027-03-02T08:00", 40)
+    middle = add_turn("bo", "2027-03-06T06:00", "2027-03-06T08:00", 40)
+    page = farmers.cy.get("/turns?limit=2")
+    expect page.text_at("items.0.id") == first and page.text_at("items.1.id") == middle
+
+    wait(day)
+    expect farmers.cy.get("/turns?cursor={page.text_at("next")}").text_at("items.0.id") == last
+    expect farmers.cy.get("/turns").int_at("items.size") == 2
+    anns = farmers.cy.get("/turns?holder=ann")
+    expect anns.int_at("items.size") == 1 and anns.text_at("items.0.id") == last
+    expect farmers.cy.get("/turns?holder=ann&ends_after=2027-01-01T00:00:00Z").int_at("items.size")
+      == 2
+  })
+}
+
+test "one bad turn stops its whole batch" {
+  with_canal(_ => {
+    good = turn("ann", "2027-03-05T06:00", "2027-03-05T08:00", 40)
+    for (bad, field) in [
+      (turn("nobody", "2027-03-06T06:00", "2027-03-06T08:00", 40), "turns[1].holder"),
+      (turn("ann", "2027-03-01T06:00", "2027-03-06T08:00", 40), "turns[1].starts"),
+      (turn("ann", "2027-03-06T06:00", "2027-03-06T06:00", 40), "turns[1]"),
+      (turn("ann", "2027-03-06T06:00", "2027-03-06T08:00", 0), "turns[1].flow"),
+    ] {
+      reply = post_turns([good, bad])
+      expect reply.status() == 400 and reply.text_at("field") == field
+    }
+
+    expect post_turns([]).status() == 400
+    expect manager().get("/turns").int_at("items.size") == 0
+  })
+}
+
+test "a farmer can't give themselves a turn" {
+  with_canal(farmers => {
+    mine = turn("ann", "2027-03-05T06:00", "2027-03-05T08:00", 40)
+    expect farmers.ann.post("/turns", "\{\"turns\":[{mine}]}").status() == 403
+  })
+}
