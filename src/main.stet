@@ -7,6 +7,7 @@ import server/config
 import server/http
 import server/saved_state
 import ./access
+import ./bottleneck
 import ./farmers
 import ./segments
 import ./state { database }
@@ -39,7 +40,7 @@ fn main() {
         port,
         http_config,
         request => access.sign_in(request, manager),
-        http.coded_errors,
+        bottleneck.error_response,
         add_routes,
         store: database.upkeep(),
       )

@@ -14,6 +14,11 @@ pub State is saved_state.Stored {
     segment_rules(before, after, edit tx)
     farmer_rules(before, after, edit tx)
     turn_rules(before, after, edit tx)
+
+    // The search takes the rules above for granted.
+    if tx.broken_rule is none {
+      tx.guard_rule("no segment is overloaded", adds_no_overload(before, after, tx.now))
+    }
   }
 
   fn check_caller(self, user: saved_state.AppUser, _now: Moment) {
@@ -93,4 +98,21 @@ fn turn_rules(before: State, after: State, edit tx: Tx) {
       or turns.all_by(it => it.end).after(tx.now).count() <= max_upcoming_turns,
     message: "the schedule has too many turns that haven't ended",
   )
+}
+
+// The routes look for an overload themselves, to name the bottleneck. This works out what changed
+// from the rows, in case one of them forgets to, or looks at the wrong period.
+fn adds_no_overload(before: State, after: State, now: Moment) -> Bool {
+  var placed = List<Turn>()
+  _ = after.turns.all_changes(before.turns, (_, _, row) => {
+    if row is some(turn) { placed.push(turn) }
+    true
+  })
+
+  narrows_nothing = after.segments.all_changes(before.segments, (_, was, row) => {
+    (row?.capacity else 0) >= (was?.capacity else 0)
+  })
+
+  (placed.is_empty() or bottleneck.find(after, bottleneck.period_of(placed)) is none)
+    and (narrows_nothing or bottleneck.find(after, Period { starts: now, ends: none }) is none)
 }

@@ -22,6 +22,10 @@ pub fn post_segment(id: Str, upstream: Str?, capacity: Int) -> Reply {
   manager().post("/segments", body.finish())
 }
 
+pub fn set_capacity(segment: Str, capacity: Int) -> Reply {
+  manager().patch("/segments/{segment}", json.object().put("capacity", capacity).finish())
+}
+
 pub fn add_farmer(id: Str, gate: Str) -> TestClient {
   body = json.object().put("id", id).put("name", "Farmer {id}").put("gate", gate).finish()
   signed_in(id, manager().post("/farmers", body).text_at("token"))

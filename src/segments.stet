@@ -3,6 +3,7 @@ import error
 import json { Json }
 import server/http { Request, Response, SignedIn, Staff }
 import server/verbs { Verbs }
+import ./bottleneck { Period }
 import ./canal { Capacity, Segment, Slug }
 import ./paging { Page, PageWanted }
 import ./state { State, database }
@@ -10,6 +11,7 @@ import ./state { State, database }
 pub fn add_routes(edit router: http.Router<Text>) {
   router.read("GET /segments", list)
   router.write("POST /segments", add)
+  router.write("PATCH /segments/:id", set_capacity)
 }
 
 // A segment as it's sent and shown.
@@ -43,5 +45,17 @@ fn add(manager: Staff<Text>, request: Request, new: SegmentView) -> Response {
     segment = Segment { id: new.id, upstream, capacity: new.capacity }
     state.segments.insert(state.segments.size(), segment)
     http.json_of(201, new)
+  })
+}
+
+data NewCapacity is Json { capacity: Capacity }
+
+fn set_capacity(manager: Staff<Text>, request: Request, id: Slug, new: NewCapacity) -> Response {
+  database.write(request, manager, (state, tx) => {
+    number = error.found(state.segment_number(id))
+    segment = Segment { ..state.segment(number), capacity: new.capacity }
+    state.segments.put(number, segment)
+    bottleneck.refuse_overload(state, Period { starts: tx.now, ends: none })
+    http.json_of(200, view(state, segment))
   })
 }

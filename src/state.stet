@@ -6,6 +6,7 @@ import error
 import server/saved_state { Tx }
 import server/store
 import ./access
+import ./bottleneck { Period }
 import ./canal { Flow, Segment, SegmentNumber }
 
 pub data SegmentIndexes { id: store.Index<Text> }

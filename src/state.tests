@@ -99,3 +99,14 @@ test "the schedule has at most 50,000 turns that haven't ended" {
     })
   }
 }
+
+test "no segment is overloaded" {
+  var before = small_canal()
+  before.turns.put("bo's", turn_at(30, "bo", 60))
+  rule = "no segment is overloaded"
+  expect broken_by(before, "manager", state => state.turns.put("t", turn_at(30, "ann", 40))) == ""
+  expect broken_by(before, "manager", state => state.turns.put("t", turn_at(30, "ann", 41))) == rule
+  expect rule == broken_by(before, "manager", state => {
+    _ = state.segments.update(1, east => east.capacity = 59)
+  })
+}

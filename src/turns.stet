@@ -4,6 +4,7 @@ import json { Json }
 import time { Timestamp }
 import server/http { Request, Response, SignedIn, Staff }
 import server/verbs { Verbs }
+import ./bottleneck
 import ./canal { Flow, Slug }
 import ./paging { Page, PageSize }
 import ./state { State, Turn, database }
@@ -74,7 +75,7 @@ data AddedTurns is Json { turns: List<TurnView> }
 // Adds all of the turns, or none.
 fn add(manager: Staff<Text>, request: Request, new: NewTurns) -> Response {
   database.write(request, manager, (state, tx) => {
-    var added = List<TurnView>()
+    var added = List<Turn>(), views = List<TurnView>()
     for index, NewTurn { holder, starts, ends, flow } in new.turns {
       if not state.farmers.has(holder) { fail bad_field("turns[{index}].holder", "isn't a farmer") }
       if starts <= tx.now {
@@ -83,10 +84,12 @@ fn add(manager: Staff<Text>, request: Request, new: NewTurns) -> Response {
 
       (id, turn) = (tx.new_id(), Turn { holder, starts, ends, flow })
       state.turns.insert(id, turn)
-      added.push(view(state, id, turn))
+      added.push(turn)
+      views.push(view(state, id, turn))
     }
 
-    http.json_of(201, AddedTurns { turns: added })
+    bottleneck.refuse_overload(state, bottleneck.period_of(added))
+    http.json_of(201, AddedTurns { turns: views })
   })
 }
 
