@@ -1,10 +1,12 @@
 // Who is calling, and what they may do.
 import codec
+import error
 import keys
 import settings
 import server/auth
 import server/http
-import ./state { database }
+import server/saved_state { Tx }
+import ./state { State, Trade, database }
 
 const farmer_role = 0
 pub const manager_role = 1
@@ -32,4 +34,17 @@ pub fn sign_in(request: http.SignInRequest, manager: keys.Key) -> auth.SignIn<Te
     id = database.state().farmer_with_token(codec.hex(hash)) else return :unknown
     :found(id, farmer_role)
   })
+}
+
+// The manager holds no turns, and can't trade for anyone.
+pub fn check_is_farmer(state: State, tx: Tx) {
+  if not state.farmers.has(tx.user_id) { fail error.forbidden("only a farmer can trade") }
+}
+
+// Other farmers' trades get 404, as if they didn't exist.
+pub fn visible_trade(state: State, id: Str, user_id: Str, role: Int) -> Trade {
+  trade = error.found(state.trades.get(id))
+  is_party = user_id == trade.terms.proposer or user_id == trade.terms.partner
+  if not (is_party or is_manager(role)) { fail error.not_found() }
+  trade
 }

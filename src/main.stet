@@ -9,14 +9,17 @@ import server/saved_state
 import ./access
 import ./bottleneck
 import ./farmers
+import ./midnight
 import ./segments
 import ./state { database }
+import ./trades
 import ./turns
 
 fn add_routes(edit router: http.Router<Text>) {
   segments.add_routes(edit router)
   farmers.add_routes(edit router)
   turns.add_routes(edit router)
+  trades.add_routes(edit router)
   router.health("/healthz", () => true)
 }
 
@@ -25,6 +28,7 @@ fn main() {
   host = settings.host("HOST") else "127.0.0.1"
   port = settings.port("PORT") else 8080
   manager = access.manager_key()
+  local_zone = midnight.zone_from_settings()
   http_config = http.Config {
     max_body: 65_536,
     staff_role: access.manager_role,
@@ -33,7 +37,7 @@ fn main() {
 
   // Check the settings first, since opening the data may upgrade it, and that can't be undone.
   http_config.validate(host)
-  with saved_state.Store = database.open() {
+  with saved_state.Store = database.open(), settings.Given = settings.give(local_zone) {
     cores.each(config.core_count(port), _ => {
       http.serve(
         host,

@@ -5,15 +5,17 @@ part of state
 const max_segments = 1_000
 const max_farmers = 100_000
 const max_upcoming_turns = 50_000
+const max_offers_a_day = 200
 
 pub State is saved_state.Stored {
   fn rules(before: State, after: State, edit tx: Tx) {
     // A new table won't compile until it's listed here.
-    State { segments: _, farmers: _, turns: _ } = after
+    State { segments: _, farmers: _, turns: _, trades: _ } = after
 
     segment_rules(before, after, edit tx)
     farmer_rules(before, after, edit tx)
     turn_rules(before, after, edit tx)
+    trade_rules(before, after, edit tx)
 
     // The search takes the rules above for granted.
     if tx.broken_rule is none {
@@ -97,6 +99,29 @@ fn turn_rules(before: State, after: State, edit tx: Tx) {
     turns.size() <= before.turns.size()
       or turns.all_by(it => it.end).after(tx.now).count() <= max_upcoming_turns,
     message: "the schedule has too many turns that haven't ended",
+  )
+}
+
+fn trade_rules(before: State, after: State, edit tx: Tx) {
+  trades = after.trades
+
+  is_offered_by_proposer = trades.all_changes(before.trades, (_, was, now) => match (was, now) {
+    (none, some(added)) => added.terms.proposer == tx.user_id and added.outcome is none
+    else => true
+  })
+
+  tx.guard_rule("a trade starts as its proposer's own offer", is_offered_by_proposer)
+
+  keeps_terms =
+    trades.all_changes(before.trades, (_, was, now) => was is none or now?.terms == was?.terms)
+  tx.guard_rule("a trade's terms never change", keeps_terms)
+
+  recent =
+    trades.all_by(it => it.proposer_and_time).under(tx.user_id).after((tx.user_id, tx.now - 24h))
+  tx.guard_rule(
+    "a farmer makes a limited number of offers",
+    trades.size() <= before.trades.size() or recent.count() <= max_offers_a_day,
+    message: "you have made too many offers in the last 24 hours",
   )
 }
 

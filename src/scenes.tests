@@ -8,7 +8,9 @@ const manager_token: Str = "the-manager's-token-in-tests"
 
 pub fn fake_keys() -> FakeKeys { FakeKeys.with_keys([("MANAGER_TOKEN", manager_token.bytes)]) }
 
-pub fn with_server(scene: fn()) { scenarios.run(main.main, scene) }
+pub fn with_server(scene: fn()) {
+  scenarios.run(main.main, settings: ["TIME_ZONE=Asia/Kolkata"], scene)
+}
 
 pub fn signed_in(name: Str, token: Str) -> TestClient {
   as_user(name).with_header("authorization", "Bearer {token}")
@@ -72,6 +74,26 @@ pub fn post_turns(turns: [Text]) -> Reply {
 // Returns the new turn's id.
 pub fn add_turn(holder: Str, starts: Str, ends: Str, flow: Int) -> Text {
   post_turns([turn(holder, starts, ends, flow)]).text_at("turns.0.id")
+}
+
+pub fn post_offer(
+  proposer: TestClient,
+  partner: Str,
+  give: List<Text>,
+  receive: List<Text>,
+) -> Reply {
+  body = json.object().put("partner", partner).put("give", give).put("receive", receive)
+  proposer.post("/trades", body.finish())
+}
+
+// Returns the new trade's path.
+pub fn add_offer(
+  proposer: TestClient,
+  partner: Str,
+  give: List<Text>,
+  receive: List<Text>,
+) -> Text {
+  "/trades/{post_offer(proposer, partner, give, receive).text_at("id")}"
 }
 
 pub fn is_refused(reply: Reply, status: Int, code: Str) -> Bool {

@@ -40,10 +40,33 @@ pub TurnIndexes is store.Indexes<Text, Turn> {
   }
 }
 
+// What two farmers agree to. Each of `turns` is as it was when offered, and would go from its
+// holder to the other farmer.
+pub data Terms { proposer: Text, partner: Text, turns: Map<Text, Turn>, deadline: Moment }
+  where proposer != partner,
+    every _, turn in turns { turn.holder == proposer or turn.holder == partner },
+    every _, turn in turns { deadline <= turn.starts }
+
+pub type Outcome = accepted(Moment) | withdrawn(Moment)
+
+// The terms never change, so accepting a trade by its id is agreeing to just what was offered.
+pub data Trade { terms: Terms, offered_at: Moment, outcome: Outcome? }
+
+pub data TradeIndexes { party: store.Index<Text>, proposer_and_time: store.Index<(Text, Moment)> }
+
+pub TradeIndexes is store.Indexes<Text, Trade> {
+  fn add_keys(edit self, _id: Text, trade: Trade) {
+    @party.add(trade.terms.proposer)
+    @party.add(trade.terms.partner)
+    @proposer_and_time.add((trade.terms.proposer, trade.offered_at))
+  }
+}
+
 pub type State {
   pub segments: store.Table<SegmentNumber, Segment, store.InMemory, SegmentIndexes> = store.Table(),
   pub farmers: store.Table<Text, Farmer, store.InMemory, FarmerIndexes> = store.Table(),
   pub turns: store.Table<Text, Turn, store.InMemory, TurnIndexes> = store.Table(),
+  pub trades: store.Table<Text, Trade, store.InMemory, TradeIndexes> = store.Table(),
 }
 
 pub State is store.Tables

@@ -110,3 +110,42 @@ test "no segment is overloaded" {
     _ = state.segments.update(1, east => east.capacity = 59)
   })
 }
+
+// Ann offers Bo her turns "t" and "u".
+fn anns_offer(deadline: Int = 24) -> Trade {
+  turns = Map.of_pairs<Text, Turn>([("t", turn_at(30, "ann", 1)), ("u", turn_at(31, "ann", 1))])
+  terms = Terms { proposer: "ann", partner: "bo", turns, deadline: hour(deadline) }
+  Trade { terms, offered_at: hour(0), outcome: none }
+}
+
+// The small canal, with that offer as the trade "x".
+fn with_offer(deadline: Int = 24) -> State {
+  var state = small_canal()
+  for id, turn in anns_offer().terms.turns { state.turns.put(id, turn) }
+  state.trades.put("x", anns_offer(deadline))
+  state
+}
+
+test "a trade starts as its proposer's own offer" {
+  (before, rule) = (with_offer(), "a trade starts as its proposer's own offer")
+  expect broken_by(before, "ann", state => state.trades.put("y", anns_offer())) == ""
+  expect broken_by(before, "bo", state => state.trades.put("y", anns_offer())) == rule
+  settled = Trade { ..anns_offer(), outcome: :accepted(hour(0)) }
+  expect broken_by(before, "ann", state => state.trades.put("y", settled)) == rule
+}
+
+test "a trade's terms never change" {
+  (before, rule) = (with_offer(), "a trade's terms never change")
+  expect broken_by(before, "ann", state => state.trades.put("x", anns_offer(deadline: 25))) == rule
+  expect broken_by(before, "ann", state => state.trades.remove("x")) == rule
+}
+
+test "a farmer makes at most 200 offers in 24 hours" {
+  var before = with_offer()
+  before.trades.put("yesterday's", Trade { ..anns_offer(), offered_at: hour(-24) })
+  for (more, rule) in [(199, ""), (200, "you have made too many offers in the last 24 hours")] {
+    expect rule == broken_by(before, "ann", state => {
+      for number in 0..more { state.trades.put("{number}", anns_offer()) }
+    })
+  }
+}

@@ -1,0 +1,71 @@
+// The steps of a trade. Each is made in one change, for the farmer whose id is `tx.user_id`.
+import error
+import json { Json }
+import zone { Zone }
+import server/saved_state { Tx }
+import ./access
+import ./bottleneck
+import ./canal { Slug }
+import ./midnight
+import ./state { State, Terms, Trade, Turn }
+
+type TurnIds = List<Text> where it.size <= 100, "must have at most 100 turns"
+
+// What the proposer would give their partner, and receive from them. One of those may be nothing.
+pub data Offer { partner: Slug, give: TurnIds = [], receive: TurnIds = [] }
+  where not (give.is_empty() and receive.is_empty()), "must give or receive at least one turn"
+
+pub Offer is Json
+
+// Only the first three are stored. The others follow from the time and the schedule.
+pub type Status = open | accepted | withdrawn | expired | outdated
+
+pub fn status(state: State, trade: Trade, now: Moment) -> Status {
+  match trade.outcome {
+    some(:accepted(_)) => :accepted
+    some(:withdrawn(_)) => :withdrawn
+    none if now >= trade.terms.deadline => :expired
+    none if trade.terms.turns.any((id, turn) => state.turns.get(id) != turn) => :outdated
+    none => :open
+  }
+}
+
+// Returns the new trade's id. An offer reserves nothing, so a turn may be in several.
+pub fn offer(edit state: State, edit tx: Tx, offered: Offer, local: Zone) -> Text {
+  access.check_is_farmer(state, tx)
+  (proposer, partner) = (tx.user_id, offered.partner)
+  if partner == proposer or not state.farmers.has(partner) {
+    fail error.with_field(error.bad_request("must be another farmer"), "partner")
+  }
+
+  var turns = Map<Text, Turn>()
+  add_held_turns(edit turns, state, offered.give, proposer, "give")
+  add_held_turns(edit turns, state, offered.receive, partner, "receive")
+
+  period = bottleneck.period_of(turns.values())
+  deadline = midnight.preceding(period.starts, local)
+  if tx.now >= deadline {
+    fail error.conflict("the midnight before the earliest turn has passed", code: "expired")
+  }
+
+  terms = Terms { proposer, partner, turns, deadline }
+  id = tx.new_id()
+  state.trades.insert(id, Trade { terms, offered_at: tx.now, outcome: none })
+  id
+}
+
+fn add_held_turns(edit turns: Map<Text, Turn>, state: State, ids: [Text], holder: Str, field: Str) {
+  for index, id in ids {
+    turn = error.check_field("{field}[{index}]", state.turns.get(id), "isn't a turn")
+    if turns.has(id) {
+      fail error.with_field(error.bad_request("is listed twice"), "{field}[{index}]")
+    }
+
+    if turn.holder != holder {
+      refusal = error.conflict("that turn is held by someone else", code: "not_held")
+      fail error.with_field(refusal, "{field}[{index}]")
+    }
+
+    turns[id] = turn
+  }
+}

@@ -1,0 +1,88 @@
+// The routes for trades.
+import json { Json }
+import settings
+import time { Timestamp }
+import zone { Zone }
+import server/http { Request, Response, SignedIn }
+import server/verbs { Verbs }
+import ./access
+import ./exchange { Offer, Status }
+import ./paging { Page, PageSize }
+import ./state { State, Terms, Trade, database }
+import ./turns { TurnView }
+
+pub fn add_routes(edit router: http.Router<Text>) {
+  router.read("GET /trades", list)
+  router.read("GET /trades/:id", show)
+  router.write("POST /trades", offer)
+}
+
+// `give` and `receive` are from the proposer's side, and show the turns as they were when offered.
+data TradeView is Json {
+  id: Text,
+  status: Status,
+  proposer: Text,
+  partner: Text,
+  give: List<TurnView>,
+  receive: List<TurnView>,
+  offered_at: Timestamp,
+  deadline: Timestamp,
+}
+
+fn view(state: State, id: Str, trade: Trade, now: Moment) -> TradeView {
+  Terms { proposer, partner, turns: offered, deadline } = trade.terms
+  shown = offered.map((turn_id, turn) => turns.view(state, turn_id, turn))
+  TradeView {
+    id,
+    status: exchange.status(state, trade, now),
+    proposer,
+    partner,
+    give: shown.filter(turn => turn.holder == proposer),
+    receive: shown.filter(turn => turn.holder == partner),
+    offered_at: Timestamp.of(trade.offered_at),
+    deadline: Timestamp.of(deadline),
+  }
+}
+
+data TradesWanted is http.Query {
+  status: Status?,
+  cursor: Text = "",
+  limit: PageSize = paging.usual_page_size,
+}
+
+// The newest come first.
+fn list(caller: SignedIn<Text>, request: Request, wanted: TradesWanted) -> Page<TradeView> {
+  now = Clock.now()
+  database.read(request, state => {
+    page = if access.is_manager(caller.role) {
+      all = state.trades.all().reversed()
+      all.page(wanted.cursor, wanted.limit, (id, trade) => wanted.view(state, id, trade, now))
+    } else {
+      own = state.trades.all_with_key(it => it.party, caller.id).reversed()
+      own.page(wanted.cursor, wanted.limit, (id, trade) => wanted.view(state, id, trade, now))
+    }
+
+    Page { items: page.items, next: page.next }
+  })
+}
+
+fn TradesWanted.view(self, state: State, id: Str, trade: Trade, now: Moment) -> TradeView? {
+  if @status is some(status) and status != exchange.status(state, trade, now) { return none }
+  view(state, id, trade, now)
+}
+
+fn show(caller: SignedIn<Text>, request: Request, id: Str) -> TradeView {
+  now = Clock.now()
+  database.read(request, state => {
+    view(state, id, access.visible_trade(state, id, caller.id, caller.role), now)
+  })
+}
+
+fn offer(caller: SignedIn<Text>, request: Request, offered: Offer) -> Response {
+  local = settings.Given<Zone>.get()
+  database.write(request, caller, (state, tx) => {
+    id = exchange.offer(edit state, edit tx, offered, local)
+    trade = state.trades.get(id) else panic("it has just been saved")
+    http.json_of(201, view(state, id, trade, tx.now))
+  })
+}
