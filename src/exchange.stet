@@ -50,6 +50,13 @@ pub fn offer(edit state: State, edit tx: Tx, offered: Offer, local: Zone) -> Tex
 
   terms = Terms { proposer, partner, turns, deadline }
   id = tx.new_id()
+
+  // The proposer hears at once if it wouldn't fit as things stand.
+  var trial = copy state
+
+  // allow(lost-edit): it's a dry run
+  hand_over(edit trial, id, terms)
+
   state.trades.insert(id, Trade { terms, offered_at: tx.now, outcome: none })
   id
 }
@@ -68,4 +75,31 @@ fn add_held_turns(edit turns: Map<Text, Turn>, state: State, ids: [Text], holder
 
     turns[id] = turn
   }
+}
+
+// If the canal can't carry the trade, it stays open, since other trades may yet make room.
+pub fn accept(edit state: State, tx: Tx, id: Str) {
+  var trade = access.visible_trade(state, id, tx.user_id, tx.role)
+  if tx.user_id != trade.terms.partner {
+    fail error.forbidden("only the farmer who was offered a trade can accept it")
+  }
+
+  current = status(state, trade, tx.now)
+  if current is not :open {
+    fail error.conflict("the trade is {current}", code: "{current}")
+  }
+
+  hand_over(edit state, id, trade.terms)
+  trade.outcome = :accepted(tx.now)
+  state.trades.put(id, trade)
+}
+
+// All of the turns move before the canal is checked, since one may make room for another.
+fn hand_over(edit state: State, trade_id: Str, terms: Terms) {
+  for id, turn in terms.turns {
+    holder = if turn.holder == terms.proposer { terms.partner } else { terms.proposer }
+    state.turns.put(id, Turn { ..turn, holder, last_trade: trade_id })
+  }
+
+  bottleneck.refuse_overload(state, bottleneck.period_of(terms.turns.values()))
 }

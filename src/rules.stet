@@ -16,6 +16,7 @@ pub State is saved_state.Stored {
     farmer_rules(before, after, edit tx)
     turn_rules(before, after, edit tx)
     trade_rules(before, after, edit tx)
+    consent_rules(before, after, edit tx)
 
     // The search takes the rules above for granted.
     if tx.broken_rule is none {
@@ -123,6 +124,57 @@ fn trade_rules(before: State, after: State, edit tx: Tx) {
     trades.size() <= before.trades.size() or recent.count() <= max_offers_a_day,
     message: "you have made too many offers in the last 24 hours",
   )
+}
+
+fn consent_rules(before: State, after: State, edit tx: Tx) {
+  (turns, trades) = (after.turns, after.trades)
+
+  is_accepted_in_time = trades.all_changes(before.trades, (_, was, now) => match (was, now) {
+    (some(offered), some(closed)) => offered.outcome is none
+      and tx.user_id == offered.terms.partner
+      and tx.now < offered.terms.deadline
+      and closed.outcome is some(:accepted(_))
+    else => true
+  })
+
+  tx.guard_rule(
+    "only its partner accepts a trade, once, and before the deadline",
+    is_accepted_in_time,
+  )
+
+  moves_as_agreed = turns.all_changes(before.turns, (id, was, now) => match (was, now) {
+    (some(held), some(moved)) => moved.last_trade is some(trade_id)
+      and before.trades.get(trade_id) is some(offered)
+      and offered.outcome is none
+      and trades.get(trade_id)?.outcome is some(:accepted(_))
+      and offered.terms.turns.get(id) == held
+      and goes_to_other_party(offered.terms, held, moved)
+    (some(_), none) => false
+    (none, _) => true
+  })
+
+  tx.guard_rule("a turn changes only as a newly accepted trade says", moves_as_agreed)
+
+  moves_everything = trades.all_changes(before.trades, (trade_id, _, now) => match now {
+    some(trade) if trade.outcome is some(:accepted(_)) => trade.terms.turns.all((id, held) => {
+      before.turns.get(id) == held
+        and turns.get(id) is some(moved)
+        and moved.last_trade == trade_id
+        and goes_to_other_party(trade.terms, held, moved)
+    })
+    else => true
+  })
+
+  tx.guard_rule("an accepted trade moves all of its turns", moves_everything)
+}
+
+fn goes_to_other_party(terms: Terms, held: Turn, moved: Turn) -> Bool {
+  is_given = held.holder == terms.proposer and moved.holder == terms.partner
+  is_received = held.holder == terms.partner and moved.holder == terms.proposer
+  (is_given or is_received)
+    and moved.starts == held.starts
+    and moved.ends == held.ends
+    and moved.flow == held.flow
 }
 
 // The routes look for an overload themselves, to name the bottleneck. This works out what changed

@@ -28,8 +28,9 @@ pub FarmerIndexes is store.Indexes<Text, Farmer> {
 }
 
 // A turn has no gate of its own. It's drawn through its holder's, so it can't be left behind by a
-// trade.
-pub data Turn { holder: Text, starts: Moment, ends: Moment, flow: Flow } where starts < ends
+// trade. `last_trade` also keeps old offers from coming back to life if a turn returns to a holder.
+pub data Turn { holder: Text, starts: Moment, ends: Moment, flow: Flow, last_trade: Text? = none }
+  where starts < ends
 
 pub data TurnIndexes { end: store.Index<Moment>, holder_and_end: store.Index<(Text, Moment)> }
 

@@ -149,3 +149,57 @@ test "a farmer makes at most 200 offers in 24 hours" {
     })
   }
 }
+
+fn move(edit state: State, ids: [Str], holder: Str) {
+  for id in ids {
+    _ = state.turns.update(id, turn => turn = Turn { ..turn, holder, last_trade: "x" })
+  }
+}
+
+fn close(edit state: State, outcome: Outcome) {
+  _ = state.trades.update("x", trade => trade.outcome = outcome)
+}
+
+fn carry_out(edit state: State) {
+  move(edit state, ["t", "u"], "bo")
+  close(edit state, :accepted(hour(0)))
+}
+
+test "only its partner accepts a trade, once, and before the deadline" {
+  rule = "only its partner accepts a trade, once, and before the deadline"
+  expect broken_by(with_offer(), "bo", carry_out) == ""
+  expect broken_by(with_offer(), "ann", carry_out) == rule
+  expect broken_by(with_offer(), "manager", carry_out) == rule
+  expect broken_by(with_offer(deadline: 0), "bo", carry_out) == rule
+
+  var withdrawn = with_offer()
+  close(edit withdrawn, :withdrawn(hour(0)))
+  expect broken_by(withdrawn, "bo", carry_out) == rule
+}
+
+test "a turn changes only as a newly accepted trade says" {
+  var before = with_offer()
+  put_farmer(edit before, "cy", 0)
+  before.turns.put("v", turn_at(40, "ann", 1))
+  rule = "a turn changes only as a newly accepted trade says"
+  expect broken_by(before, "manager", state => move(edit state, ["t"], "bo")) == rule
+  expect broken_by(before, "bo", state => move(edit state, ["t", "u"], "bo")) == rule
+  for (id, holder) in [("v", "bo"), ("t", "cy")] {
+    expect rule == broken_by(before, "bo", state => {
+      carry_out(edit state)
+      move(edit state, [id], holder)
+    })
+  }
+
+  expect rule == broken_by(before, "bo", state => {
+    carry_out(edit state)
+    _ = state.turns.update("t", turn => turn.flow = 2)
+  })
+}
+
+test "an accepted trade moves all of its turns" {
+  expect "an accepted trade moves all of its turns" == broken_by(with_offer(), "bo", state => {
+    move(edit state, ["t"], "bo")
+    close(edit state, :accepted(hour(0)))
+  })
+}

@@ -15,6 +15,7 @@ pub fn add_routes(edit router: http.Router<Text>) {
   router.read("GET /trades", list)
   router.read("GET /trades/:id", show)
   router.write("POST /trades", offer)
+  router.write("POST /trades/:id/accept", accept)
 }
 
 // `give` and `receive` are from the proposer's side, and show the turns as they were when offered.
@@ -82,7 +83,17 @@ fn offer(caller: SignedIn<Text>, request: Request, offered: Offer) -> Response {
   local = settings.Given<Zone>.get()
   database.write(request, caller, (state, tx) => {
     id = exchange.offer(edit state, edit tx, offered, local)
-    trade = state.trades.get(id) else panic("it has just been saved")
-    http.json_of(201, view(state, id, trade, tx.now))
+    http.json_of(201, view_saved(state, id, tx.now))
   })
+}
+
+fn accept(caller: SignedIn<Text>, request: Request, id: Str) -> Response {
+  database.write(request, caller, (state, tx) => {
+    exchange.accept(edit state, tx, id)
+    http.json_of(200, view_saved(state, id, tx.now))
+  })
+}
+
+fn view_saved(state: State, id: Str, now: Moment) -> TradeView {
+  view(state, id, state.trades.get(id) else panic("this change has just saved it"), now)
 }

@@ -1,5 +1,6 @@
 import keys
-import server/scenarios { wait }
+import time
+import server/scenarios { Reply, TestClient, checkpoint, move_clock, wait }
 import ./scenes { add_offer, add_turn, fake_keys, is_refused, manager, post_offer, with_canal }
 
 with scenarios
@@ -61,5 +62,79 @@ test "only its two farmers and the manager see a trade" {
     expect "/trades/{farmers.bo.get("/trades").text_at("items.0.id")}" == second
     expired = farmers.bo.get("/trades?status=expired")
     expect expired.int_at("items.size") == 1 and "/trades/{expired.text_at("items.0.id")}" == first
+  })
+}
+
+fn accepts(farmer: TestClient, trade: Str) -> Reply { farmer.post("{trade}/accept", "") }
+fn holder_of(turn: Str) -> Text { manager().get("/turns/{turn}").text_at("holder") }
+
+test "an accepted trade moves each turn to its new holder's gate" {
+  with_canal(farmers => {
+    (anns, cys) = (morning("ann", 5, 30), morning("cy", 6, 20))
+    trade = add_offer(farmers.ann, "cy", [anns], [cys])
+    expect accepts(farmers.ann, trade).status() == 403
+    expect accepts(manager(), trade).status() == 403
+    expect accepts(farmers.bo, trade).status() == 404
+    expect holder_of(anns) == "ann"
+
+    expect accepts(farmers.cy, trade).text_at("status") == "accepted"
+    expect holder_of(anns) == "cy" and holder_of(cys) == "ann"
+    expect farmers.bo.get("/turns/{anns}").text_at("gate") == "tail"
+    expect is_refused(accepts(farmers.cy, trade), 409, "accepted")
+  })
+}
+
+test "an offer that the new branch can't carry is refused" {
+  with_canal(farmers => {
+    reply = post_offer(farmers.ann, "cy", [morning("ann", 5, 31)], [])
+    expect reply.json_at("bottleneck")
+      == `{"segment":"tail","at":"2027-03-05T00:30:00Z","load":31,"capacity":30}`
+    expect manager().get("/trades").int_at("items.size") == 0
+  })
+}
+
+test "a turn that leaves a full segment makes room for one that comes in the same trade" {
+  with_canal(farmers => {
+    (anns, dis) = (morning("ann", 5, 60), morning("di", 5, 60))
+    expect accepts(farmers.di, add_offer(farmers.ann, "di", [anns], [dis])).status() == 200
+  })
+}
+
+test "a trade that no longer fits is refused, and can be accepted once there's room" {
+  with_canal(farmers => {
+    cys = morning("cy", 9, 10)
+    trade = add_offer(farmers.cy, "di", [cys], [morning("di", 6, 30)])
+    in_the_way = morning("bo", 6, 31)
+    expect accepts(farmers.di, trade).text_at("bottleneck.segment") == "west"
+    expect holder_of(cys) == "cy" and farmers.di.get(trade).text_at("status") == "open"
+
+    expect accepts(farmers.ann, add_offer(farmers.bo, "ann", [in_the_way], [])).status() == 200
+    expect accepts(farmers.di, trade).status() == 200
+  })
+}
+
+test "an offer ends for good once one of its turns is traded, even if the turn comes back" {
+  with_canal(farmers => {
+    anns = morning("ann", 5, 10)
+    to_bo = add_offer(farmers.ann, "bo", [anns], [])
+    expect accepts(farmers.cy, add_offer(farmers.ann, "cy", [anns], [])).status() == 200
+    expect is_refused(accepts(farmers.bo, to_bo), 409, "outdated")
+    expect accepts(farmers.ann, add_offer(farmers.cy, "ann", [anns], [])).status() == 200
+    expect is_refused(accepts(farmers.bo, to_bo), 409, "outdated")
+  })
+}
+
+test "a trade can be accepted in the last second before midnight, and not after" {
+  with_canal(farmers => {
+    (early, late) = (morning("bo", 3, 10), morning("ann", 20, 10))
+    in_time = add_offer(farmers.ann, "bo", [morning("ann", 3, 10)], [])
+    too_late = add_offer(farmers.ann, "bo", [late], [early])
+    midnight = time.parse("2027-03-03T00:00:00+05:30") else panic("not a time")
+
+    move_clock(midnight - 1s - Moment.from_ms(checkpoint().at))
+    expect accepts(farmers.bo, in_time).status() == 200
+    wait(1s)
+    expect is_refused(accepts(farmers.bo, too_late), 409, "expired")
+    expect holder_of(late) == "ann" and holder_of(early) == "bo"
   })
 }
