@@ -85,13 +85,27 @@ pub fn accept(edit state: State, tx: Tx, id: Str) {
   }
 
   current = status(state, trade, tx.now)
-  if current is not :open {
-    fail error.conflict("the trade is {current}", code: "{current}")
-  }
+  if current is not :open { fail not_open(current) }
 
   hand_over(edit state, id, trade.terms)
   trade.outcome = :accepted(tx.now)
   state.trades.put(id, trade)
+}
+
+// An offer that has expired or is outdated can be withdrawn too.
+pub fn withdraw(edit state: State, tx: Tx, id: Str) {
+  var trade = access.visible_trade(state, id, tx.user_id, tx.role)
+  if tx.user_id != trade.terms.proposer {
+    fail error.forbidden("only the farmer who offered a trade can withdraw it")
+  }
+
+  if trade.outcome is not none { fail not_open(status(state, trade, tx.now)) }
+  trade.outcome = :withdrawn(tx.now)
+  state.trades.put(id, trade)
+}
+
+fn not_open(current: Status) -> error.Error {
+  error.conflict("the trade is {current}", code: "{current}")
 }
 
 // All of the turns move before the canal is checked, since one may make room for another.

@@ -129,18 +129,23 @@ fn trade_rules(before: State, after: State, edit tx: Tx) {
 fn consent_rules(before: State, after: State, edit tx: Tx) {
   (turns, trades) = (after.turns, after.trades)
 
-  is_accepted_in_time = trades.all_changes(before.trades, (_, was, now) => match (was, now) {
-    (some(offered), some(closed)) => offered.outcome is none
-      and tx.user_id == offered.terms.partner
-      and tx.now < offered.terms.deadline
-      and closed.outcome is some(:accepted(_))
+  is_closed_once = trades.all_old_rows(before.trades, trade => trade.outcome is none)
+  tx.guard_rule("a trade that's accepted or withdrawn stays so", is_closed_once)
+
+  is_accepted_in_time = trades.all_changes(before.trades, (_, _, now) => match now {
+    some(Trade { terms, outcome: some(:accepted(_)), .. }) =>
+      tx.user_id == terms.partner and tx.now < terms.deadline
     else => true
   })
 
-  tx.guard_rule(
-    "only its partner accepts a trade, once, and before the deadline",
-    is_accepted_in_time,
-  )
+  tx.guard_rule("only its partner accepts a trade, and before the deadline", is_accepted_in_time)
+
+  is_withdrawn_by_proposer = trades.all_changes(before.trades, (_, _, now) => match now {
+    some(Trade { terms, outcome: some(:withdrawn(_)), .. }) => tx.user_id == terms.proposer
+    else => true
+  })
+
+  tx.guard_rule("only its proposer withdraws a trade", is_withdrawn_by_proposer)
 
   moves_as_agreed = turns.all_changes(before.turns, (id, was, now) => match (was, now) {
     (some(held), some(moved)) => moved.last_trade is some(trade_id)

@@ -165,16 +165,28 @@ fn carry_out(edit state: State) {
   close(edit state, :accepted(hour(0)))
 }
 
-test "only its partner accepts a trade, once, and before the deadline" {
-  rule = "only its partner accepts a trade, once, and before the deadline"
+test "only its partner accepts a trade, and before the deadline" {
+  rule = "only its partner accepts a trade, and before the deadline"
   expect broken_by(with_offer(), "bo", carry_out) == ""
   expect broken_by(with_offer(), "ann", carry_out) == rule
   expect broken_by(with_offer(), "manager", carry_out) == rule
   expect broken_by(with_offer(deadline: 0), "bo", carry_out) == rule
+}
 
-  var withdrawn = with_offer()
-  close(edit withdrawn, :withdrawn(hour(0)))
+fn withdraw(edit state: State) { close(edit state, :withdrawn(hour(0))) }
+
+test "only its proposer withdraws a trade" {
+  expect broken_by(with_offer(), "ann", withdraw) == ""
+  expect broken_by(with_offer(), "bo", withdraw) == "only its proposer withdraws a trade"
+}
+
+test "a trade that's accepted or withdrawn stays so" {
+  var withdrawn = with_offer(), accepted = with_offer()
+  withdraw(edit withdrawn)
+  carry_out(edit accepted)
+  rule = "a trade that's accepted or withdrawn stays so"
   expect broken_by(withdrawn, "bo", carry_out) == rule
+  expect broken_by(accepted, "ann", withdraw) == rule
 }
 
 test "a turn changes only as a newly accepted trade says" {

@@ -16,6 +16,7 @@ pub fn add_routes(edit router: http.Router<Text>) {
   router.read("GET /trades/:id", show)
   router.write("POST /trades", offer)
   router.write("POST /trades/:id/accept", accept)
+  router.write("POST /trades/:id/withdraw", withdraw)
 }
 
 // `give` and `receive` are from the proposer's side, and show the turns as they were when offered.
@@ -28,6 +29,7 @@ data TradeView is Json {
   receive: List<TurnView>,
   offered_at: Timestamp,
   deadline: Timestamp,
+  closed_at: Timestamp?,
 }
 
 fn view(state: State, id: Str, trade: Trade, now: Moment) -> TradeView {
@@ -42,6 +44,10 @@ fn view(state: State, id: Str, trade: Trade, now: Moment) -> TradeView {
     receive: shown.filter(turn => turn.holder == partner),
     offered_at: Timestamp.of(trade.offered_at),
     deadline: Timestamp.of(deadline),
+    closed_at: match trade.outcome {
+      some(:accepted(at)) | some(:withdrawn(at)) => Timestamp.of(at)
+      none => none
+    },
   }
 }
 
@@ -90,6 +96,13 @@ fn offer(caller: SignedIn<Text>, request: Request, offered: Offer) -> Response {
 fn accept(caller: SignedIn<Text>, request: Request, id: Str) -> Response {
   database.write(request, caller, (state, tx) => {
     exchange.accept(edit state, tx, id)
+    http.json_of(200, view_saved(state, id, tx.now))
+  })
+}
+
+fn withdraw(caller: SignedIn<Text>, request: Request, id: Str) -> Response {
+  database.write(request, caller, (state, tx) => {
+    exchange.withdraw(edit state, tx, id)
     http.json_of(200, view_saved(state, id, tx.now))
   })
 }

@@ -138,3 +138,26 @@ test "a trade can be accepted in the last second before midnight, and not after"
     expect holder_of(late) == "ann" and holder_of(early) == "bo"
   })
 }
+
+fn withdraws(farmer: TestClient, trade: Str) -> Reply { farmer.post("{trade}/withdraw", "") }
+
+test "only its proposer can withdraw an offer, and only until it's accepted" {
+  with_canal(farmers => {
+    anns = morning("ann", 5, 10)
+    first = add_offer(farmers.ann, "bo", [anns], [])
+    for (client, status) in [(farmers.bo, 403), (manager(), 403), (farmers.cy, 404)] {
+      expect withdraws(client, first).status() == status
+    }
+
+    withdrawn = withdraws(farmers.ann, first)
+    expect withdrawn.text_at("status") == "withdrawn"
+    expect withdrawn.text_at("closed_at").starts_with("2027-03-01T09:00")
+    expect is_refused(accepts(farmers.bo, first), 409, "withdrawn")
+    expect is_refused(withdraws(farmers.ann, first), 409, "withdrawn")
+
+    second = add_offer(farmers.ann, "bo", [anns], [])
+    expect accepts(farmers.bo, second).status() == 200
+    expect is_refused(withdraws(farmers.ann, second), 409, "accepted")
+    expect holder_of(anns) == "bo"
+  })
+}
