@@ -95,6 +95,14 @@ fn turn_rules(before: State, after: State, edit tx: Tx) {
 
   tx.guard_rule("only the manager enters a turn, and before it starts", is_entered_by_manager)
 
+  is_only_corrected = turns.all_changes(before.turns, (_, was, now) => match (was, now) {
+    (some(removed), none) =>
+      access.is_manager(tx.role) and tx.now < removed.starts and removed.last_trade is none
+    else => true
+  })
+
+  tx.guard_rule("only the manager removes a turn, before it starts or is traded", is_only_corrected)
+
   tx.guard_rule(
     "the schedule has a limited size",
     turns.size() <= before.turns.size()
@@ -154,8 +162,7 @@ fn consent_rules(before: State, after: State, edit tx: Tx) {
       and trades.get(trade_id)?.outcome is some(:accepted(_))
       and offered.terms.turns.get(id) == held
       and goes_to_other_party(offered.terms, held, moved)
-    (some(_), none) => false
-    (none, _) => true
+    else => true
   })
 
   tx.guard_rule("a turn changes only as a newly accepted trade says", moves_as_agreed)

@@ -215,3 +215,15 @@ test "an accepted trade moves all of its turns" {
     close(edit state, :accepted(hour(0)))
   })
 }
+
+test "only the manager removes a turn, before it starts or is traded" {
+  var before = with_offer()
+  carry_out(edit before)
+  before.turns.put("mistake", turn_at(1, "ann", 1))
+  before.turns.put("running", turn_at(0, "ann", 1))
+  expect broken_by(before, "manager", state => state.turns.remove("mistake")) == ""
+  for (user, id) in [("ann", "mistake"), ("manager", "running"), ("manager", "t")] {
+    expect broken_by(before, user, state => state.turns.remove(id))
+      == "only the manager removes a turn, before it starts or is traded"
+  }
+}

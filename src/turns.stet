@@ -12,6 +12,7 @@ import ./state { State, Turn, database }
 pub fn add_routes(edit router: http.Router<Text>) {
   router.read("GET /turns", list)
   router.read("GET /turns/:id", show)
+  router.write("DELETE /turns/:id", remove)
   router.with(http.Options { max_body: 1 << 20 }, group => group.write("POST /turns", add))
 }
 
@@ -95,4 +96,19 @@ fn add(manager: Staff<Text>, request: Request, new: NewTurns) -> Response {
 
 fn bad_field(field: Str, take reason: error.Sentence) -> error.Error {
   error.with_field(error.bad_request(reason), field)
+}
+
+// This is for mistakes in the starting schedule. What farmers have agreed isn't the manager's to
+// undo.
+fn remove(manager: Staff<Text>, request: Request, id: Str) -> Response {
+  database.write(request, manager, (state, tx) => {
+    turn = error.found(state.turns.get(id))
+    if turn.last_trade is not none {
+      fail error.conflict("the turn has been traded", code: "traded")
+    }
+
+    if tx.now >= turn.starts { fail error.conflict("the turn has started", code: "started") }
+    state.turns.remove(id)
+    http.empty(204)
+  })
 }

@@ -1,6 +1,8 @@
 import keys
 import server/scenarios { day, wait }
-import ./scenes { add_turn, fake_keys, manager, post_turns, turn, with_canal }
+import ./scenes {
+  add_offer, add_turn, fake_keys, is_refused, manager, post_turns, turn, with_canal,
+}
 
 with scenarios
 with Keys, keys.KeyChecks = fake_keys()
@@ -61,5 +63,30 @@ test "a farmer can't give themselves a turn" {
   with_canal(farmers => {
     mine = turn("ann", "2027-03-05T06:00", "2027-03-05T08:00", 40)
     expect farmers.ann.post("/turns", "\{\"turns\":[{mine}]}").status() == 403
+  })
+}
+
+test "the manager can remove a turn, which ends the offers that it's in" {
+  with_canal(farmers => {
+    mistake = add_turn("ann", "2027-03-05T06:00", "2027-03-05T08:00", 60)
+    trade = add_offer(farmers.ann, "bo", [mistake], [])
+    expect farmers.ann.delete("/turns/{mistake}").status() == 403
+    expect manager().delete("/turns/{mistake}").status() == 204
+    expect manager().delete("/turns/{mistake}").status() == 404
+    expect is_refused(farmers.bo.post("{trade}/accept", ""), 409, "outdated")
+    _ = add_turn("ann", "2027-03-05T06:00", "2027-03-05T08:00", 60)
+  })
+}
+
+test "the manager can't remove a turn that has been traded or has started" {
+  with_canal(farmers => {
+    traded = add_turn("ann", "2027-03-05T06:00", "2027-03-05T08:00", 10)
+    expect farmers.bo.post("{add_offer(farmers.ann, "bo", [traded], [])}/accept", "").status()
+      == 200
+    expect is_refused(manager().delete("/turns/{traded}"), 409, "traded")
+
+    started = add_turn("ann", "2027-03-02T06:00", "2027-03-02T20:00", 10)
+    wait(day)
+    expect is_refused(manager().delete("/turns/{started}"), 409, "started")
   })
 }
