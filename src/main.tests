@@ -1,0 +1,152 @@
+// Tests of the whole server: races, failures, and requests that nobody thought of.
+import keys
+import tasks
+import server/access_test { Customer }
+import server/request_search
+import server/scenarios { Reply, TestClient, power_loss, run_command, start }
+import ./scenes {
+  add_farmer, add_offer, add_turn, fake_keys, manager, post_segment, set_capacity, with_canal,
+  with_server,
+}
+
+with scenarios
+with Keys, keys.KeyChecks = fake_keys()
+
+fn morning(holder: Str, flow: Int) -> Text {
+  add_turn(holder, "2027-03-05T06:00", "2027-03-05T08:00", flow)
+}
+
+fn holder_of(turn: Str) -> Text { manager().get("/turns/{turn}").text_at("holder") }
+
+// Runs the two requests together, in many different orders.
+fn at_once(first: concurrent fn() -> Reply, second: concurrent fn() -> Reply) -> (Reply, Reply) {
+  simulate(only: [], () => tasks.all(first, second))
+}
+
+test "of two trades that only fit one at a time, one is accepted and the other names the bottleneck" {
+  with_canal(farmers => {
+    // They have no turn and no gate in common, and only meet in the main line.
+    eve = add_farmer("eve", "spring")
+    (dis, eves) = (morning("di", 45), morning("eve", 55))
+    _ = morning("cy", 1)
+    to_east = add_offer(farmers.di, "ann", [dis], [])
+    to_west = add_offer(eve, "bo", [eves], [])
+    (east, west) = at_once(
+      () => farmers.ann.post("{to_east}/accept", ""),
+      () => farmers.bo.post("{to_west}/accept", ""),
+    )
+
+    (won, lost, holders) = if east.status() == 200 {
+      (east, west, "ann eve")
+    } else {
+      (west, east, "di bo")
+    }
+
+    expect won.status() == 200 and lost.status() == 409
+    expect lost.text_at("bottleneck.segment") == "main" and lost.int_at("bottleneck.load") == 101
+    expect "{holder_of(dis)} {holder_of(eves)}" == holders
+  })
+}
+
+test "when two farmers accept the same turn at once, one gets it" {
+  with_canal(farmers => {
+    anns = morning("ann", 10)
+    (to_bo, to_cy) =
+      (add_offer(farmers.ann, "bo", [anns], []), add_offer(farmers.ann, "cy", [anns], []))
+    (bos, cys) = at_once(
+      () => farmers.bo.post("{to_bo}/accept", ""),
+      () => farmers.cy.post("{to_cy}/accept", ""),
+    )
+
+    outcome = (bos.status(), cys.status(), holder_of(anns))
+    expect outcome is (200, 409, "bo") | (409, 200, "cy")
+  })
+}
+
+test "an offer that's accepted and withdrawn at once ends one way" {
+  with_canal(farmers => {
+    anns = morning("ann", 10)
+    trade = add_offer(farmers.ann, "bo", [anns], [])
+    (accepted, withdrawn) = at_once(
+      () => farmers.bo.post("{trade}/accept", ""),
+      () => farmers.ann.post("{trade}/withdraw", ""),
+    )
+
+    outcome = (accepted.status(), withdrawn.status(), holder_of(anns))
+    expect outcome is (200, 409, "bo") | (409, 200, "ann")
+  })
+}
+
+test "a trade and a lower capacity that don't both fit aren't both saved" {
+  with_canal(farmers => {
+    trade = add_offer(farmers.ann, "cy", [morning("ann", 30)], [])
+    (accepted, narrowed) =
+      at_once(() => farmers.cy.post("{trade}/accept", ""), () => set_capacity("tail", 29))
+    expect (accepted.status(), narrowed.status()) is (200, 409) | (409, 200)
+  })
+}
+
+test "whatever fails, a swap is saved whole or not at all, and a confirmed one is kept" {
+  with_canal(farmers => {
+    (anns, bos) = (morning("ann", 40), morning("bo", 20))
+    trade = add_offer(farmers.ann, "bo", [anns], [bos])
+    bo = farmers.bo.with_header("idempotency-key", "accept-once")
+    reply = simulate(() => bo.post("{trade}/accept", ""))
+
+    outcome = (farmers.ann.get(trade).text_at("status"), holder_of(anns), holder_of(bos))
+    expect outcome is ("accepted", "bo", "ann") | ("open", "ann", "bo")
+    if reply.end is :status(200) { expect outcome.0 == "accepted" }
+
+    // Someone who got no reply can't tell what happened, so they try again.
+    expect bo.post("{trade}/accept", "").status() == 200
+    power_loss()
+    start([])
+    expect holder_of(anns) == "bo" and holder_of(bos) == "ann"
+  })
+}
+
+test "the server won't start without a time zone that it knows" {
+  for given in [List<Str>(), ["TIME_ZONE=Asia/Atlantis"]] {
+    scenarios.run(main, autostart: false, settings: given, () => {
+      ended = run_command("")
+      expect ended.exit_code == 2 and ended.stderr.contains("TIME_ZONE")
+    })
+  }
+}
+
+// Two neighbours on a narrow segment of their own, with a trade in each state.
+fn set_up_customer(name: Str) -> Customer {
+  expect post_segment(name, none, 3).status() == 201
+  neighbour = "{name}-neighbour"
+  (first, second) = (add_farmer(name, name), add_farmer(neighbour, name))
+  (given, received, spare) = (morning(name, 1), morning(neighbour, 1), morning(name, 1))
+  expect second.post("{add_offer(first, neighbour, [given], [received])}/accept", "").status()
+    == 200
+  expect first.post("{add_offer(first, neighbour, [spare], [])}/withdraw", "").status() == 200
+  _ = add_offer(first, neighbour, [spare], [given])
+  _ = add_offer(second, name, [], [received])
+
+  leaver = add_farmer("{name}-leaver", name)
+  Customer {
+    people: [first, second],
+    staff: [manager()],
+    staff_only: ["POST PATCH /segments/*", "POST /farmers/*", "POST DELETE /turns/*"],
+    leavers: [(leaver, manager().new_request("POST", "/farmers/{name}-leaver/token", ""))],
+  }
+}
+
+test "the canal and its schedule are shared, and trades are kept to their parties" {
+  set_time_limit(5m)
+  access_test.run(with_server, set_up_customer, [
+    :shared("GET /segments"),
+    :shared("GET /farmers"),
+    :shared("GET /turns/*"),
+    // Any farmer may ask any other for a turn.
+    :shared_input("POST /trades", "partner"),
+    :shared_input("POST /trades", "receive"),
+  ])
+}
+
+test "no sequence of requests breaks a rule" (seed: request_search.Seed) {
+  request_search.run(with_server, seed, set_up_customer)
+}
