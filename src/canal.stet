@@ -33,15 +33,17 @@ data Change { gate: SegmentNumber, at: Moment, flow: Int }
 // furthest over its capacity.
 pub fn Canal.find_overload(self, draws: [Draw]) -> Overload? {
   changes = changes_in_order(draws)
-  var loads = List.filled(@segments.size, 0)
+  var loads = List.filled(@segments.size, 0), went_over = false
   for index, change in changes {
-    @add_flow(edit loads, change.gate, change.flow)
+    if @add_flow(edit loads, change.gate, change.flow) { went_over = true }
 
     // One turn may start as another ends, so wait for all of a moment's changes.
     if index + 1 < changes.size and changes[index + 1].at == change.at { continue }
-    if @most_overloaded(loads) is some(segment) {
+    if went_over and @most_overloaded(loads) is some(segment) {
       return Overload { segment, at: change.at, load: loads[segment] }
     }
+
+    went_over = false
   }
 
   none
@@ -58,13 +60,17 @@ fn changes_in_order(draws: [Draw]) -> List<Change> {
   changes
 }
 
-// Adds the flow to each segment between the gate and the source.
-fn Canal.add_flow(self, edit loads: List<Int>, gate: SegmentNumber, flow: Int) {
-  var next: SegmentNumber? = gate
+// Adds the flow to each segment between the gate and the source. Returns whether that leaves one of
+// them over its capacity.
+fn Canal.add_flow(self, edit loads: List<Int>, gate: SegmentNumber, flow: Int) -> Bool {
+  var next: SegmentNumber? = gate, is_over = false
   while next is some(number) {
     loads[number] += flow
+    if loads[number] > @segments[number].capacity { is_over = true }
     next = @segments[number].upstream
   }
+
+  is_over
 }
 
 // Of segments that are equally far over, this picks the one that was entered first.

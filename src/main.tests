@@ -116,7 +116,7 @@ test "the server won't start without a time zone that it knows" {
 
 // Two neighbours on a narrow segment of their own, with a trade in each state.
 fn set_up_customer(name: Str) -> Customer {
-  expect post_segment(name, none, 3).status() == 201
+  expect post_segment(name, none, 6).status() == 201
   neighbour = "{name}-neighbour"
   (first, second) = (add_farmer(name, name), add_farmer(neighbour, name))
   (given, received, spare) = (morning(name, 1), morning(neighbour, 1), morning(name, 1))
@@ -124,9 +124,10 @@ fn set_up_customer(name: Str) -> Customer {
     == 200
   expect first.post("{add_offer(first, neighbour, [spare], [])}/withdraw", "").status() == 200
   _ = add_offer(first, neighbour, [spare], [given])
-  _ = add_offer(second, name, [], [received])
+  _ = add_offer(second, name, [given, morning(neighbour, 1)], [received, spare])
 
   leaver = add_farmer("{name}-leaver", name)
+  _ = add_offer(leaver, name, [morning("{name}-leaver", 1)], [])
   Customer {
     people: [first, second],
     staff: [manager()],
