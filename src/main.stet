@@ -16,10 +16,15 @@ import ./trades
 import ./turns
 
 fn add_routes(edit router: http.Router<Text>) {
-  segments.add_routes(edit router)
   farmers.add_routes(edit router)
-  turns.add_routes(edit router)
-  trades.add_routes(edit router)
+
+  // Checking the fullest schedule on the longest canal takes about a second.
+  router.with(http.Options { cpu: 10s }, group => {
+    segments.add_routes(edit group)
+    turns.add_routes(edit group)
+    trades.add_routes(edit group)
+  })
+
   router.health("/healthz", () => true)
 }
 
@@ -32,6 +37,7 @@ fn main() {
   http_config = http.Config {
     max_body: 65_536,
     staff_role: access.manager_role,
+    calls_per_tenant: 16,  // so that one caller can't fill the queue of changes
     logged_params: ["id"],
   }
 

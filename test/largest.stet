@@ -1,0 +1,119 @@
+// Runs the built server at its limits, in the shape that costs the most: the segments form one long
+// line, and the fullest schedule is drawn at its far end, with every turn at a different time.
+import exec
+import json { Json }
+import settings
+import web
+
+const segment_count = 1_000
+const turn_count = 50_000
+const batch_size = 1_000
+const turns_each_way = 100
+const manager_token: Literal = "the-manager's-token-in-tests"
+
+data Segment is Json { id: Text, upstream: Text?, capacity: Int }
+data Farmer is Json { id: Text, name: Text, gate: Text }
+data Token is Json { token: Text }
+data NewTurn is Json { holder: Text, starts: Moment, ends: Moment, flow: Int }
+data Turn is Json { id: Text, holder: Text }
+data Turns<T> { turns: List<T> }
+Turns<T: Json> is Json
+data Offer is Json { partner: Text, give: List<Text>, receive: List<Text> }
+data Trade is Json { id: Text, status: Text }
+data Page<T> { items: List<T> }
+Page<T: Json> is Json
+
+// Starts the server, and waits until it says that it's ready.
+fn start() -> exec.Child {
+  program = settings.program("PROGRAM") else panic("PROGRAM isn't set")
+  options = exec.Start {
+    output: :pipe,
+    error: :discard,
+    settings: [
+      exec.EnvVar { name: "MANAGER_TOKEN", value: "{manager_token}" },
+      exec.EnvVar { name: "TIME_ZONE", value: "Asia/Kolkata" },
+    ],
+    overrides: exec.any_environment(),
+  }
+
+  :started(server) = exec.start(program, options) else panic("the server didn't start")
+  if Exec.stream(server, :output)?.next() is none { panic("the server didn't start") }
+  server
+}
+
+fn client(token: Str) -> web.Client {
+  url = settings.url("URL") else panic("URL isn't set")
+  web.Client { site: web.site(url), auth: web.bearer_from_secret(copy token, url) }
+}
+
+fn timed<T, E>(name: Str, work: fn() -> T fails E) -> T fails E {
+  started = Clock.monotonic()
+  result = work()
+  Console.print("{name}: {(Clock.monotonic() - started).ms()} ms")
+  result
+}
+
+fn add_farmer(manager: web.Client, id: Str, segment: Int) -> web.Client {
+  farmer = Farmer { id, name: "n".repeat(200), gate: "s{segment}" }
+  client(manager.post_json<Token>("/farmers", json.encode(farmer)).token)
+}
+
+// Returns the last batch, which is spread over the whole season.
+fn enter_schedule(manager: web.Client) -> List<Turn> {
+  season = Clock.now() + 72h
+  slots = List.filled_by(turn_count, slot => slot).sorted_by(slot => slot % 50 == 0)
+  var last = List<Turn>()
+  for batch in slots.chunks(batch_size) {
+    turns = batch.map(slot => {
+      (holder, starts) = (if slot % 100 < 50 { "ann" } else { "bo" }, season + 10m * slot)
+      NewTurn { holder, starts, ends: starts + 15m, flow: 1 }
+    })
+
+    last = manager.post_json<Turns<Turn>>("/turns", json.encode(Turns { turns })).turns
+  }
+
+  last
+}
+
+fn set_capacity(manager: web.Client, capacity: Int) -> Int {
+  body = json.object().put("capacity", capacity).finish()
+  _ = manager.request("/segments/s500", web.Request {
+    method: "PATCH",
+    body: :json(body),
+  }) catch e {
+    return e.code.to_int() else fail e
+  }
+
+  200
+}
+
+fn main() {
+  var server = start()
+  manager = client(manager_token)
+  for number in 0..segment_count {
+    upstream: Text? = if number == 0 { none } else { "s{number - 1}" }
+    _ = manager.post_json<Segment>("/segments", json.encode(Segment {
+      id: "s{number}",
+      upstream,
+      capacity: 3,
+    }))
+  }
+
+  ann = add_farmer(manager, "ann", segment_count - 1)
+  bo = add_farmer(manager, "bo", segment_count - 2)
+  turns = timed("50 batches of turns", () => enter_schedule(manager))
+
+  give = List.filled_by(turns_each_way, index => turns[index * 10].id)
+  receive = List.filled_by(turns_each_way, index => turns[index * 10 + 9].id)
+  offer = json.encode(Offer { partner: "bo", give, receive })
+  trade = timed("offer", () => ann.post_json<Trade>("/trades", offer))
+  _ = timed("accept", () => bo.post_json<Trade>("/trades/{trade.id}/accept", "\{}"))
+  if timed("lower capacity", () => set_capacity(manager, 2)) != 200 { panic("two turns fit") }
+  if set_capacity(manager, 1) != 409 { panic("two turns don't fit") }
+
+  _ = exec.stop(server, :kill, 0s)
+  server = timed("restart", start)
+  if ann.get_json<Turn>("/turns/{give[0]}").holder != "bo" { panic("the trade is lost") }
+  if ann.get_json<Page<Turn>>("/turns?limit=1000").items.size != 1_000 { panic("turns are lost") }
+  if exec.stop(server, :term, 10s) is not :exited(0) { panic("the server didn't stop cleanly") }
+}
