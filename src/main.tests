@@ -149,5 +149,6 @@ test "the canal and its schedule are shared, and trades are kept to their partie
 }
 
 test "no sequence of requests breaks a rule" (seed: request_search.Seed) {
+  set_time_limit(5m)
   request_search.run(with_server, seed, set_up_customer)
 }
