@@ -12,11 +12,26 @@ pub State is saved_state.Stored {
     // A new table won't compile until it's listed here.
     State { segments: _, farmers: _, turns: _, trades: _ } = after
 
-    segment_rules(before, after, edit tx)
-    farmer_rules(before, after, edit tx)
-    turn_rules(before, after, edit tx)
-    trade_rules(before, after, edit tx)
-    consent_rules(before, after, edit tx)
+    guard_managers_rules(before, after, edit tx)
+    guard_quotas(before, after, edit tx)
+
+    tx.guard_rule("a turn's holder is a farmer", has_holders(before, after))
+    tx.guard_rule(
+      "a trade starts as its proposer's own offer",
+      offers_own_trades(before, after, tx),
+    )
+    tx.guard_rule("a trade's terms never change", keeps_terms(before, after))
+    tx.guard_rule("a trade that's accepted or withdrawn stays so", keeps_outcomes(before, after))
+    tx.guard_rule(
+      "only its partner accepts a trade, and before the deadline",
+      accepts_in_time(before, after, tx),
+    )
+    tx.guard_rule("only its proposer withdraws a trade", withdraws_own_trades(before, after, tx))
+    tx.guard_rule(
+      "a turn changes only as a newly accepted trade says",
+      moves_as_agreed(before, after),
+    )
+    tx.guard_rule("an accepted trade moves all of its turns", moves_whole_trades(before, after))
 
     // The search takes the rules above for granted.
     if tx.broken_rule is none {
@@ -34,8 +49,11 @@ fn State.check_token(self, farmer_id: Str, token_hash: Str) {
   if @farmer_with_token(token_hash) != farmer_id { fail error.new(401, code: "token_replaced") }
 }
 
-fn segment_rules(before: State, after: State, edit tx: Tx) {
-  segments = after.segments
+// ## The manager's work
+
+fn guard_managers_rules(before: State, after: State, edit tx: Tx) {
+  State { segments, farmers, turns, .. } = after
+  is_manager = access.is_manager(tx.role)
 
   // A segment can only branch off an earlier one, so water never flows in a circle.
   is_a_tree = segments.all_changes(before.segments, (number, was, now) => match (was, now) {
@@ -48,23 +66,13 @@ fn segment_rules(before: State, after: State, edit tx: Tx) {
 
   tx.guard_rule(
     "only the manager changes the canal",
-    access.is_manager(tx.role) or segments.all_changes(before.segments, (_, _, _) => false),
+    is_manager or segments.all_changes(before.segments, (_, _, _) => false),
   )
-
-  tx.guard_rule(
-    "the canal has a limited size",
-    segments.size() <= max_segments,
-    message: "the canal has too many segments",
-  )
-}
-
-fn farmer_rules(before: State, after: State, edit tx: Tx) {
-  farmers = after.farmers
 
   // Moving a gate would move the water of all that farmer's turns, with no check of the capacities.
   keeps_gate = farmers.all_changes(before.farmers, (_, was, now) => match (was, now) {
     (_, none) => false
-    (none, some(added)) => after.segments.has(added.gate)
+    (none, some(added)) => segments.has(added.gate)
     (some(was_farmer), some(edited)) => edited.gate == was_farmer.gate
   })
 
@@ -72,7 +80,34 @@ fn farmer_rules(before: State, after: State, edit tx: Tx) {
 
   tx.guard_rule(
     "only the manager changes a farmer",
-    access.is_manager(tx.role) or farmers.all_changes(before.farmers, (_, _, _) => false),
+    is_manager or farmers.all_changes(before.farmers, (_, _, _) => false),
+  )
+
+  is_entered_by_manager = turns.all_changes(before.turns, (_, was, now) => match (was, now) {
+    (none, some(added)) => is_manager and tx.now < added.starts
+    else => true
+  })
+
+  tx.guard_rule("only the manager enters a turn, and before it starts", is_entered_by_manager)
+
+  is_only_corrected = turns.all_changes(before.turns, (_, was, now) => match (was, now) {
+    (some(removed), none) => is_manager and tx.now < removed.starts and removed.last_trade is none
+    else => true
+  })
+
+  tx.guard_rule("only the manager removes a turn, before it starts or is traded", is_only_corrected)
+}
+
+// ## Quotas
+
+// A request may break these. Each has a message, so the caller gets 409 and not 500.
+fn guard_quotas(before: State, after: State, edit tx: Tx) {
+  State { segments, farmers, turns, trades } = after
+
+  tx.guard_rule(
+    "the canal has a limited size",
+    segments.size() <= max_segments,
+    message: "the canal has too many segments",
   )
 
   tx.guard_rule(
@@ -80,28 +115,6 @@ fn farmer_rules(before: State, after: State, edit tx: Tx) {
     farmers.size() <= max_farmers,
     message: "the canal has too many farmers",
   )
-}
-
-fn turn_rules(before: State, after: State, edit tx: Tx) {
-  turns = after.turns
-
-  has_holder = turns.all_new_values(before.turns, turn => turn.holder, id => after.farmers.has(id))
-  tx.guard_rule("a turn's holder is a farmer", has_holder)
-
-  is_entered_by_manager = turns.all_changes(before.turns, (_, was, now) => match (was, now) {
-    (none, some(added)) => access.is_manager(tx.role) and tx.now < added.starts
-    else => true
-  })
-
-  tx.guard_rule("only the manager enters a turn, and before it starts", is_entered_by_manager)
-
-  is_only_corrected = turns.all_changes(before.turns, (_, was, now) => match (was, now) {
-    (some(removed), none) =>
-      access.is_manager(tx.role) and tx.now < removed.starts and removed.last_trade is none
-    else => true
-  })
-
-  tx.guard_rule("only the manager removes a turn, before it starts or is traded", is_only_corrected)
 
   tx.guard_rule(
     "the schedule has a limited size",
@@ -109,21 +122,6 @@ fn turn_rules(before: State, after: State, edit tx: Tx) {
       or turns.all_by(it => it.end).after(tx.now).count() <= max_upcoming_turns,
     message: "the schedule has too many turns that haven't ended",
   )
-}
-
-fn trade_rules(before: State, after: State, edit tx: Tx) {
-  trades = after.trades
-
-  is_offered_by_proposer = trades.all_changes(before.trades, (_, was, now) => match (was, now) {
-    (none, some(added)) => added.terms.proposer == tx.user_id and added.outcome is none
-    else => true
-  })
-
-  tx.guard_rule("a trade starts as its proposer's own offer", is_offered_by_proposer)
-
-  keeps_terms =
-    trades.all_changes(before.trades, (_, was, now) => was is none or now?.terms == was?.terms)
-  tx.guard_rule("a trade's terms never change", keeps_terms)
 
   recent =
     trades.all_by(it => it.proposer_and_time).under(tx.user_id).after((tx.user_id, tx.now - 24h))
@@ -134,50 +132,64 @@ fn trade_rules(before: State, after: State, edit tx: Tx) {
   )
 }
 
-fn consent_rules(before: State, after: State, edit tx: Tx) {
-  (turns, trades) = (after.turns, after.trades)
+// ## Consent
 
-  is_closed_once = trades.all_old_rows(before.trades, trade => trade.outcome is none)
-  tx.guard_rule("a trade that's accepted or withdrawn stays so", is_closed_once)
+fn has_holders(before: State, after: State) -> Bool {
+  after.turns.all_new_values(before.turns, turn => turn.holder, id => after.farmers.has(id))
+}
 
-  is_accepted_in_time = trades.all_changes(before.trades, (_, _, now) => match now {
+fn offers_own_trades(before: State, after: State, tx: Tx) -> Bool {
+  after.trades.all_changes(before.trades, (_, was, now) => match (was, now) {
+    (none, some(added)) => added.terms.proposer == tx.user_id and added.outcome is none
+    else => true
+  })
+}
+
+fn keeps_terms(before: State, after: State) -> Bool {
+  after.trades.all_changes(before.trades, (_, was, now) => was is none or now?.terms == was?.terms)
+}
+
+fn keeps_outcomes(before: State, after: State) -> Bool {
+  after.trades.all_old_rows(before.trades, trade => trade.outcome is none)
+}
+
+fn accepts_in_time(before: State, after: State, tx: Tx) -> Bool {
+  after.trades.all_changes(before.trades, (_, _, now) => match now {
     some(Trade { terms, outcome: some(:accepted(_)), .. }) =>
       tx.user_id == terms.partner and tx.now < terms.deadline
     else => true
   })
+}
 
-  tx.guard_rule("only its partner accepts a trade, and before the deadline", is_accepted_in_time)
-
-  is_withdrawn_by_proposer = trades.all_changes(before.trades, (_, _, now) => match now {
+fn withdraws_own_trades(before: State, after: State, tx: Tx) -> Bool {
+  after.trades.all_changes(before.trades, (_, _, now) => match now {
     some(Trade { terms, outcome: some(:withdrawn(_)), .. }) => tx.user_id == terms.proposer
     else => true
   })
+}
 
-  tx.guard_rule("only its proposer withdraws a trade", is_withdrawn_by_proposer)
-
-  moves_as_agreed = turns.all_changes(before.turns, (id, was, now) => match (was, now) {
+fn moves_as_agreed(before: State, after: State) -> Bool {
+  after.turns.all_changes(before.turns, (id, was, now) => match (was, now) {
     (some(held), some(moved)) => moved.last_trade is some(trade_id)
       and before.trades.get(trade_id) is some(offered)
       and offered.outcome is none
-      and trades.get(trade_id)?.outcome is some(:accepted(_))
+      and after.trades.get(trade_id)?.outcome is some(:accepted(_))
       and offered.terms.turns.get(id) == held
       and goes_to_other_party(offered.terms, held, moved)
     else => true
   })
+}
 
-  tx.guard_rule("a turn changes only as a newly accepted trade says", moves_as_agreed)
-
-  moves_everything = trades.all_changes(before.trades, (trade_id, _, now) => match now {
+fn moves_whole_trades(before: State, after: State) -> Bool {
+  after.trades.all_changes(before.trades, (trade_id, _, now) => match now {
     some(trade) if trade.outcome is some(:accepted(_)) => trade.terms.turns.all((id, held) => {
       before.turns.get(id) == held
-        and turns.get(id) is some(moved)
+        and after.turns.get(id) is some(moved)
         and moved.last_trade == trade_id
         and goes_to_other_party(trade.terms, held, moved)
     })
     else => true
   })
-
-  tx.guard_rule("an accepted trade moves all of its turns", moves_everything)
 }
 
 fn goes_to_other_party(terms: Terms, held: Turn, moved: Turn) -> Bool {
@@ -188,6 +200,8 @@ fn goes_to_other_party(terms: Terms, held: Turn, moved: Turn) -> Bool {
     and moved.ends == held.ends
     and moved.flow == held.flow
 }
+
+// ## Capacity
 
 // The routes look for an overload themselves, to name the bottleneck. This works out what changed
 // from the rows, in case one of them forgets to, or looks at the wrong period.
