@@ -110,10 +110,36 @@ fn not_open(current: Status) -> error.Error {
 
 // All of the turns move before the canal is checked, since one may make room for another.
 fn hand_over(edit state: State, trade_id: Str, terms: Terms) {
+  require state.farmers.has(terms.proposer), state.farmers.has(terms.partner)
+  claim identical(state, State { ..old state, turns: state.turns })
+  claim if succeeds {
+    every id: Text {
+      if terms.turns.get(id) is some(held) {
+        state.turns.row(id) is some(moved) and is_handed_over(held, moved, trade_id, terms)
+      } else {
+        identical(state.turns.row(id), (old state).turns.row(id))
+      }
+    }
+  }
+
   for id, turn in terms.turns {
+    invariant every each: Text {
+      if terms.turns.get(each) is some(held) and not _rest.has(each) {
+        state.turns.row(each) is some(moved) and is_handed_over(held, moved, trade_id, terms)
+      } else {
+        identical(state.turns.row(each), (old state).turns.row(each))
+      }
+    }
+
     holder = if turn.holder == terms.proposer { terms.partner } else { terms.proposer }
     state.turns.put(id, Turn { ..turn, holder, last_trade: trade_id })
   }
 
   bottleneck.refuse_overload(state, bottleneck.period_of(terms.turns.values()))
+}
+
+spec fn is_handed_over(held: Turn, moved: Turn, trade_id: Str, terms: Terms) -> Bool {
+  moved.holder == (if held.holder == terms.proposer { terms.partner } else { terms.proposer })
+    and moved.last_trade == trade_id
+    and (moved.starts, moved.ends, moved.flow) == (held.starts, held.ends, held.flow)
 }

@@ -15,23 +15,41 @@ pub State is saved_state.Stored {
     guard_managers_rules(before, after, edit tx)
     guard_quotas(before, after, edit tx)
 
-    tx.guard_rule("a turn's holder is a farmer", has_holders(before, after))
-    tx.guard_rule(
+    kept_holders = tx.keeps_rule("a turn's holder is a farmer", has_holders(before, after))
+    proved require kept_holders
+
+    kept_offers = tx.keeps_rule(
       "a trade starts as its proposer's own offer",
       offers_own_trades(before, after, tx),
     )
-    tx.guard_rule("a trade's terms never change", keeps_terms(before, after))
-    tx.guard_rule("a trade that's accepted or withdrawn stays so", keeps_outcomes(before, after))
-    tx.guard_rule(
+    proved require kept_offers
+
+    kept_terms = tx.keeps_rule("a trade's terms never change", keeps_terms(before, after))
+    proved require kept_terms
+
+    kept_outcomes =
+      tx.keeps_rule("a trade that's accepted or withdrawn stays so", keeps_outcomes(before, after))
+    proved require kept_outcomes
+
+    kept_accepts = tx.keeps_rule(
       "only its partner accepts a trade, and before the deadline",
       accepts_in_time(before, after, tx),
     )
-    tx.guard_rule("only its proposer withdraws a trade", withdraws_own_trades(before, after, tx))
-    tx.guard_rule(
+    proved require kept_accepts
+
+    kept_withdrawals =
+      tx.keeps_rule("only its proposer withdraws a trade", withdraws_own_trades(before, after, tx))
+    proved require kept_withdrawals
+
+    kept_moves = tx.keeps_rule(
       "a turn changes only as a newly accepted trade says",
       moves_as_agreed(before, after),
     )
-    tx.guard_rule("an accepted trade moves all of its turns", moves_whole_trades(before, after))
+    proved require kept_moves
+
+    kept_whole_trades =
+      tx.keeps_rule("an accepted trade moves all of its turns", moves_whole_trades(before, after))
+    proved require kept_whole_trades
 
     // The search takes the rules above for granted.
     if tx.broken_rule is none {

@@ -77,7 +77,12 @@ data AddedTurns is Json { turns: List<TurnView> }
 fn add(manager: Staff<Text>, request: Request, new: NewTurns) -> Response {
   database.write(request, manager, (state, tx) => {
     var added = List<Turn>(), views = List<TurnView>()
+    spec earlier = state.turns
     for index, NewTurn { holder, starts, ends, flow } in new.turns {
+      invariant every id: Text {
+        if earlier.row(id) is some(turn) { identical(state.turns.row(id), some(turn)) }
+      }
+
       if not state.farmers.has(holder) { fail bad_field("turns[{index}].holder", "isn't a farmer") }
       if starts <= tx.now {
         fail bad_field("turns[{index}].starts", "must be in the future")
