@@ -12,6 +12,11 @@ pub data Period { starts: Moment, ends: Moment? }
 // Returns the shortest period that has all of these turns in it.
 pub fn period_of(turns: [Turn]) -> Period {
   require not turns.is_empty()
+  claim every turn in turns {
+    result.starts <= turn.starts and result.ends is some(end) and turn.ends <= end
+  }
+
+  claim any turn in turns { turn.starts == result.starts }
 
   var starts = turns[0].starts, ends = turns[0].ends
   for turn in turns {

@@ -32,6 +32,10 @@ pub fn status(state: State, trade: Trade, now: Moment) -> Status {
 
 // Returns the new trade's id. An offer reserves nothing, so a turn may be in several.
 pub fn offer(edit state: State, edit tx: Tx, offered: Offer, local: Zone) -> Text {
+  claim if succeeds {
+    state.trades.row(result) is some(trade) and closes_at_midnight(trade.terms, local)
+  }
+
   access.check_is_farmer(state, tx)
   (proposer, partner) = (tx.user_id, offered.partner)
   if partner == proposer or not state.farmers.has(partner) {
@@ -59,6 +63,13 @@ pub fn offer(edit state: State, edit tx: Tx, offered: Offer, local: Zone) -> Tex
 
   state.trades.insert(id, Trade { terms, offered_at: tx.now, outcome: none })
   id
+}
+
+spec fn closes_at_midnight(terms: Terms, local: Zone) -> Bool {
+  any _, earliest in terms.turns {
+    terms.deadline == midnight.preceding(earliest.starts, local)
+      and every _, turn in terms.turns { earliest.starts <= turn.starts }
+  }
 }
 
 fn add_held_turns(edit turns: Map<Text, Turn>, state: State, ids: [Text], holder: Str, field: Str) {

@@ -12,5 +12,12 @@ pub fn zone_from_settings() -> Zone {
 // Returns the start of the local day that `moment` is in. If the clocks skip midnight, that's when
 // they jump, and if they show it twice, it's the first time.
 pub fn preceding(moment: Moment, local: Zone) -> Moment {
+  spec day = local.to_local(moment).date
+  claim if 0 < day.year < 9999 {
+    result <= moment and not local.to_local(result).date.is_before(day) and every earlier: Moment {
+      if earlier < result { local.to_local(earlier).date.is_before(day) }
+    }
+  }
+
   local.start_of_day(local.to_local(moment).date)
 }
