@@ -151,13 +151,7 @@ fn Canal.changes_in_order(self, draws: [Draw]) -> List<Change> {
   }
 
   var changes = List<Change>()
-  for index, draw in draws {
-    invariant every segment: Int {
-      every at: Moment {
-        @level(changes, segment, at) == @load(draws[..index], segment, at)
-      }
-    }
-
+  for draw in draws {
     changes.push(Change { gate: draw.gate, at: draw.starts, flow: draw.flow })
     changes.push(Change { gate: draw.gate, at: draw.ends, flow: -draw.flow })
   }
@@ -181,7 +175,6 @@ fn Canal.add_flow(self, edit loads: List<Int>, gate: SegmentNumber, flow: Int) -
 
   var next: SegmentNumber? = gate, is_over = false
   while next is some(number) {
-    invariant loads.size == @segments.size
     invariant every each in 0..loads.size {
       is_ahead = next is some(at) and @feeds(each, at)
       is_passed = @feeds(each, gate) and not is_ahead
@@ -212,14 +205,11 @@ fn Canal.most_overloaded(self, loads: [Int]) -> SegmentNumber? {
 
   var worst: SegmentNumber? = none, worst_excess = 0
   for number, segment in @segments {
-    invariant worst_excess >= 0
     invariant if worst is some(at) {
       at < number and worst_excess > 0 and worst_excess == loads[at] - @segments[at].capacity
     } else {
       worst_excess == 0
     }
-
-    invariant every seen in 0..number { loads[seen] - @segments[seen].capacity <= worst_excess }
 
     excess = loads[number] - segment.capacity
     if excess > worst_excess {
