@@ -65,8 +65,9 @@ fn show(_: SignedIn<Text>, request: Request, id: Str) -> TurnView {
   database.read(request, state => view(state, id, error.found(state.turns.get(id))))
 }
 
-data NewTurn { holder: Slug, starts: Moment, ends: Moment, flow: Flow }
-  where starts < ends, "must end after it starts"
+// A Moment would take times past the year 9999, which can't be shown again.
+data NewTurn { holder: Slug, starts: Timestamp, ends: Timestamp, flow: Flow }
+  where starts.moment() < ends.moment(), "must end after it starts"
 
 type Batch = List<NewTurn> where 1 <= it.size <= 1_000, "must have 1 to 1,000 turns"
 
@@ -78,11 +79,12 @@ fn add(manager: Staff<Text>, request: Request, new: NewTurns) -> Response {
   database.write(request, manager, (state, tx) => {
     var added = List<Turn>(), views = List<TurnView>()
     spec earlier = state.turns
-    for index, NewTurn { holder, starts, ends, flow } in new.turns {
+    for index, NewTurn { holder, starts: start_time, ends: end_time, flow } in new.turns {
       invariant every id: Text {
         if earlier.row(id) is some(turn) { identical(state.turns.row(id), some(turn)) }
       }
 
+      (starts, ends) = (start_time.moment(), end_time.moment())
       if not state.farmers.has(holder) { fail bad_field("turns[{index}].holder", "isn't a farmer") }
       if starts <= tx.now {
         fail bad_field("turns[{index}].starts", "must be in the future")

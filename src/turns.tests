@@ -90,3 +90,11 @@ test "the manager can't remove a turn that has been traded or has started" {
     expect is_refused(manager().delete("/turns/{started}"), 409, "started")
   })
 }
+
+test "a time that's past the year 9999 in UTC is refused" {
+  with_canal(_ => {
+    endless =
+      `{"holder":"ann","starts":"2027-03-05T06:00:00Z","ends":"9999-12-31T23:59:59-12:00","flow":1}`
+    expect post_turns([endless]).text_at("field") == "turns[0].ends"
+  })
+}
