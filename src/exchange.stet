@@ -52,6 +52,7 @@ pub fn offer(edit state: State, edit tx: Tx, offered: Offer, local: Zone) -> Tex
     fail error.conflict("the midnight before the earliest turn has passed", code: "expired")
   }
 
+  // allow(slow-guard): an offer has at most 200 turns
   terms = Terms { proposer, partner, turns, deadline }
   id = tx.new_id()
 
