@@ -14,3 +14,19 @@
 4. Each turn has exactly one holder, and a trade moves all of its turns or none, without changing their times or flows.
 5. Only I can offer, accept or withdraw in my name, and only the manager can enter the canal and its schedule.
 6. What the service has confirmed is still there after a crash.
+
+## Other rules
+
+- A farmer has one gate, which draws through the segment that it's on and all those above it. Gates don't move, and segments and farmers are never removed.
+- A turn runs from its start up to but not including its end, so one may start as another ends. One farmer's turns may overlap, and their flows add up.
+- A turn can only be entered before it starts.
+- Turns are traded whole. A trade may be one-sided, as a gift or a request, and needs both farmers' consent all the same.
+- An offer is its proposer's consent, and stands until it's withdrawn, expires or is outdated. To change the terms, withdraw it and make another.
+- An offer reserves neither its turns nor any capacity. It's checked for overload when it's made, and again when it's accepted. If it's refused then, it stays open.
+- An outdated offer stays so, even if the turn comes back to its old holder.
+- The bottleneck is the segment that's furthest over its capacity at the first moment of overload. In a tie it's the one that was entered first.
+- A deadline is fixed when the offer is made, so a later change of `TIME_ZONE` doesn't move it. If the clocks skip midnight, it's when they jump, and if they repeat it, it's the first time.
+- A new capacity applies from now on, and isn't compared with turns that are over.
+- The manager can't offer, accept or withdraw. They issue the farmers' tokens, though, so they're trusted not to use one.
+- The quotas are 1,000 segments, 100,000 farmers, 50,000 turns that haven't ended, and 200 offers by one farmer in 24 hours. Going over one gets 409.
+- A request may add 1,000 turns, or offer 100 each way. A flow or a capacity is at most 1,000,000,000 L/s. A caller with over 16 requests under way gets 429.
