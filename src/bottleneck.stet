@@ -1,9 +1,12 @@
 // Checks the stored schedule for an overload, and tells the caller where it is.
+part proofs/bottleneck
+
 import error
 import json { Json }
 import time { Timestamp }
 import server/http { Request, Response }
-import ./canal { Canal, Capacity, Draw, Overload, Slug }
+import ./canal { Canal, Capacity, Draw, Overload, SegmentNumber, Slug }
+import ./loads
 import ./state { State, Turn }
 
 // The stretch of time that a change affects. With no `ends`, it goes on for good.
@@ -27,22 +30,99 @@ pub fn period_of(turns: [Turn]) -> Period {
   Period { starts, ends }
 }
 
-pub fn find(state: State, period: Period) -> Overload? {
-  canal = Canal { segments: state.segments.all().values() }
-  canal.find_overload(draws_during(state, period))
+pub spec fn Period.has(self, at: Moment) -> Bool {
+  @starts <= at and not (@ends is some(end) and end <= at)
 }
 
-// A turn that's running when the period starts is counted from then, since a segment may have had
-// more capacity earlier.
-fn draws_during(state: State, period: Period) -> List<Draw> {
-  var draws = List<Draw>()
-  for row in state.turns.all_by(it => it.end).after(period.starts) {
-    Turn { holder, starts, ends, flow, .. } = row.value()
-    if period.ends is some(end) and starts >= end { continue }
-    draws.push(Draw { gate: state.gate_of(holder), starts: max(starts, period.starts), ends, flow })
+// Returns the first moment of the period at which the stored schedule overloads the canal, and the
+// segment that's then furthest over its capacity.
+pub fn find(state: State, period: Period) -> Overload? {
+  claim if loads.is_connected(state) and result is none {
+    every at: Moment {
+      if period.has(at) { loads.carries(state, at) }
+    }
   }
 
-  draws
+  claim if loads.is_connected(state) and result is some(found) {
+    period.has(found.at)
+      and found.load == loads.load(state, found.segment, found.at)
+      and state.segments.row(found.segment) is some(segment)
+      and found.load > segment.capacity
+  }
+
+  claim if loads.is_connected(state) and result is some(found) {
+    every at: Moment {
+      if period.has(at) and at < found.at { loads.carries(state, at) }
+    }
+  }
+
+  claim if loads.is_connected(state) and result is some(found) {
+    every number: SegmentNumber {
+      if state.segments.row(number) is some(other)
+          and state.segments.row(found.segment) is some(worst) {
+        loads.load(state, number, found.at) - other.capacity <= found.load - worst.capacity
+      }
+    }
+  }
+
+  canal = stored_canal(state)
+  turns = turns_during(state, period)
+  draws = turns.entry_list().map(entry => draw_during(state, entry.value, period))
+  prove every segment: Int {
+    every at: Moment {
+      if loads.is_connected(state) {
+        canal.load(draws, segment, at)
+          == if period.has(at) { loads.load(state, segment, at) } else { 0 }
+      }
+    }
+  } by {
+    same_load(state, period, canal, turns, draws, segment, at)
+  }
+
+  canal.find_overload(draws)
+}
+
+fn stored_canal(state: State) -> Canal {
+  claim is_copy_of(result, state)
+
+  Canal { segments: List.filled_by(state.segments.size(), number => state.segment(number)) }
+}
+
+// They're kept by id, so that none can be counted twice.
+fn turns_during(state: State, period: Period) -> Map<Text, Turn> {
+  claim are_those_during(result, state, period)
+
+  var turns = Map<Text, Turn>()
+  for row in state.turns.all_by(it => it.end).after(period.starts) {
+    invariant every id: Text {
+      if turns.get(id) is some(turn) { state.turns.row(id) == turn and overlaps(turn, period) }
+    }
+
+    invariant every id: Text {
+      if state.turns.row(id) is some(turn) and overlaps(turn, period) {
+        turns.has(id) or _rest.rows_left().has(id)
+      }
+    }
+
+    turn = row.value()
+    if period.ends is some(end) and max(turn.starts, period.starts) >= end { continue }
+    turns[row.key()] = turn
+  }
+
+  turns
+}
+
+// Only the part of a turn that's inside the period counts, since a segment may have had more
+// capacity earlier.
+fn draw_during(state: State, turn: Turn, period: Period) -> Draw {
+  claim is_draw_of(result, turn, state, period)
+
+  Draw {
+    gate: state.gate_of(turn.holder),
+    starts: max(turn.starts, period.starts),
+    ends: min(turn.ends, period.ends else turn.ends),
+    flow: turn.flow,
+  }
 }
 
 data Bottleneck is Json { segment: Slug, at: Timestamp, load: Int, capacity: Capacity }
@@ -50,6 +130,12 @@ data Bottleneck is Json { segment: Slug, at: Timestamp, load: Int, capacity: Cap
 // Call this in a change, after its edits. Failing discards them, and no other change can come
 // between the check and the save.
 pub fn refuse_overload(state: State, period: Period) {
+  claim if loads.is_connected(state) {
+    succeeds == every at: Moment {
+      if period.has(at) { loads.carries(state, at) }
+    }
+  }
+
   Overload { segment: number, at, load } = find(state, period) else return
   segment = state.segment(number)
   named = Bottleneck { segment: segment.id, at: Timestamp.of(at), load, capacity: segment.capacity }

@@ -1,0 +1,54 @@
+// What the stored schedule asks of each segment, in the spec's own terms. Only claims use this. It
+// reads the tables directly and shares nothing with the search, so one slip can't change both.
+part proofs/loads
+
+import ./canal { SegmentNumber }
+import ./state { State, Turn }
+
+// Whether the water for `gate` runs through `segment`.
+pub spec fn feeds(state: State, segment: Int, gate: SegmentNumber) -> Bool {
+  claim if result { segment <= gate }
+  decreases gate
+
+  if segment == gate { return true }
+  state.segments.row(gate)?.upstream is some(upstream)
+    and upstream < gate
+    and feeds(state, segment, upstream)
+}
+
+// How much of a turn's water would be in `segment` at one moment, if `holder` drew it.
+pub spec fn share(state: State, turn: Turn, holder: Str, segment: Int, at: Moment) -> Int {
+  is_on_route = state.farmers.row(holder) is some(farmer) and feeds(state, segment, farmer.gate)
+  if is_on_route and turn.starts <= at < turn.ends { turn.flow } else { 0 }
+}
+
+// The combined flow through a segment at one moment.
+pub spec fn load(state: State, segment: Int, at: Moment) -> Int {
+  state.turns.contents()
+    .entry_list()
+    .sum(entry => share(state, entry.value, entry.value.holder, segment, at))
+}
+
+pub spec fn carries(state: State, at: Moment) -> Bool {
+  every number: SegmentNumber {
+    if state.segments.row(number) is some(segment) { load(state, number, at) <= segment.capacity }
+  }
+}
+
+// The segments are numbered with no gaps, every gate is on one, and every turn is a farmer's. So
+// no turn's water is left out of the loads.
+pub spec fn is_connected(state: State) -> Bool {
+  is_numbered = every number: SegmentNumber {
+    (state.segments.row(number) is not none) == (number < state.segments.size())
+  }
+
+  has_gates = every id: Text {
+    if state.farmers.row(id) is some(farmer) { farmer.gate < state.segments.size() }
+  }
+
+  has_holders = every id: Text {
+    if state.turns.row(id) is some(turn) { state.farmers.row(turn.holder) is not none }
+  }
+
+  is_numbered and has_gates and has_holders
+}
