@@ -57,11 +57,15 @@ pub fn find(state: State, period: Period) -> Overload? {
   }
 
   claim if loads.is_connected(state) and result is some(found) {
-    every number: SegmentNumber {
-      if state.segments.row(number) is some(other)
-          and state.segments.row(found.segment) is some(worst) {
-        loads.load(state, number, found.at) - other.capacity <= found.load - worst.capacity
-      }
+    every number in 0..state.segments.size() {
+      loads.excess(state, number, found.at) <= loads.excess(state, found.segment, found.at)
+    }
+  }
+
+  // In a tie, it's the segment that was entered first.
+  claim if loads.is_connected(state) and result is some(found) {
+    every number in 0..found.segment {
+      loads.excess(state, number, found.at) < loads.excess(state, found.segment, found.at)
     }
   }
 

@@ -74,6 +74,14 @@ pub fn Canal.find_overload(self, draws: [Draw]) -> Overload? {
     }
   }
 
+  // In a tie, it's the segment that was entered first.
+  claim if result is some(found) {
+    every number in 0..found.segment {
+      @load(draws, number, found.at) - @segments[number].capacity
+        < found.load - @segments[found.segment].capacity
+    }
+  }
+
   changes = @changes_in_order(draws)
   var loads = List.filled(@segments.size, 0), went_over = false
   for index, change in changes {
@@ -203,8 +211,18 @@ fn Canal.most_overloaded(self, loads: [Int]) -> SegmentNumber? {
       <= if result is some(worst) { loads[worst] - @segments[worst].capacity } else { 0 }
   }
 
+  claim if result is some(worst) {
+    every number in 0..worst {
+      loads[number] - @segments[number].capacity < loads[worst] - @segments[worst].capacity
+    }
+  }
+
   var worst: SegmentNumber? = none, worst_excess = 0
   for number, segment in @segments {
+    invariant every earlier in 0..(worst else 0) {
+      earlier < number and loads[earlier] - @segments[earlier].capacity < worst_excess
+    }
+
     invariant if worst is some(at) {
       at < number and worst_excess > 0 and worst_excess == loads[at] - @segments[at].capacity
     } else {

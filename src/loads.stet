@@ -29,6 +29,11 @@ pub spec fn load(state: State, segment: Int, at: Moment) -> Int {
     .sum(entry => share(state, entry.value, entry.value.holder, segment, at))
 }
 
+// How far a segment is over its capacity.
+pub spec fn excess(state: State, number: SegmentNumber, at: Moment) -> Int {
+  load(state, number, at) - (state.segments.row(number)?.capacity else 0)
+}
+
 pub spec fn carries(state: State, at: Moment) -> Bool {
   every number: SegmentNumber {
     if state.segments.row(number) is some(segment) { load(state, number, at) <= segment.capacity }
