@@ -6,6 +6,7 @@ import server/saved_state { Tx }
 import ./access
 import ./bottleneck
 import ./canal { Slug }
+import ./loads
 import ./midnight
 import ./state { State, Terms, Trade, Turn }
 
@@ -99,9 +100,9 @@ pub fn accept(edit state: State, tx: Tx, id: Str) {
   current = status(state, trade, tx.now)
   if current is not :open { fail not_open(current) }
 
-  hand_over(edit state, id, trade.terms)
   trade.outcome = :accepted(tx.now)
   state.trades.put(id, trade)
+  hand_over(edit state, id, trade.terms)
 }
 
 // An offer that has expired or is outdated can be withdrawn too.
@@ -131,6 +132,12 @@ fn hand_over(edit state: State, trade_id: Str, terms: Terms) {
       } else {
         identical(state.turns.row(id), (old state).turns.row(id))
       }
+    }
+  }
+
+  claim if succeeds and loads.is_connected(state) {
+    every at: Moment {
+      if terms.turns.any((_, turn) => turn.starts <= at < turn.ends) { loads.carries(state, at) }
     }
   }
 

@@ -57,3 +57,13 @@ pub spec fn is_connected(state: State) -> Bool {
 
   is_numbered and has_gates and has_holders
 }
+
+// No segment is overloaded at `now`, or at any time after it.
+pub spec fn is_sound(state: State, now: Moment) -> Bool {
+  is_connected(state) and every at: Moment {
+    if now <= at { carries(state, at) }
+  }
+}
+
+// `State.rules` goes on from here, and shows that every change keeps it so.
+pub proof fn new_state_is_sound(now: Moment) { claim is_sound(State {}, now) }

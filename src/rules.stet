@@ -55,6 +55,13 @@ pub State is saved_state.Stored {
     if tx.broken_rule is none {
       tx.guard_rule("no segment is overloaded", adds_no_overload(before, after, tx.now))
     }
+
+    // No route needs that guard. Only the tests that break a rule on purpose skip this proof.
+    if not tx.skips_proof {
+      proved require if loads.is_connected(before) { loads.is_connected(after) }
+      proof loads.other_moments_are_safe(before, after)
+      proved require if loads.is_sound(before, tx.now) { loads.is_sound(after, tx.now) }
+    }
   }
 
   fn check_caller(self, user: saved_state.AppUser, _now: Moment) {

@@ -8,6 +8,7 @@ import server/store
 import ./access
 import ./bottleneck { Period }
 import ./canal { Flow, Segment, SegmentNumber }
+import ./loads
 
 pub data SegmentIndexes { id: store.Index<Text> }
 

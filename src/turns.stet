@@ -84,6 +84,10 @@ fn add(manager: Staff<Text>, request: Request, new: NewTurns) -> Response {
         if earlier.row(id) is some(turn) { identical(state.turns.row(id), some(turn)) }
       }
 
+      invariant every id: Text {
+        if state.turns.row(id) is some(turn) { earlier.row(id) == turn or added.has(turn) }
+      }
+
       (starts, ends) = (start_time.moment(), end_time.moment())
       if not state.farmers.has(holder) { fail bad_field("turns[{index}].holder", "isn't a farmer") }
       if starts <= tx.now {

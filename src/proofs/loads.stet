@@ -26,3 +26,87 @@ pub proof fn total_is_at_most(
     total_is_at_most(these.without(entry.key), this_amount, those.without(entry.key), that_amount)
   }
 }
+
+// The water for each of the earlier farmers still takes the same way.
+pub spec fn keeps_routes(before: State, after: State) -> Bool {
+  keeps_segments = every number: SegmentNumber {
+    if before.segments.row(number) is some(was) {
+      after.segments.row(number) is some(segment) and segment.upstream == was.upstream
+    }
+  }
+
+  keeps_segments and every id: Text {
+    if before.farmers.row(id) is some(was) { after.farmers.row(id)?.gate == was.gate }
+  }
+}
+
+pub proof fn same_route(before: State, after: State, segment: Int, gate: SegmentNumber) {
+  require is_connected(before), keeps_routes(before, after), gate < before.segments.size()
+  claim feeds(after, segment, gate) == feeds(before, segment, gate)
+  decreases gate
+
+  if before.segments.row(gate)?.upstream is some(upstream) and upstream < gate {
+    same_route(before, after, segment, upstream)
+  }
+}
+
+// Nothing is narrower, and each turn that's running at that moment was already there.
+pub spec fn asks_no_more(before: State, after: State, at: Moment) -> Bool {
+  narrows_nothing = every number: SegmentNumber {
+    if before.segments.row(number) is some(was) {
+      after.segments.row(number) is some(segment) and was.capacity <= segment.capacity
+    }
+  }
+
+  narrows_nothing and keeps_routes(before, after) and every id: Text {
+    if after.turns.row(id) is some(turn) and turn.starts <= at < turn.ends {
+      before.turns.row(id) == turn
+    }
+  }
+}
+
+proof fn load_is_no_higher(before: State, after: State, segment: Int, at: Moment) {
+  require is_connected(before), asks_no_more(before, after, at)
+  claim load(after, segment, at) <= load(before, segment, at)
+
+  prove every gate in 0..before.segments.size() {
+    feeds(after, segment, gate) == feeds(before, segment, gate)
+  } by {
+    same_route(before, after, segment, gate)
+  }
+
+  total_is_at_most(
+    after.turns.contents(),
+    entry => share(after, entry.value, entry.value.holder, segment, at),
+    before.turns.contents(),
+    entry => share(before, entry.value, entry.value.holder, segment, at),
+  )
+}
+
+proof fn new_segment_is_dry(state: State, segment: Int, at: Moment) {
+  require is_connected(state), state.segments.size() <= segment
+  claim load(state, segment, at) <= 0
+
+  total_is_at_most(
+    state.turns.contents(),
+    entry => share(state, entry.value, entry.value.holder, segment, at),
+    SpecMap<Text, Turn>(),
+    _ => 0,
+  )
+}
+
+// This is why a change only has to search the period that it affects.
+pub proof fn other_moments_are_safe(before: State, after: State) {
+  claim every at: Moment {
+    if is_connected(before) and carries(before, at) and asks_no_more(before, after, at) {
+      carries(after, at)
+    }
+  } by {
+    prove every number: SegmentNumber {
+      if after.segments.row(number) is some(segment) { load(after, number, at) <= segment.capacity }
+    } by {
+      load_is_no_higher(before, after, number, at)
+      if before.segments.size() <= number { new_segment_is_dry(before, number, at) }
+    }
+  }
+}
