@@ -37,6 +37,17 @@ pub fn offer(edit state: State, edit tx: Tx, offered: Offer, local: Zone) -> Tex
     state.trades.row(result) is some(trade) and closes_at_midnight(trade.terms, local)
   }
 
+  claim if succeeds {
+    (old state).trades.row(result) is none
+      and state.trades.row(result) is some(trade)
+      and trade.outcome is none
+      and is_as_listed(trade.terms, offered, old tx.user_id, old state)
+  }
+
+  // Making an offer does nothing else.
+  claim identical(state, State { ..old state, trades: state.trades })
+  claim if succeeds { state.trades.differs_only_at((old state).trades, result) }
+
   access.check_is_farmer(state, tx)
   (proposer, partner) = (tx.user_id, offered.partner)
   if partner == proposer or not state.farmers.has(partner) {
@@ -74,8 +85,41 @@ spec fn closes_at_midnight(terms: Terms, local: Zone) -> Bool {
   }
 }
 
+// The terms have the listed turns as they're now stored, and no others. Those to give are the
+// proposer's and those to receive are the partner's, so each would go the way that was asked.
+spec fn is_as_listed(terms: Terms, offered: Offer, proposer: Str, state: State) -> Bool {
+  terms.proposer == proposer
+    and terms.partner == offered.partner
+    and (every id in offered.give { terms.turns.get(id)?.holder == proposer })
+    and (every id in offered.receive { terms.turns.get(id)?.holder == offered.partner })
+    and every id, turn in terms.turns {
+      (offered.give.has(id) or offered.receive.has(id)) and state.turns.row(id) == turn
+    }
+}
+
 fn add_held_turns(edit turns: Map<Text, Turn>, state: State, ids: [Text], holder: Str, field: Str) {
+  claim succeeds
+    == (ids.all_distinct(id => id) and every id in ids {
+      state.turns.row(id)?.holder == holder and not (old turns).has(id)
+    })
+
+  claim if succeeds {
+    every id: Text {
+      turns.get(id) == if ids.has(id) { state.turns.row(id) } else { (old turns).get(id) }
+    }
+  }
+
   for index, id in ids {
+    invariant ids[..index].all_distinct(each => each)
+    invariant every each in ids[..index] {
+      state.turns.row(each)?.holder == holder and not (old turns).has(each)
+    }
+
+    invariant every each: Text {
+      turns.get(each)
+        == if ids[..index].has(each) { state.turns.row(each) } else { (old turns).get(each) }
+    }
+
     turn = error.check_field("{field}[{index}]", state.turns.get(id), "isn't a turn")
     if turns.has(id) {
       fail error.with_field(error.bad_request("is listed twice"), "{field}[{index}]")
