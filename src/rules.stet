@@ -24,6 +24,12 @@ pub State is saved_state.Stored {
     )
     proved require kept_offers
 
+    kept_deadlines = tx.keeps_rule(
+      "an offer closes at the local midnight before its earliest turn",
+      closes_at_midnight(before, after, settings.Given<Zone>.get()),
+    )
+    proved require kept_deadlines
+
     kept_terms = tx.keeps_rule("a trade's terms never change", keeps_terms(before, after))
     proved require kept_terms
 
@@ -166,6 +172,16 @@ fn has_holders(before: State, after: State) -> Bool {
 fn offers_own_trades(before: State, after: State, tx: Tx) -> Bool {
   after.trades.all_changes(before.trades, (_, was, now) => match (was, now) {
     (none, some(added)) => added.terms.proposer == tx.user_id and added.outcome is none
+    else => true
+  })
+}
+
+// This is only asked of new offers, since the time zone may have changed since the others.
+fn closes_at_midnight(before: State, after: State, local: Zone) -> Bool {
+  after.trades.all_changes(before.trades, (_, was, now) => match (was, now) {
+    (none, some(Trade { terms, .. })) => terms.turns.values().min_by(turn => turn.starts)
+        is some(earliest)
+      and terms.deadline == midnight.preceding(earliest.starts, local)
     else => true
   })
 }

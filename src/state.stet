@@ -3,12 +3,15 @@
 part rules
 
 import error
+import settings
+import zone { Zone }
 import server/saved_state { Tx }
 import server/store
 import ./access
 import ./bottleneck { Period }
 import ./canal { Flow, Segment, SegmentNumber }
 import ./loads
+import ./midnight
 
 pub data SegmentIndexes { id: store.Index<Text> }
 

@@ -1,5 +1,8 @@
 // These tests break each rule on purpose. The routes never do, so nothing else would notice if a
 // rule were weakened or removed.
+import tzdata
+
+with settings.Given = settings.give(Zone.new_utc())
 
 // The segments "main" and "east", which branches off it. Ann's gate is on the first, and Bo's is on
 // the second.
@@ -132,6 +135,21 @@ test "a trade starts as its proposer's own offer" {
   expect broken_by(before, "bo", state => state.trades.put("y", anns_offer())) == rule
   settled = Trade { ..anns_offer(), outcome: :accepted(hour(0)) }
   expect broken_by(before, "ann", state => state.trades.put("y", settled)) == rule
+}
+
+test "an offer closes at the local midnight before its earliest turn" {
+  rule = "an offer closes at the local midnight before its earliest turn"
+  for (deadline, broken) in [(0, rule), (23, rule), (24, ""), (25, rule), (30, rule)] {
+    expect broken_by(with_offer(), "ann", state => state.trades.put("y", anns_offer(deadline)))
+      == broken
+  }
+
+  // In Lima, which is five hours behind, the first turn starts at 01:00.
+  with settings.Given = settings.give(tzdata.load("America/Lima") else panic("no such zone")) {
+    expect broken_by(with_offer(), "ann", state => state.trades.put("y", anns_offer(24))) == rule
+    expect broken_by(with_offer(), "ann", state => state.trades.put("y", anns_offer(29))) == ""
+    expect broken_by(with_offer(24), "bo", carry_out) == ""
+  }
 }
 
 test "a trade's terms never change" {

@@ -86,9 +86,8 @@ fn show(caller: SignedIn<Text>, request: Request, id: Str) -> TradeView {
 }
 
 fn offer(caller: SignedIn<Text>, request: Request, offered: Offer) -> Response {
-  local = settings.Given<Zone>.get()
   database.write(request, caller, (state, tx) => {
-    id = exchange.offer(edit state, edit tx, offered, local)
+    id = exchange.offer(edit state, edit tx, offered, settings.Given<Zone>.get())
     http.json_of(201, view_saved(state, id, tx.now))
   })
 }
