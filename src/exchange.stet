@@ -6,7 +6,7 @@ import server/saved_state { Tx }
 import ./access
 import ./bottleneck
 import ./canal { Slug }
-import ./loads
+import ./loads { Swap }
 import ./midnight
 import ./state { State, Terms, Trade, Turn }
 
@@ -44,6 +44,8 @@ pub fn offer(edit state: State, edit tx: Tx, offered: Offer, local: Zone) -> Tex
       and is_as_listed(trade.terms, offered, old tx.user_id, old state)
   }
 
+  claim if can_be_offered(old state, offered, old tx.user_id, old tx.now, local) { succeeds }
+
   // Making an offer does nothing else.
   claim identical(state, State { ..old state, trades: state.trades })
   claim if succeeds { state.trades.differs_only_at((old state).trades, result) }
@@ -76,6 +78,34 @@ pub fn offer(edit state: State, edit tx: Tx, offered: Offer, local: Zone) -> Tex
 
   state.trades.insert(id, Trade { terms, offered_at: tx.now, outcome: none })
   id
+}
+
+// Two farmers would trade turns that they hold, none is listed twice, each has its midnight still
+// to come, and the canal has room.
+spec fn can_be_offered(
+  state: State,
+  offered: Offer,
+  proposer: Text,
+  now: Moment,
+  local: Zone,
+) -> Bool {
+  Offer { partner, give, receive } = offered
+  proposer != partner
+    and give.all_distinct(id => id)
+    and receive.all_distinct(id => id)
+    and (every id in give { can_be_listed(state, id, proposer, now, local) })
+    and (every id in receive { can_be_listed(state, id, partner, now, local) })
+    and loads.has_room_for(
+      state,
+      Swap { first: proposer, second: partner, ids: give + receive },
+      now,
+    )
+}
+
+spec fn can_be_listed(state: State, id: Text, holder: Text, now: Moment, local: Zone) -> Bool {
+  state.turns.row(id) is some(turn)
+    and turn.holder == holder
+    and now < midnight.preceding(turn.starts, local)
 }
 
 spec fn closes_at_midnight(terms: Terms, local: Zone) -> Bool {
@@ -136,6 +166,13 @@ fn add_held_turns(edit turns: Map<Text, Turn>, state: State, ids: [Text], holder
 
 // If the canal can't carry the trade, it stays open, since other trades may yet make room.
 pub fn accept(edit state: State, tx: Tx, id: Str) {
+  claim if (old state).trades.row(id) is some(trade)
+      and can_be_accepted(old state, trade, tx.user_id, tx.now) {
+    succeeds
+  }
+
+  claim if succeeds { state.trades.row(id)?.outcome is some(:accepted(_)) }
+
   var trade = access.visible_trade(state, id, tx.user_id, tx.role)
   if tx.user_id != trade.terms.partner {
     fail error.forbidden("only the farmer who was offered a trade can accept it")
@@ -149,8 +186,25 @@ pub fn accept(edit state: State, tx: Tx, id: Str) {
   hand_over(edit state, id, trade.terms)
 }
 
+// The partner answers an open offer before its deadline, its turns are as they were, and the canal
+// has room.
+spec fn can_be_accepted(state: State, trade: Trade, farmer: Str, now: Moment) -> Bool {
+  Terms { proposer, partner, turns, deadline } = trade.terms
+  farmer == partner
+    and trade.outcome is none
+    and now < deadline
+    and (every id, turn in turns { state.turns.row(id) == turn })
+    and loads.has_room_for(state, Swap { first: proposer, second: partner, ids: turns.keys() }, now)
+}
+
 // An offer that has expired or is outdated can be withdrawn too.
 pub fn withdraw(edit state: State, tx: Tx, id: Str) {
+  claim succeeds
+    == ((old state).trades.row(id) is some(trade)
+      and tx.user_id == trade.terms.proposer
+      and trade.outcome is none)
+  claim if succeeds { state.trades.row(id)?.outcome is some(:withdrawn(_)) }
+
   var trade = access.visible_trade(state, id, tx.user_id, tx.role)
   if tx.user_id != trade.terms.proposer {
     fail error.forbidden("only the farmer who offered a trade can withdraw it")
@@ -169,16 +223,15 @@ fn not_open(current: Status) -> error.Error {
 fn hand_over(edit state: State, trade_id: Str, terms: Terms) {
   require state.farmers.has(terms.proposer), state.farmers.has(terms.partner)
   claim identical(state, State { ..old state, turns: state.turns })
-  claim if succeeds {
-    every id: Text {
-      if terms.turns.get(id) is some(held) {
-        state.turns.row(id) is some(moved) and is_handed_over(held, moved, trade_id, terms)
-      } else {
-        identical(state.turns.row(id), (old state).turns.row(id))
-      }
+  claim every id: Text {
+    if terms.turns.get(id) is some(held) {
+      state.turns.row(id) is some(moved) and is_handed_over(held, moved, trade_id, terms)
+    } else {
+      identical(state.turns.row(id), (old state).turns.row(id))
     }
   }
 
+  claim if loads.is_sound(state, terms.deadline) { succeeds }
   claim if succeeds and loads.is_connected(state) {
     every at: Moment {
       if terms.turns.any((_, turn) => turn.starts <= at < turn.ends) { loads.carries(state, at) }

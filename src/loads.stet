@@ -67,3 +67,31 @@ pub spec fn is_sound(state: State, now: Moment) -> Bool {
 
 // `State.rules` goes on from here, and shows that every change keeps it so.
 pub proof fn new_state_is_sound(now: Moment) { claim is_sound(State {}, now) }
+
+// Each of the turns with these ids would go from one of the two farmers to the other.
+pub data Swap { first: Text, second: Text, ids: List<Text> }
+
+pub spec fn Swap.next_holder(self, id: Text, turn: Turn) -> Text {
+  if not @ids.has(id) { return turn.holder }
+  if turn.holder == @first { @second } else { @first }
+}
+
+pub spec fn load_after(state: State, swap: Swap, segment: Int, at: Moment) -> Int {
+  state.turns.contents()
+    .entry_list()
+    .sum(entry => share(state, entry.value, swap.next_holder(entry.key, entry.value), segment, at))
+}
+
+// Whether the swap is between two farmers, and would leave every segment within its capacity, from
+// `now` on.
+pub spec fn has_room_for(state: State, swap: Swap, now: Moment) -> Bool {
+  is_between_farmers =
+    state.farmers.row(swap.first) is not none and state.farmers.row(swap.second) is not none
+  is_connected(state) and is_between_farmers and every at: Moment {
+    every number: SegmentNumber {
+      if now <= at and state.segments.row(number) is some(segment) {
+        load_after(state, swap, number, at) <= segment.capacity
+      }
+    }
+  }
+}
