@@ -36,6 +36,11 @@ pub fn sign_in(request: http.SignInRequest, manager: keys.Key) -> auth.SignIn<Te
   })
 }
 
+// A route's `Staff` parameter has already tested this, but the proofs of the rules can't see that.
+pub fn check_is_manager(tx: Tx) {
+  if not is_manager(tx.role) { fail error.forbidden() }
+}
+
 // The manager holds no turns, and can't trade for anyone.
 pub fn check_is_farmer(state: State, tx: Tx) {
   if not state.farmers.has(tx.user_id) { fail error.forbidden("only a farmer can trade") }

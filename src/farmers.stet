@@ -5,6 +5,7 @@ import json { Json }
 import server/auth
 import server/http { Request, Response, SignedIn, Staff }
 import server/verbs { Verbs }
+import ./access
 import ./canal { Slug }
 import ./paging { Page, PageWanted }
 import ./state { Farmer, FarmerName, State, database }
@@ -32,7 +33,8 @@ fn list(_: SignedIn<Text>, request: Request, wanted: PageWanted) -> Page<FarmerV
 
 // Only the token's hash is saved, so the response is the one place where the token is shown.
 fn add(manager: Staff<Text>, request: Request, new: FarmerView) -> Response {
-  database.write(request, manager, (state, _) => {
+  database.write(request, manager, (state, tx) => {
+    access.check_is_manager(tx)
     if state.farmers.has(new.id) {
       fail error.conflict("another farmer has that id", code: "taken")
     }
@@ -46,7 +48,8 @@ fn add(manager: Staff<Text>, request: Request, new: FarmerView) -> Response {
 
 // For a token that's lost or stolen. The old one stops working at once.
 fn replace_token(manager: Staff<Text>, request: Request, id: Slug) -> Response {
-  database.write(request, manager, (state, _) => {
+  database.write(request, manager, (state, tx) => {
+    access.check_is_manager(tx)
     var farmer = error.found(state.farmers.get(id))
     token = auth.new_token()
     farmer.token_hash = codec.hex(token.hash)

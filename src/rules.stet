@@ -12,7 +12,7 @@ pub State is saved_state.Stored {
     // A new table won't compile until it's listed here.
     State { segments: _, farmers: _, turns: _, trades: _ } = after
 
-    guard_managers_rules(before, after, edit tx)
+    keep_managers_rules(before, after, edit tx)
     guard_quotas(before, after, edit tx)
 
     kept_holders = tx.keeps_rule("a turn's holder is a farmer", has_holders(before, after))
@@ -82,7 +82,7 @@ fn State.check_token(self, farmer_id: Str, token_hash: Str) {
 
 // ## The manager's work
 
-fn guard_managers_rules(before: State, after: State, edit tx: Tx) {
+inline fn keep_managers_rules(before: State, after: State, edit tx: Tx) {
   State { segments, farmers, turns, .. } = after
   is_manager = access.is_manager(tx.role)
 
@@ -94,11 +94,13 @@ fn guard_managers_rules(before: State, after: State, edit tx: Tx) {
   })
 
   tx.guard_rule("the canal is a tree that only grows", is_a_tree)
+  proved require if loads.is_connected(before) and not tx.skips_proof { is_a_tree }
 
-  tx.guard_rule(
+  kept_canal = tx.keeps_rule(
     "only the manager changes the canal",
     is_manager or segments.all_changes(before.segments, (_, _, _) => false),
   )
+  proved require kept_canal
 
   // Moving a gate would move the water of all that farmer's turns, with no check of the capacities.
   keeps_gate = farmers.all_changes(before.farmers, (_, was, now) => match (was, now) {
@@ -107,26 +109,34 @@ fn guard_managers_rules(before: State, after: State, edit tx: Tx) {
     (some(was_farmer), some(edited)) => edited.gate == was_farmer.gate
   })
 
-  tx.guard_rule("a farmer keeps one gate on the canal", keeps_gate)
+  kept_gates = tx.keeps_rule("a farmer keeps one gate on the canal", keeps_gate)
+  proved require kept_gates
 
-  tx.guard_rule(
+  kept_farmers = tx.keeps_rule(
     "only the manager changes a farmer",
     is_manager or farmers.all_changes(before.farmers, (_, _, _) => false),
   )
+  proved require kept_farmers
 
   is_entered_by_manager = turns.all_changes(before.turns, (_, was, now) => match (was, now) {
     (none, some(added)) => is_manager and tx.now < added.starts
     else => true
   })
 
-  tx.guard_rule("only the manager enters a turn, and before it starts", is_entered_by_manager)
+  kept_entries =
+    tx.keeps_rule("only the manager enters a turn, and before it starts", is_entered_by_manager)
+  proved require kept_entries
 
   is_only_corrected = turns.all_changes(before.turns, (_, was, now) => match (was, now) {
     (some(removed), none) => is_manager and tx.now < removed.starts and removed.last_trade is none
     else => true
   })
 
-  tx.guard_rule("only the manager removes a turn, before it starts or is traded", is_only_corrected)
+  kept_removals = tx.keeps_rule(
+    "only the manager removes a turn, before it starts or is traded",
+    is_only_corrected,
+  )
+  proved require kept_removals
 }
 
 // ## Quotas

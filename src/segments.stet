@@ -3,6 +3,7 @@ import error
 import json { Json }
 import server/http { Request, Response, SignedIn, Staff }
 import server/verbs { Verbs }
+import ./access
 import ./bottleneck { Period }
 import ./canal { Capacity, Segment, Slug }
 import ./paging { Page, PageWanted }
@@ -31,7 +32,8 @@ fn list(_: SignedIn<Text>, request: Request, wanted: PageWanted) -> Page<Segment
 }
 
 fn add(manager: Staff<Text>, request: Request, new: SegmentView) -> Response {
-  database.write(request, manager, (state, _) => {
+  database.write(request, manager, (state, tx) => {
+    access.check_is_manager(tx)
     if state.segment_number(new.id) is not none {
       fail error.conflict("another segment has that id", code: "taken")
     }
@@ -52,6 +54,7 @@ data NewCapacity is Json { capacity: Capacity }
 
 fn set_capacity(manager: Staff<Text>, request: Request, id: Slug, new: NewCapacity) -> Response {
   database.write(request, manager, (state, tx) => {
+    access.check_is_manager(tx)
     number = error.found(state.segment_number(id))
     segment = Segment { ..state.segment(number), capacity: new.capacity }
     state.segments.put(number, segment)

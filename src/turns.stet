@@ -4,6 +4,7 @@ import json { Json }
 import time { Timestamp }
 import server/http { Request, Response, SignedIn, Staff }
 import server/verbs { Verbs }
+import ./access
 import ./bottleneck
 import ./canal { Flow, Slug }
 import ./paging { Page, PageSize }
@@ -77,6 +78,7 @@ data AddedTurns is Json { turns: List<TurnView> }
 // Adds all of the turns, or none.
 fn add(manager: Staff<Text>, request: Request, new: NewTurns) -> Response {
   database.write(request, manager, (state, tx) => {
+    access.check_is_manager(tx)
     var added = List<Turn>(), views = List<TurnView>()
     spec earlier = state.turns
     for index, NewTurn { holder, starts: start_time, ends: end_time, flow } in new.turns {
@@ -113,6 +115,7 @@ fn bad_field(field: Str, take reason: error.Sentence) -> error.Error {
 // undo.
 fn remove(manager: Staff<Text>, request: Request, id: Str) -> Response {
   database.write(request, manager, (state, tx) => {
+    access.check_is_manager(tx)
     turn = error.found(state.turns.get(id))
     if turn.last_trade is not none {
       fail error.conflict("the turn has been traded", code: "traded")
