@@ -257,6 +257,9 @@ fn goes_to_other_party(terms: Terms, held: Turn, moved: Turn) -> Bool {
 // The routes look for an overload themselves, to name the bottleneck. This works out what changed
 // from the rows, in case one of them forgets to, or looks at the wrong period.
 fn adds_no_overload(before: State, after: State, now: Moment) -> Bool {
+  // It never refuses a change that leaves the canal within its capacities.
+  claim if loads.is_sound(after, now) { result }
+
   var placed = List<Turn>()
   _ = after.turns.all_changes(before.turns, (_, _, row) => {
     if row is some(turn) { placed.push(turn) }
@@ -267,6 +270,13 @@ fn adds_no_overload(before: State, after: State, now: Moment) -> Bool {
     (row?.capacity else 0) >= (was?.capacity else 0)
   })
 
-  (placed.is_empty() or bottleneck.find(after, bottleneck.period_of(placed)) is none)
-    and (narrows_nothing or bottleneck.find(after, Period { starts: now, ends: none }) is none)
+  if not placed.is_empty() {
+    // The other rules only let a turn be placed before it starts, so this leaves none of it out.
+    Period { starts, ends } = bottleneck.period_of(placed)
+    if bottleneck.find(after, Period { starts: max(starts, now), ends }) is not none {
+      return false
+    }
+  }
+
+  narrows_nothing or bottleneck.find(after, Period { starts: now, ends: none }) is none
 }
