@@ -1,7 +1,8 @@
 // Helpers for the tests that run the real server on a simulated network, disk and clock.
 import json
 import keys { FakeKeys }
-import server/scenarios { Reply, TestClient, as_user }
+import time
+import server/scenarios { Reply, TestClient, as_user, checkpoint, move_clock }
 import ./main
 
 const manager_token: Str = "the-manager's-token-in-tests"
@@ -67,6 +68,15 @@ pub fn turn(holder: Str, starts: Str, ends: Str, flow: Int) -> Text {
     .finish()
 }
 
+pub fn turn_between(holder: Str, starts: Moment, ends: Moment, flow: Int) -> Text {
+  json.object()
+    .put("holder", holder)
+    .put("starts", "{starts}")
+    .put("ends", "{ends}")
+    .put("flow", flow)
+    .finish()
+}
+
 pub fn post_turns(turns: [Text]) -> Reply {
   manager().post("/turns", "\{\"turns\":[{turns.join(",")}]}")
 }
@@ -99,3 +109,7 @@ pub fn add_offer(
 pub fn is_refused(reply: Reply, status: Int, code: Str) -> Bool {
   reply.status() == status and reply.text_at("error") == code
 }
+
+pub fn moment(text: Str) -> Moment { time.parse(text) else panic("not a time") }
+
+pub fn set_clock(now: Moment) { move_clock(now - Moment.from_ms(checkpoint().at)) }
