@@ -2,7 +2,7 @@
 // with it. The model's times are whole minutes, and each step starts on one.
 import keys
 import sim
-import server/scenarios { Reply, TestClient }
+import server/scenarios { Reply, TestClient, kill, power_loss, start }
 import ./scenes {
   fake_keys, is_refused, manager, moment, post_offer, post_turns, set_capacity, set_clock,
   turn_between, with_canal,
@@ -19,7 +19,30 @@ table Who | route: Str {
   di      | "spring"
 }
 
-data ModelTurn { id: Text, holder: Who, starts: Moment, ends: Moment, flow: Int }
+// A zone's offsets from UTC in minutes, and the hours in UTC at which its clocks change on 12 March
+// and 5 November 2028. Havana's skip midnight in March, and show it twice in November.
+table Place | zone: Str          | winter: Int | summer: Int | march_hour: Int | november_hour: Int {
+  kolkata   | "Asia/Kolkata"     | 330         | 330         | 0               | 0
+  new_york  | "America/New_York" | -300        | -240        | 7               | 6
+  havana    | "America/Havana"   | -300        | -240        | 5               | 5
+}
+
+const march_change = moment("2028-03-12T00:00:00Z")
+const november_change = moment("2028-11-05T00:00:00Z")
+
+fn Place.local_day(self, at: Moment) -> Int {
+  is_summer = march_change + 1h * @march_hour <= at < november_change + 1h * @november_hour
+  (at + 1m * if is_summer { @summer } else { @winter }).seconds() / 86_400
+}
+
+data ModelTurn {
+  id: Text,
+  holder: Who,
+  starts: Moment,
+  ends: Moment,
+  flow: Int,
+  was_traded: Bool = false,
+}
 
 data ModelTrade {
   path: Text,
@@ -27,24 +50,30 @@ data ModelTrade {
   partner: Who,
   turn_ids: List<Text>,
   deadline: Moment,
-  is_open: Bool = true,
+  outcome: Text? = none,
+  is_outdated: Bool = false,
 }
 
 data ModelOverload { segment: Text, at: Moment, load: Int, capacity: Int }
 
 data Model {
   now: Moment,
+  place: Place = :kolkata,
   capacities: Map<Text, Int>,  // in the order that the segments were entered
   turns: List<ModelTurn> = [],
   trades: List<ModelTrade> = [],
 }
 
-fn Model.local_day(self, at: Moment) -> Int { (at + 330m).seconds() / 86_400 }
-
+// Goes back a minute at a time, for as long as the local date stays the same.
 fn Model.midnight_before(self, at: Moment) -> Moment {
   var midnight = at
-  while @local_day(midnight - 1m) == @local_day(at) { midnight -= 1m }
+  while @place.local_day(midnight - 1m) == @place.local_day(at) { midnight -= 1m }
   midnight
+}
+
+fn Model.status(self, trade: ModelTrade) -> Text {
+  if trade.outcome is some(outcome) { return outcome }
+  if @now >= trade.deadline { "expired" } else if trade.is_outdated { "outdated" } else { "open" }
 }
 
 fn Model.load(self, segment: Str, at: Moment) -> Int {
@@ -73,13 +102,17 @@ fn Model.traded(self, trade: ModelTrade) -> Model {
   for edit turn in next.turns {
     if not trade.turn_ids.has(turn.id) { continue }
     turn.holder = if turn.holder == trade.proposer { trade.partner } else { trade.proposer }
+    turn.was_traded = true
   }
 
-  for edit other in next.trades {
-    if other.turn_ids.any(id => trade.turn_ids.has(id)) { other.is_open = false }
-  }
-
+  for id in trade.turn_ids { next.outdate_offers_of(id) }
   next
+}
+
+fn Model.outdate_offers_of(edit self, turn_id: Str) {
+  for edit trade in @trades {
+    if trade.turn_ids.has(turn_id) { trade.is_outdated = true }
+  }
 }
 
 // Returns whether the server should have agreed, and expects that it did, or named the bottleneck.
@@ -131,6 +164,22 @@ fn Model.try_entering(edit self) {
   self = next
 }
 
+fn Model.try_removing(edit self) {
+  if @turns.is_empty() { return }
+  index = Sim.below(@turns.size)
+  turn = @turns[index]
+  reply = manager().delete("/turns/{turn.id}")
+  if turn.was_traded {
+    expect is_refused(reply, 409, "traded")
+  } else if turn.starts <= @now {
+    expect is_refused(reply, 409, "started")
+  } else {
+    expect reply.status() == 204
+    @outdate_offers_of(turn.id)
+    @turns.remove(index)
+  }
+}
+
 fn Model.try_resizing(edit self) {
   (segment, capacity) = (sim.one_of(@capacities.keys()), 20 + 10 * Sim.below(9))
   var next = copy self
@@ -173,17 +222,62 @@ fn Model.try_closing(edit self, clients: [TestClient]) {
   if @trades.is_empty() { return }
   index = @trades.size - 1 - Sim.below(min(@trades.size, 3))
   trade = @trades[index]
-  if trade.is_open and Sim.below(5) == 0 {
-    expect clients[Int(trade.proposer)].post("{trade.path}/withdraw", "").status() == 200
-    @trades[index].is_open = false
+  (proposer, partner) = (clients[Int(trade.proposer)], clients[Int(trade.partner)])
+  if Sim.below(5) == 0 {
+    reply = proposer.post("{trade.path}/withdraw", "")
+    if trade.outcome is some(outcome) {
+      expect is_refused(reply, 409, outcome)
+    } else {
+      expect reply.status() == 200
+      @trades[index].outcome = "withdrawn"
+    }
+
     return
   }
 
-  reply = clients[Int(trade.partner)].post("{trade.path}/accept", "")
-  if not (trade.is_open and @now < trade.deadline) {
-    expect reply.status() == 409 and reply.text_at("error") != "overload"
+  reply = partner.post("{trade.path}/accept", "")
+  if @status(trade) != "open" {
+    expect is_refused(reply, 409, @status(trade))
   } else if @traded(trade).agrees(reply) {
     self = @traded(trade)
+    @trades[index].outcome = "accepted"
+  }
+}
+
+// The server may come back in another time zone, which only applies to later offers.
+fn Model.restart(edit self) {
+  match Sim.below(3) {
+    0 => kill()
+    1 => power_loss()
+    else => {}  // `start` stops it cleanly.
+  }
+
+  @place = sim.one_of(Place.all)
+  start(["TIME_ZONE={@place.zone}"])
+  @compare_everything()
+}
+
+fn Model.compare_everything(self) {
+  segments = manager().get("/segments")
+  for index, capacity in @capacities.values() {
+    expect segments.int_at("items.{index}.capacity") == capacity
+  }
+
+  expect manager().get("/turns?ends_after=2027-01-01T00:00:00Z&limit=1000").int_at("items.size")
+    == @turns.size
+  for turn in @turns {
+    shown = manager().get("/turns/{turn.id}")
+    expect shown.text_at("holder") == turn.holder.name and shown.int_at("flow") == turn.flow
+    expect shown.text_at("gate") == turn.holder.route.words().last()
+    expect moment(shown.text_at("starts")) == turn.starts
+    expect moment(shown.text_at("ends")) == turn.ends
+  }
+
+  expect manager().get("/trades").int_at("items.size") == @trades.size
+  for trade in @trades {
+    shown = manager().get(trade.path)
+    expect shown.text_at("status") == @status(trade)
+    expect moment(shown.text_at("deadline")) == trade.deadline
   }
 }
 
@@ -192,7 +286,7 @@ test "the server agrees with a plain model of the spec" (_seed: u64) {
   with_canal(farmers => {
     clients = [farmers.ann, farmers.bo, farmers.cy, farmers.di]
     var model = Model {
-      now: moment("2027-03-01T10:00:00Z"),
+      now: sim.one_of([march_change, november_change]) - 48h,
       capacities: Map.of_pairs([
         ("main", 100),
         ("east", 60),
@@ -202,19 +296,20 @@ test "the server agrees with a plain model of the spec" (_seed: u64) {
       ]),
     }
 
-    for _ in 0..100 {
+    model.restart()
+    for _ in 0..120 {
       model.now = if Sim.below(10) == 0 { model.pick_time(model.now, 10h) } else { model.now + 1m }
       set_clock(model.now)
-      match Sim.below(11) {
-        0..=2 => model.try_entering()
-        3..=6 => model.try_offering(clients)
-        7..=9 => model.try_closing(clients)
-        else => model.try_resizing()
+      match Sim.below(25) {
+        0..=5 => model.try_entering()
+        6..=13 => model.try_offering(clients)
+        14..=19 => model.try_closing(clients)
+        20..=21 => model.try_resizing()
+        22..=23 => model.try_removing()
+        else => model.restart()
       }
     }
 
-    for turn in model.turns {
-      expect manager().get("/turns/{turn.id}").text_at("holder") == turn.holder.name
-    }
+    model.compare_everything()
   })
 }
