@@ -1,7 +1,9 @@
 import keys
-import time
-import server/scenarios { Reply, TestClient, checkpoint, move_clock, wait }
-import ./scenes { add_offer, add_turn, fake_keys, is_refused, manager, post_offer, with_canal }
+import server/scenarios { Reply, TestClient, start, wait }
+import ./scenes {
+  add_offer, add_turn, fake_keys, is_refused, manager, moment, post_offer, post_turns, set_clock,
+  turn_between, with_canal,
+}
 
 with scenarios
 with Keys, keys.KeyChecks = fake_keys()
@@ -129,9 +131,8 @@ test "a trade can be accepted in the last second before midnight, and not after"
     (early, late) = (morning("bo", 3, 10), morning("ann", 20, 10))
     in_time = add_offer(farmers.ann, "bo", [morning("ann", 3, 10)], [])
     too_late = add_offer(farmers.ann, "bo", [late], [early])
-    midnight = time.parse("2027-03-03T00:00:00+05:30") else panic("not a time")
 
-    move_clock(midnight - 1s - Moment.from_ms(checkpoint().at))
+    set_clock(moment("2027-03-03T00:00:00+05:30") - 1s)
     expect accepts(farmers.bo, in_time).status() == 200
     wait(1s)
     expect is_refused(accepts(farmers.bo, too_late), 409, "expired")
@@ -159,5 +160,53 @@ test "only its proposer can withdraw an offer, and only until it's accepted" {
     expect accepts(farmers.bo, second).status() == 200
     expect is_refused(withdraws(farmers.ann, second), 409, "accepted")
     expect holder_of(anns) == "bo"
+  })
+}
+
+// Expects that one of Ann's offers to Bo can be accepted in the last second before `deadline`, and
+// that the other can't once it has come.
+fn expect_to_close_at(deadline: Moment, bo: TestClient, in_time: Str, too_late: Str) {
+  expect moment(bo.get(too_late).text_at("deadline")) == deadline
+  set_clock(deadline - 1s)
+  expect accepts(bo, in_time).status() == 200
+  set_clock(deadline)
+  expect is_refused(accepts(bo, too_late), 409, "expired")
+}
+
+// Ann offers Bo a new turn of an hour.
+fn offer_turn_at(ann: TestClient, starts: Moment) -> Text {
+  id = post_turns([turn_between("ann", starts, starts + 1h, 10)]).text_at("turns.0.id")
+  add_offer(ann, "bo", [id], [])
+}
+
+test "a trade closes at midnight on a day when the clocks change" {
+  (zone, starts, midnight) = each(
+    ("Europe/Madrid", "2027-03-28T12:00:00+02:00", "2027-03-28T00:00:00+01:00"),
+    ("Europe/Madrid", "2027-10-31T23:30:00+01:00", "2027-10-31T00:00:00+02:00"),
+    // The first of these skips midnight, and the second shows it twice.
+    ("America/Havana", "2028-03-12T06:00:00-04:00", "2028-03-12T01:00:00-04:00"),
+    ("America/Havana", "2028-11-05T00:30:00-05:00", "2028-11-05T00:00:00-04:00"),
+  )
+
+  with_canal(farmers => {
+    start(["TIME_ZONE={zone}"])
+    in_time = offer_turn_at(farmers.ann, moment(starts))
+    too_late = offer_turn_at(farmers.ann, moment(starts))
+    expect_to_close_at(moment(midnight), farmers.bo, in_time, too_late)
+  })
+}
+
+test "an open offer keeps its deadline after a restart in another time zone" {
+  // One of these midnights is earlier than Kolkata's, and the other is later.
+  (zone, midnight) =
+    each(("Asia/Tokyo", "2027-03-05T00:00:00+09:00"), ("America/Lima", "2027-03-05T00:00:00-05:00"))
+
+  with_canal(farmers => {
+    noon = moment("2027-03-05T12:00:00+05:30")
+    (in_time, too_late) = (offer_turn_at(farmers.ann, noon), offer_turn_at(farmers.ann, noon))
+    start(["TIME_ZONE={zone}"])
+    later_offer = farmers.bo.get(offer_turn_at(farmers.ann, noon))
+    expect moment(later_offer.text_at("deadline")) == moment(midnight)
+    expect_to_close_at(moment("2027-03-05T00:00:00+05:30"), farmers.bo, in_time, too_late)
   })
 }
