@@ -10,6 +10,7 @@ import ./access
 import ./bottleneck
 import ./farmers
 import ./midnight
+import ./privacy
 import ./segments
 import ./state { database }
 import ./trades

@@ -3,10 +3,11 @@ import keys
 import tasks
 import server/access_test { Customer }
 import server/request_search
-import server/scenarios { Reply, TestClient, power_loss, run_command, start }
+import server/scenarios { Reply, TestClient, anonymous, power_loss, run_command, start }
+import server/two_worlds
 import ./scenes {
-  add_farmer, add_offer, add_turn, fake_keys, manager, post_segment, set_capacity, with_canal,
-  with_server,
+  add_farmer, add_offer, add_turn, fake_keys, manager, post_offer, post_segment, set_capacity,
+  with_canal, with_server,
 }
 
 with scenarios
@@ -127,6 +128,7 @@ fn set_up_customer(name: Str) -> Customer {
   _ = add_offer(second, name, [given, morning(neighbour, 1)], [received, spare])
 
   leaver = add_farmer("{name}-leaver", name)
+  _ = add_offer(first, "{name}-leaver", [spare], [])
   _ = add_offer(leaver, name, [morning("{name}-leaver", 1)], [])
   Customer {
     people: [first, second],
@@ -151,4 +153,23 @@ test "the canal and its schedule are shared, and trades are kept to their partie
 test "no sequence of requests breaks a rule" (seed: request_search.Seed) {
   set_time_limit(5m)
   request_search.run(with_server, seed, set_up_customer)
+}
+
+test "other farmers can't tell that an offer was made, or withdrawn" {
+  set_time_limit(5m)
+  two_worlds.run(with_server, worlds => {
+    expect post_segment("main", none, 100).status() == 201
+    (ann, _) = (add_farmer("ann", "main"), add_farmer("bo", "main"))
+    cy = add_farmer("cy", "main")
+    (anns, bos, cys) = (morning("ann", 10), morning("bo", 10), morning("cy", 10))
+    _ = add_offer(cy, "ann", [cys], [])
+    _ = worlds.secretly(owner: ann, outsiders: [cy, anonymous()], () => {
+      expect ann.post("{add_offer(ann, "bo", [anns], [])}/withdraw", "").status() == 200
+      post_offer(ann, "bo", [anns], [bos])
+    })
+
+    // Cy's own offers, even for the same turn, go the same way in both worlds.
+    _ = add_offer(cy, "ann", [cys], [anns])
+    worlds.also_get(["/trades?limit=1", "/trades?status=open", "/trades?status=withdrawn"])
+  })
 }
