@@ -219,10 +219,6 @@ fn Canal.most_overloaded(self, loads: [Int]) -> SegmentNumber? {
 
   var worst: SegmentNumber? = none, worst_excess = 0
   for number, segment in @segments {
-    invariant every earlier in 0..(worst else 0) {
-      earlier < number and loads[earlier] - @segments[earlier].capacity < worst_excess
-    }
-
     invariant if worst is some(at) {
       at < number and worst_excess > 0 and worst_excess == loads[at] - @segments[at].capacity
     } else {

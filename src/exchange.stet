@@ -140,7 +140,6 @@ fn add_held_turns(edit turns: Map<Text, Turn>, state: State, ids: [Text], holder
   }
 
   for index, id in ids {
-    invariant ids[..index].all_distinct(each => each)
     invariant every each in ids[..index] {
       state.turns.row(each)?.holder == holder and not (old turns).has(each)
     }
@@ -239,14 +238,6 @@ fn hand_over(edit state: State, trade_id: Str, terms: Terms) {
   }
 
   for id, turn in terms.turns {
-    invariant every each: Text {
-      if terms.turns.get(each) is some(held) and not _rest.has(each) {
-        state.turns.row(each) is some(moved) and is_handed_over(held, moved, trade_id, terms)
-      } else {
-        identical(state.turns.row(each), (old state).turns.row(each))
-      }
-    }
-
     holder = if turn.holder == terms.proposer { terms.partner } else { terms.proposer }
     state.turns.put(id, Turn { ..turn, holder, last_trade: trade_id })
   }

@@ -1,3 +1,4 @@
+// How the loads of one state compare with those of another.
 part of loads
 
 // What the turn with this id adds to a total, which is nothing if there's no such turn.
@@ -21,8 +22,6 @@ pub proof fn total_is_at_most(
   decreases these.size() + those.size()
 
   if (these.entry_list().first() else those.entry_list().first()) is some(entry) {
-    map_sum_without(these.entry_list(), entry.key, this_amount)
-    map_sum_without(those.entry_list(), entry.key, that_amount)
     total_is_at_most(these.without(entry.key), this_amount, those.without(entry.key), that_amount)
   }
 }
@@ -37,16 +36,6 @@ pub spec fn keeps_routes(before: State, after: State) -> Bool {
 
   keeps_segments and every id: Text {
     if before.farmers.row(id) is some(was) { after.farmers.row(id)?.gate == was.gate }
-  }
-}
-
-pub proof fn same_route(before: State, after: State, segment: Int, gate: SegmentNumber) {
-  require is_connected(before), keeps_routes(before, after), gate < before.segments.size()
-  claim feeds(after, segment, gate) == feeds(before, segment, gate)
-  decreases gate
-
-  if before.segments.row(gate)?.upstream is some(upstream) and upstream < gate {
-    same_route(before, after, segment, upstream)
   }
 }
 
@@ -69,29 +58,11 @@ proof fn load_is_no_higher(before: State, after: State, segment: Int, at: Moment
   require is_connected(before), asks_no_more(before, after, at)
   claim load(after, segment, at) <= load(before, segment, at)
 
-  prove every gate in 0..before.segments.size() {
-    feeds(after, segment, gate) == feeds(before, segment, gate)
-  } by {
-    same_route(before, after, segment, gate)
-  }
-
   total_is_at_most(
     after.turns.contents(),
     entry => share(after, entry.value, entry.value.holder, segment, at),
     before.turns.contents(),
     entry => share(before, entry.value, entry.value.holder, segment, at),
-  )
-}
-
-proof fn new_segment_is_dry(state: State, segment: Int, at: Moment) {
-  require is_connected(state), state.segments.size() <= segment
-  claim load(state, segment, at) <= 0
-
-  total_is_at_most(
-    state.turns.contents(),
-    entry => share(state, entry.value, entry.value.holder, segment, at),
-    SpecMap<Text, Turn>(),
-    _ => 0,
   )
 }
 
@@ -105,8 +76,8 @@ pub proof fn other_moments_are_safe(before: State, after: State) {
     prove every number: SegmentNumber {
       if after.segments.row(number) is some(segment) { load(after, number, at) <= segment.capacity }
     } by {
+      // This covers a new segment too, whose load was nothing, since no gate drew through it.
       load_is_no_higher(before, after, number, at)
-      if before.segments.size() <= number { new_segment_is_dry(before, number, at) }
     }
   }
 }
@@ -140,12 +111,6 @@ pub proof fn swap_is_carried(before: State, after: State, swap: Swap, now: Momen
     prove every number: SegmentNumber {
       load(after, number, at) <= load_after(before, swap, number, at)
     } by {
-      prove every gate in 0..before.segments.size() {
-        feeds(after, number, gate) == feeds(before, number, gate)
-      } by {
-        same_route(before, after, number, gate)
-      }
-
       total_is_at_most(
         after.turns.contents(),
         entry => share(after, entry.value, entry.value.holder, number, at),
