@@ -14,6 +14,8 @@
 4. Each turn has exactly one holder, and a trade moves all of its turns or none, without changing their times or flows.
 5. Only I can offer, accept or withdraw in my name, and only the manager can enter the canal and its schedule.
 6. What the service has confirmed is still there after a crash.
+7. An offer holds just the turns that I listed, and a trade that's fair, in time and within the capacities and quotas goes through.
+8. Only its two farmers and the manager can read a trade. The others only see who holds each turn.
 
 ## Other rules
 
