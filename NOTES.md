@@ -15,7 +15,7 @@
 5. Only I can offer, accept or withdraw in my name, and only the manager can enter the canal and its schedule.
 6. What the service has confirmed is still there after a crash.
 7. An offer holds just the turns that I listed, and a trade that's fair, in time and within the capacities and quotas goes through.
-8. Only its two farmers and the manager can read a trade. The others only see who holds each turn.
+8. Only its two farmers and the manager can read a trade. The others only see the schedule, and so which turns have changed hands.
 
 ## Other rules
 

@@ -74,8 +74,8 @@ Here Ann gives Bo a turn, once the manager has widened his branch:
 **Where the proofs stop:**
 - They take the store and the time zone library at their word, including that changes are saved one at a time. The time zone database is built into the program, so rebuild it with a newer one when the local clocks' rules change.
 - "Now" is the server's clock. If that's set back, an expired offer can be open again, and turns that were over can exceed a capacity that has since been lowered.
-- They don't rule out a panic, or running out of time or memory. Such a request gets an error, and saves nothing.
-- They cover data that only this program has written.
+- They don't rule out a panic, or running out of time or memory. A change that panics saves nothing.
+- They start from an empty store, and follow it through each change. Nothing checks the whole of the data when it's loaded.
 
 **Checked on every change,** which is discarded if it fails: the quotas, that the caller's token hasn't been replaced, and the rules that are proved for every route, as a second line of defence.
 
