@@ -210,3 +210,17 @@ test "an open offer keeps its deadline after a restart in another time zone" {
     expect_to_close_at(moment("2027-03-05T00:00:00+05:30"), farmers.bo, in_time, too_late)
   })
 }
+
+test "once a wrong time zone is put right, nothing changes hands after the real midnight" {
+  with_canal(farmers => {
+    start(["TIME_ZONE=UTC"])
+    anns = morning("ann", 5, 10)
+    trade = add_offer(farmers.ann, "bo", [anns], [])
+
+    start(["TIME_ZONE=Asia/Kolkata"])
+    set_clock(moment("2027-03-05T05:00:00+05:30"))
+    expect is_refused(post_offer(farmers.ann, "bo", [anns], []), 409, "expired")
+    expect is_refused(accepts(farmers.bo, trade), 409, "expired")
+    expect holder_of(anns) == "ann"
+  })
+}
