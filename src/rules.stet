@@ -57,6 +57,12 @@ pub State is saved_state.Stored {
       tx.keeps_rule("an accepted trade moves all of its turns", moves_whole_trades(before, after))
     proved require kept_whole_trades
 
+    kept_midnights = tx.keeps_rule(
+      "a turn changes hands only before its local midnight",
+      moves_before_midnight(before, after, tx.now, settings.Given<Zone>.get()),
+    )
+    proved require kept_midnights
+
     // The search takes the rules above for granted.
     if tx.broken_rule is none {
       tx.guard_rule("no segment is overloaded", adds_no_overload(before, after, tx.now))
@@ -239,6 +245,14 @@ fn moves_whole_trades(before: State, after: State) -> Bool {
         and moved.last_trade == trade_id
         and goes_to_other_party(trade.terms, held, moved)
     })
+    else => true
+  })
+}
+
+// This doesn't go by the trade's deadline, which may date from another time zone.
+fn moves_before_midnight(before: State, after: State, now: Moment, local: Zone) -> Bool {
+  after.turns.all_changes(before.turns, (_, was, row) => match (was, row) {
+    (some(held), some(_)) => now < midnight.preceding(held.starts, local)
     else => true
   })
 }

@@ -16,9 +16,14 @@ fn small_canal() -> State {
 }
 
 // Returns the rule that `user_id` would break by this edit, or "" if it's allowed.
-fn broken_by(before: State, user_id: Str, make_edit: fn(edit State)) -> Text {
+fn broken_by(
+  before: State,
+  user_id: Str,
+  make_edit: fn(edit State),
+  now: Moment = Moment.epoch(),
+) -> Text {
   role = if user_id == "manager" { access.manager_role } else { 0 }
-  var after = copy before, tx = saved_state.fake_tx(user_id, Moment.epoch(), role)
+  var after = copy before, tx = saved_state.fake_tx(user_id, now, role)
   make_edit(edit after)
   saved_state.run_rules(before, after, edit tx)
   if tx.broken_rule is some(rule) { "{rule.text()}" } else { "" }
@@ -189,6 +194,16 @@ test "only its partner accepts a trade, and before the deadline" {
   expect broken_by(with_offer(), "ann", carry_out) == rule
   expect broken_by(with_offer(), "manager", carry_out) == rule
   expect broken_by(with_offer(deadline: 0), "bo", carry_out) == rule
+}
+
+test "a turn changes hands only before its local midnight" {
+  (before, rule) = (with_offer(), "a turn changes hands only before its local midnight")
+
+  // The offer's deadline is hour 24, but in Pago Pago the day of its turns begins at hour 11.
+  with settings.Given = settings.give(tzdata.load("Pacific/Pago_Pago") else panic("no such zone")) {
+    expect broken_by(before, "bo", carry_out, now: hour(11) - 1ms) == ""
+    expect broken_by(before, "bo", carry_out, now: hour(11)) == rule
+  }
 }
 
 fn withdraw(edit state: State) { close(edit state, :withdrawn(hour(0))) }
