@@ -27,7 +27,8 @@
 - An offer reserves neither its turns nor any capacity. It's checked for overload when it's made, and again when it's accepted. If it's refused then, it stays open.
 - An outdated offer stays so, even if the turn comes back to its old holder.
 - The bottleneck is the segment that's furthest over its capacity at the first moment of overload. In a tie it's the one that was entered first.
-- A deadline is fixed when the offer is made, so a later change of `TIME_ZONE` doesn't move it. If the clocks skip midnight, it's when they jump, and if they repeat it, it's the first time.
+- If a change of `TIME_ZONE` or of its clock rules moves midnight, an open offer closes at the earlier of that midnight and the one that it was made with. A trade that was accepted or withdrawn shows the one that it was made with.
+- If the clocks skip midnight, the deadline is when they jump, and if they repeat it, it's the first time.
 - A new capacity applies from now on, and isn't compared with turns that are over.
 - The manager can't offer, accept or withdraw. They issue the farmers' tokens, though, so they're trusted not to use one.
 - The quotas are 1,000 segments, 100,000 farmers, 50,000 turns that haven't ended, and 200 offers by one farmer in 24 hours. Going over one gets 409.

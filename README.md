@@ -62,7 +62,7 @@ Here Ann gives Bo a turn, once the manager has widened his branch:
 - No segment is scheduled to carry more than its capacity, now or at any later moment. That's so of a new server, and every change keeps it so, counting each stored turn through its holder's gate. The routes keep it by searching for an overload before they save, and that search is proved too.
 - No route edits a turn, except by accepting a trade that lists it. It then goes to the other of the two farmers, with the same times and flow, and so does every other turn in the trade. No turn is given to anyone but a farmer.
 - A trade is offered and withdrawn only by its proposer, and accepted only by its partner, before its deadline. Its terms never change, and it's accepted or withdrawn at most once.
-- A new offer's deadline is the start of the local day of its earliest turn, in the server's time zone, for years before 9999.
+- A new offer's deadline is the start of the local day of its earliest turn. No turn changes hands once its own local day has started, even if the server's time zone has been changed since the offer. Both are proved for years before 9999.
 - Only the manager changes segments and farmers, or adds and removes turns. A turn is only added or removed before it starts, and never removed once it's traded. The canal stays a tree, no gate moves, and no segment or farmer is removed.
 
 **Proved of the functions that today's routes call:**

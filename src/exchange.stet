@@ -21,14 +21,29 @@ pub Offer is Json
 // Only the first three are stored. The others follow from the time and the schedule.
 pub type Status = open | accepted | withdrawn | expired | outdated
 
-pub fn status(state: State, trade: Trade, now: Moment) -> Status {
+pub fn status(state: State, trade: Trade, now: Moment, local: Zone) -> Status {
   match trade.outcome {
     some(:accepted(_)) => :accepted
     some(:withdrawn(_)) => :withdrawn
-    none if now >= trade.terms.deadline => :expired
+    none if now >= closing_time(trade.terms, local) => :expired
     none if trade.terms.turns.any((id, turn) => state.turns.get(id) != turn) => :outdated
     none => :open
   }
+}
+
+// An offer closes at the deadline that it was made with, or sooner if the time zone or its rules
+// have changed since then, and brought midnight forward.
+pub fn closing_time(terms: Terms, local: Zone) -> Moment {
+  claim every now: Moment { (now < result) == is_in_time(terms, now, local) }
+
+  var closes = terms.deadline
+  for _, turn in terms.turns { closes = min(closes, midnight.preceding(turn.starts, local)) }
+  closes
+}
+
+spec fn is_in_time(terms: Terms, now: Moment, local: Zone) -> Bool {
+  now < terms.deadline
+    and every _, turn in terms.turns { now < midnight.preceding(turn.starts, local) }
 }
 
 // Returns the new trade's id. An offer reserves nothing, so a turn may be in several.
@@ -164,9 +179,9 @@ fn add_held_turns(edit turns: Map<Text, Turn>, state: State, ids: [Text], holder
 }
 
 // If the canal can't carry the trade, it stays open, since other trades may yet make room.
-pub fn accept(edit state: State, tx: Tx, id: Str) {
+pub fn accept(edit state: State, tx: Tx, id: Str, local: Zone) {
   claim if (old state).trades.row(id) is some(trade)
-      and can_be_accepted(old state, trade, tx.user_id, tx.now) {
+      and can_be_accepted(old state, trade, tx.user_id, tx.now, local) {
     succeeds
   }
 
@@ -177,7 +192,7 @@ pub fn accept(edit state: State, tx: Tx, id: Str) {
     fail error.forbidden("only the farmer who was offered a trade can accept it")
   }
 
-  current = status(state, trade, tx.now)
+  current = status(state, trade, tx.now, local)
   if current is not :open { fail not_open(current) }
 
   trade.outcome = :accepted(tx.now)
@@ -185,19 +200,18 @@ pub fn accept(edit state: State, tx: Tx, id: Str) {
   hand_over(edit state, id, trade.terms)
 }
 
-// The partner answers an open offer before its deadline, its turns are as they were, and the canal
-// has room.
-spec fn can_be_accepted(state: State, trade: Trade, farmer: Str, now: Moment) -> Bool {
-  Terms { proposer, partner, turns, deadline } = trade.terms
+// The partner answers an open offer in time, its turns are as they were, and the canal has room.
+spec fn can_be_accepted(state: State, trade: Trade, farmer: Str, now: Moment, local: Zone) -> Bool {
+  Terms { proposer, partner, turns, .. } = trade.terms
   farmer == partner
     and trade.outcome is none
-    and now < deadline
+    and is_in_time(trade.terms, now, local)
     and (every id, turn in turns { state.turns.row(id) == turn })
     and loads.has_room_for(state, Swap { first: proposer, second: partner, ids: turns.keys() }, now)
 }
 
 // An offer that has expired or is outdated can be withdrawn too.
-pub fn withdraw(edit state: State, tx: Tx, id: Str) {
+pub fn withdraw(edit state: State, tx: Tx, id: Str, local: Zone) {
   claim succeeds
     == ((old state).trades.row(id) is some(trade)
       and tx.user_id == trade.terms.proposer
@@ -209,7 +223,7 @@ pub fn withdraw(edit state: State, tx: Tx, id: Str) {
     fail error.forbidden("only the farmer who offered a trade can withdraw it")
   }
 
-  if trade.outcome is not none { fail not_open(status(state, trade, tx.now)) }
+  if trade.outcome is not none { fail not_open(status(state, trade, tx.now, local)) }
   trade.outcome = :withdrawn(tx.now)
   state.trades.put(id, trade)
 }

@@ -49,7 +49,8 @@ data ModelTrade {
   proposer: Who,
   partner: Who,
   turn_ids: List<Text>,
-  deadline: Moment,
+  first_start: Moment,
+  offered_deadline: Moment,
   outcome: Text? = none,
   is_outdated: Bool = false,
 }
@@ -71,9 +72,14 @@ fn Model.midnight_before(self, at: Moment) -> Moment {
   midnight
 }
 
+fn Model.deadline(self, trade: ModelTrade) -> Moment {
+  if trade.outcome is not none { return trade.offered_deadline }
+  min(trade.offered_deadline, @midnight_before(trade.first_start))
+}
+
 fn Model.status(self, trade: ModelTrade) -> Text {
   if trade.outcome is some(outcome) { return outcome }
-  if @now >= trade.deadline { "expired" } else if trade.is_outdated { "outdated" } else { "open" }
+  if @now >= @deadline(trade) { "expired" } else if trade.is_outdated { "outdated" } else { "open" }
 }
 
 fn Model.load(self, segment: Str, at: Moment) -> Int {
@@ -190,21 +196,30 @@ fn Model.try_resizing(edit self) {
 fn Model.try_offering(edit self, clients: [TestClient]) {
   first = Sim.below(4)
   (proposer, partner) = (Who.all[first], Who.all[(first + 1 + Sim.below(3)) % 4])
-  var give = List<Text>(), receive = List<Text>(), midnights = List<Moment>()
+  var give = List<Text>(), receive = List<Text>(), starts = List<Moment>()
   for turn in @turns {
     if turn.holder != proposer and turn.holder != partner { continue }
     if turn.ends <= @now or Sim.below(3) > 0 { continue }
     if turn.holder == proposer { give.push(turn.id) } else { receive.push(turn.id) }
-    midnights.push(@midnight_before(turn.starts))
+    starts.push(turn.starts)
   }
 
   reply = post_offer(clients[first], partner.name, give, receive)
-  deadline = midnights.min() else {
+  first_start = starts.min() else {
     expect reply.status() == 400
     return
   }
 
-  trade = ModelTrade { path: "", proposer, partner, turn_ids: give + receive, deadline }
+  deadline = @midnight_before(first_start)
+  trade = ModelTrade {
+    path: "",
+    proposer,
+    partner,
+    turn_ids: give + receive,
+    first_start,
+    offered_deadline: deadline,
+  }
+
   if @now >= deadline {
     expect is_refused(reply, 409, "expired")
   } else if @traded(trade).agrees(reply) {
@@ -244,7 +259,7 @@ fn Model.try_closing(edit self, clients: [TestClient]) {
   }
 }
 
-// The server may come back in another time zone, which only applies to later offers.
+// The server may come back in another time zone.
 fn Model.restart(edit self) {
   match Sim.below(3) {
     0 => kill()
@@ -277,7 +292,7 @@ fn Model.compare_everything(self) {
   for trade in @trades {
     shown = manager().get(trade.path)
     expect shown.text_at("status") == @status(trade)
-    expect moment(shown.text_at("deadline")) == trade.deadline
+    expect moment(shown.text_at("deadline")) == @deadline(trade)
   }
 }
 

@@ -1,6 +1,7 @@
 // Proves that a farmer learns nothing by asking about other farmers' trades. Nothing calls this
 // code. The list of trades walks an index, which this can't follow, so main.tests covers that.
 import error
+import zone { Zone }
 import server/saved_state { Tx }
 import ./access
 import ./exchange
@@ -9,7 +10,7 @@ import ./state { State }
 // What each route that takes a trade's id does with it. Add a case for each new one.
 pub type Ask = show | accept | withdraw
 
-fn refusal_of(state: State, tx: Tx, ask: Ask, id: Str) -> error.Error? {
+fn refusal_of(state: State, tx: Tx, ask: Ask, id: Str, local: Zone) -> error.Error? {
   var edited = copy state
 
   // allow(lost-edit): only the refusal matters
@@ -17,15 +18,16 @@ fn refusal_of(state: State, tx: Tx, ask: Ask, id: Str) -> error.Error? {
     :show => _ = access.visible_trade(state, id, tx.user_id, tx.role) catch refusal {
       return refusal
     }
-    :accept => exchange.accept(edit edited, tx, id) catch refusal { return refusal }
-    :withdraw => exchange.withdraw(edit edited, tx, id) catch refusal { return refusal }
+    :accept => exchange.accept(edit edited, tx, id, local) catch refusal { return refusal }
+    :withdraw => exchange.withdraw(edit edited, tx, id, local) catch refusal { return refusal }
   }
 
   none
 }
 
 // A farmer who isn't a party to a trade is refused just as they would be if it didn't exist.
-pub fn hides_trade(edit state: State, tx: Tx, ask: Ask, id: Str) -> ProofOnly<Bool> fails nothing {
+pub fn hides_trade(edit state: State, tx: Tx, ask: Ask, id: Str, local: Zone) -> ProofOnly<Bool>
+    fails nothing {
   claim result
 
   // This doesn't use access.stet's tests, or a mistake there would change the rule too.
@@ -34,8 +36,8 @@ pub fn hides_trade(edit state: State, tx: Tx, ask: Ask, id: Str) -> ProofOnly<Bo
     return proof_only(true)
   }
 
-  with_trade = refusal_of(state, tx, ask, id)
+  with_trade = refusal_of(state, tx, ask, id, local)
   state.trades.remove(id)
-  without_trade = refusal_of(state, tx, ask, id)
+  without_trade = refusal_of(state, tx, ask, id, local)
   proof_only(with_trade is not none and identical(with_trade, without_trade))
 }

@@ -32,18 +32,21 @@ data TradeView is Json {
   closed_at: Timestamp?,
 }
 
-fn view(state: State, id: Str, trade: Trade, now: Moment) -> TradeView {
+fn view(state: State, id: Str, trade: Trade, now: Moment, local: Zone) -> TradeView {
   Terms { proposer, partner, turns: offered, deadline } = trade.terms
+
+  // A change of time zone doesn't rewrite a trade that was accepted or withdrawn.
+  closes = if trade.outcome is none { exchange.closing_time(trade.terms, local) } else { deadline }
   shown = offered.map((turn_id, turn) => turns.view(state, turn_id, turn))
   TradeView {
     id,
-    status: exchange.status(state, trade, now),
+    status: exchange.status(state, trade, now, local),
     proposer,
     partner,
     give: shown.filter(turn => turn.holder == proposer),
     receive: shown.filter(turn => turn.holder == partner),
     offered_at: Timestamp.of(trade.offered_at),
-    deadline: Timestamp.of(deadline),
+    deadline: Timestamp.of(closes),
     closed_at: match trade.outcome {
       some(:accepted(at)) | some(:withdrawn(at)) => Timestamp.of(at)
       none => none
@@ -59,53 +62,71 @@ data TradesWanted is http.Query {
 
 // The newest come first.
 fn list(caller: SignedIn<Text>, request: Request, wanted: TradesWanted) -> Page<TradeView> {
-  now = Clock.now()
+  (now, local) = (Clock.now(), settings.Given<Zone>.get())
   database.read(request, state => {
     page = if access.is_manager(caller.role) {
       all = state.trades.all().reversed()
-      all.page(wanted.cursor, wanted.limit, (id, trade) => wanted.view(state, id, trade, now))
+      all.page(
+        wanted.cursor,
+        wanted.limit,
+        (id, trade) => wanted.view(state, id, trade, now, local),
+      )
     } else {
       own = state.trades.all_with_key(it => it.party, caller.id).reversed()
-      own.page(wanted.cursor, wanted.limit, (id, trade) => wanted.view(state, id, trade, now))
+      own.page(
+        wanted.cursor,
+        wanted.limit,
+        (id, trade) => wanted.view(state, id, trade, now, local),
+      )
     }
 
     Page { items: page.items, next: page.next }
   })
 }
 
-fn TradesWanted.view(self, state: State, id: Str, trade: Trade, now: Moment) -> TradeView? {
-  if @status is some(status) and status != exchange.status(state, trade, now) { return none }
-  view(state, id, trade, now)
+fn TradesWanted.view(
+  self,
+  state: State,
+  id: Str,
+  trade: Trade,
+  now: Moment,
+  local: Zone,
+) -> TradeView? {
+  if @status is some(status) and status != exchange.status(state, trade, now, local) { return none }
+  view(state, id, trade, now, local)
 }
 
 fn show(caller: SignedIn<Text>, request: Request, id: Str) -> TradeView {
-  now = Clock.now()
+  (now, local) = (Clock.now(), settings.Given<Zone>.get())
   database.read(request, state => {
-    view(state, id, access.visible_trade(state, id, caller.id, caller.role), now)
+    view(state, id, access.visible_trade(state, id, caller.id, caller.role), now, local)
   })
 }
 
 fn offer(caller: SignedIn<Text>, request: Request, offered: Offer) -> Response {
   database.write(request, caller, (state, tx) => {
-    id = exchange.offer(edit state, edit tx, offered, settings.Given<Zone>.get())
-    http.json_of(201, view_saved(state, id, tx.now))
+    local = settings.Given<Zone>.get()
+    id = exchange.offer(edit state, edit tx, offered, local)
+    http.json_of(201, view_saved(state, id, tx.now, local))
   })
 }
 
 fn accept(caller: SignedIn<Text>, request: Request, id: Str) -> Response {
   database.write(request, caller, (state, tx) => {
-    exchange.accept(edit state, tx, id)
-    http.json_of(200, view_saved(state, id, tx.now))
+    local = settings.Given<Zone>.get()
+    exchange.accept(edit state, tx, id, local)
+    http.json_of(200, view_saved(state, id, tx.now, local))
   })
 }
 
 fn withdraw(caller: SignedIn<Text>, request: Request, id: Str) -> Response {
   database.write(request, caller, (state, tx) => {
-    exchange.withdraw(edit state, tx, id)
-    http.json_of(200, view_saved(state, id, tx.now))
+    local = settings.Given<Zone>.get()
+    exchange.withdraw(edit state, tx, id, local)
+    http.json_of(200, view_saved(state, id, tx.now, local))
   })
 }
 
-fn view_saved(state: State, id: Str, now: Moment) -> TradeView {
-  view(state, id, state.trades.get(id) else panic("this change has just saved it"), now)
+fn view_saved(state: State, id: Str, now: Moment, local: Zone) -> TradeView {
+  view(state, id, state.trades.get(id) else panic("this change has just saved it"), now, local)
 }

@@ -196,10 +196,12 @@ test "a trade closes at midnight on a day when the clocks change" {
   })
 }
 
-test "an open offer keeps its deadline after a restart in another time zone" {
-  // One of these midnights is earlier than Kolkata's, and the other is later.
-  (zone, midnight) =
-    each(("Asia/Tokyo", "2027-03-05T00:00:00+09:00"), ("America/Lima", "2027-03-05T00:00:00-05:00"))
+test "a restart in another time zone can bring an open offer's deadline forward, but not put it off" {
+  // Tokyo's midnight is earlier than Kolkata's, and Lima's is later.
+  (zone, midnight, deadline) = each(
+    ("Asia/Tokyo", "2027-03-05T00:00:00+09:00", "2027-03-05T00:00:00+09:00"),
+    ("America/Lima", "2027-03-05T00:00:00-05:00", "2027-03-05T00:00:00+05:30"),
+  )
 
   with_canal(farmers => {
     noon = moment("2027-03-05T12:00:00+05:30")
@@ -207,7 +209,7 @@ test "an open offer keeps its deadline after a restart in another time zone" {
     start(["TIME_ZONE={zone}"])
     later_offer = farmers.bo.get(offer_turn_at(farmers.ann, noon))
     expect moment(later_offer.text_at("deadline")) == moment(midnight)
-    expect_to_close_at(moment("2027-03-05T00:00:00+05:30"), farmers.bo, in_time, too_late)
+    expect_to_close_at(moment(deadline), farmers.bo, in_time, too_late)
   })
 }
 
