@@ -2,60 +2,24 @@
 // line, and the fullest schedule is drawn at its far end, with every turn at a different time.
 import exec
 import json { Json }
-import settings
 import web
+import ./built_server {
+  NewTurn, Offer, Segment, Trade, Turn, add_farmer, add_turns, client, manager_token, start,
+}
 
 const segment_count = 1_000
 const turn_count = 50_000
 const batch_size = 1_000
 const turns_each_way = 100
-const manager_token: Literal = "the-manager's-token-in-tests"
 
-data Segment is Json { id: Text, upstream: Text?, capacity: Int }
-data Farmer is Json { id: Text, name: Text, gate: Text }
-data Token is Json { token: Text }
-data NewTurn is Json { holder: Text, starts: Moment, ends: Moment, flow: Int }
-data Turn is Json { id: Text, holder: Text }
-data Turns<T> { turns: List<T> }
-Turns<T: Json> is Json
-data Offer is Json { partner: Text, give: List<Text>, receive: List<Text> }
-data Trade is Json { id: Text, status: Text }
 data Page<T> { items: List<T> }
 Page<T: Json> is Json
-
-// Starts the server, and waits until it says that it's ready.
-fn start() -> exec.Child {
-  program = settings.program("PROGRAM") else panic("PROGRAM isn't set")
-  options = exec.Start {
-    output: :pipe,
-    error: :discard,
-    settings: [
-      exec.EnvVar { name: "MANAGER_TOKEN", value: "{manager_token}" },
-      exec.EnvVar { name: "TIME_ZONE", value: "Asia/Kolkata" },
-    ],
-    overrides: exec.any_environment(),
-  }
-
-  :started(server) = exec.start(program, options) else panic("the server didn't start")
-  if Exec.stream(server, :output)?.next() is none { panic("the server didn't start") }
-  server
-}
-
-fn client(token: Str) -> web.Client {
-  url = settings.url("URL") else panic("URL isn't set")
-  web.Client { site: web.site(url), auth: web.bearer_from_secret(copy token, url) }
-}
 
 fn timed<T, E>(name: Str, work: fn() -> T fails E) -> T fails E {
   started = Clock.monotonic()
   result = work()
   Console.print("{name}: {(Clock.monotonic() - started).ms()} ms")
   result
-}
-
-fn add_farmer(manager: web.Client, id: Str, segment: Int) -> web.Client {
-  farmer = Farmer { id, name: "n".repeat(200), gate: "s{segment}" }
-  client(manager.post_json<Token>("/farmers", json.encode(farmer)).token)
 }
 
 // Returns the last batch, which is spread over the whole season.
@@ -69,7 +33,7 @@ fn enter_schedule(manager: web.Client) -> List<Turn> {
       NewTurn { holder, starts, ends: starts + 15m, flow: 1 }
     })
 
-    last = manager.post_json<Turns<Turn>>("/turns", json.encode(Turns { turns })).turns
+    last = add_turns(manager, turns)
   }
 
   last
@@ -99,8 +63,8 @@ fn main() {
     }))
   }
 
-  ann = add_farmer(manager, "ann", segment_count - 1)
-  bo = add_farmer(manager, "bo", segment_count - 2)
+  ann = add_farmer(manager, "ann", "s{segment_count - 1}")
+  bo = add_farmer(manager, "bo", "s{segment_count - 2}")
   turns = timed("50 batches of turns", () => enter_schedule(manager))
 
   give = List.filled_by(turns_each_way, index => turns[index * 10].id)
@@ -112,7 +76,7 @@ fn main() {
   if set_capacity(manager, 1) != 409 { panic("two turns don't fit") }
 
   _ = exec.stop(server, :kill, 0s)
-  server = timed("restart", start)
+  server = timed("restart", () => start())
   if ann.get_json<Turn>("/turns/{give[0]}").holder != "bo" { panic("the trade is lost") }
   if ann.get_json<Page<Turn>>("/turns?limit=1000").items.size != 1_000 { panic("turns are lost") }
   if exec.stop(server, :term, 10s) is not :exited(0) { panic("the server didn't stop cleanly") }
