@@ -121,6 +121,7 @@ fn accept(caller: SignedIn<Text>, request: Request, id: Str) -> Response {
 
 fn withdraw(caller: SignedIn<Text>, request: Request, id: Str) -> Response {
   database.write(request, caller, (state, tx) => {
+    tx.allow_when_full()  // Otherwise the partner could accept an offer that can't be taken back.
     local = settings.Given<Zone>.get()
     exchange.withdraw(edit state, tx, id, local)
     http.json_of(200, view_saved(state, id, tx.now, local))
