@@ -15,6 +15,8 @@ data Turns<T> { turns: List<T> }
 Turns<T: Json> is Json
 pub data Offer is Json { partner: Text, give: List<Text>, receive: List<Text> }
 pub data Trade is Json { id: Text, status: Text }
+pub data Page<T> { items: List<T> }
+pub Page<T: Json> is Json
 
 // Starts the server, and waits until it says that it's ready.
 pub fn start(more_settings: List<exec.EnvVar> = []) -> exec.Child {

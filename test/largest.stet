@@ -1,19 +1,16 @@
 // Runs the built server at its limits, in the shape that costs the most: the segments form one long
 // line, and the fullest schedule is drawn at its far end, with every turn at a different time.
 import exec
-import json { Json }
+import json
 import web
 import ./built_server {
-  NewTurn, Offer, Segment, Trade, Turn, add_farmer, add_turns, client, manager_token, start,
+  NewTurn, Offer, Page, Segment, Trade, Turn, add_farmer, add_turns, client, manager_token, start,
 }
 
 const segment_count = 1_000
 const turn_count = 50_000
 const batch_size = 1_000
 const turns_each_way = 100
-
-data Page<T> { items: List<T> }
-Page<T: Json> is Json
 
 fn timed<T, E>(name: Str, work: fn() -> T fails E) -> T fails E {
   started = Clock.monotonic()
