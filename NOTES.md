@@ -32,5 +32,5 @@
 - A new capacity applies from now on, and isn't compared with turns that are over.
 - The manager can't offer, accept or withdraw. They issue the farmers' tokens, though, so they're trusted not to use one.
 - The quotas are 1,000 segments, 100,000 farmers, 50,000 turns that haven't ended, and 200 offers by one farmer in 24 hours. Going over one gets 409.
-- Once the server's memory is full, new offers get 507, and so may other writes. Withdrawing an offer and replacing a token still work.
+- Once the server's memory is full, new offers get 507, and so may other writes. Withdrawing an offer and replacing a token still work. Such a withdrawal's idempotency key isn't kept, so a repeat gets 409 `withdrawn`.
 - A request may add 1,000 turns, or offer 100 each way. A flow or a capacity is at most 1,000,000,000 L/s. A caller with over 16 requests under way gets 429.

@@ -1,9 +1,11 @@
 // The routes for trades.
+import error
 import json { Json }
 import settings
 import time { Timestamp }
 import zone { Zone }
 import server/http { Request, Response, SignedIn }
+import server/saved_state { Tx }
 import server/verbs { Verbs }
 import ./access
 import ./exchange { Offer, Status }
@@ -119,13 +121,23 @@ fn accept(caller: SignedIn<Text>, request: Request, id: Str) -> Response {
   })
 }
 
+// An offer that couldn't be taken back could still be accepted. So if there's no room for the
+// request's idempotency key, this does without it. A repeat then hears that the offer is withdrawn.
 fn withdraw(caller: SignedIn<Text>, request: Request, id: Str) -> Response {
   database.write(request, caller, (state, tx) => {
-    tx.allow_when_full()  // Otherwise the partner could accept an offer that can't be taken back.
-    local = settings.Given<Zone>.get()
-    exchange.withdraw(edit state, tx, id, local)
-    http.json_of(200, view_saved(state, id, tx.now, local))
-  })
+    http.json_of(200, take_back(edit state, tx, id))
+  }) catch error.Error { status: 507, .. } {
+    http.json_of(200, database.change(caller, (state, tx) => {
+      tx.allow_when_full()
+      take_back(edit state, tx, id)
+    }))
+  }
+}
+
+fn take_back(edit state: State, tx: Tx, id: Str) -> TradeView {
+  local = settings.Given<Zone>.get()
+  exchange.withdraw(edit state, tx, id, local)
+  view_saved(state, id, tx.now, local)
 }
 
 fn view_saved(state: State, id: Str, now: Moment, local: Zone) -> TradeView {
