@@ -63,20 +63,20 @@ Here Ann gives Bo a turn, once the manager has widened his branch:
 - No route edits a turn, except by accepting a trade that lists it. It then goes to the other of the two farmers, with the same times and flow, and so does every other turn in the trade. No turn is given to anyone but a farmer.
 - A trade is offered and withdrawn only by its proposer, and accepted only by its partner, before its deadline. Its terms never change, and it's accepted or withdrawn at most once.
 - A new offer's deadline is the start of the local day of its earliest turn. No turn changes hands once its own local day has started, even if the server's time zone has been changed since the offer. Both are proved for years before 9999.
-- Only the manager changes segments and farmers, or adds and removes turns. A turn is only added or removed before it starts, and never removed once it's traded. The canal stays a tree, no gate moves, and no segment or farmer is removed.
+- Only the manager changes segments and farmers, or adds and removes turns. A turn is only added or removed before it starts, and never removed once it's traded. Until then, the manager can remove it and enter one like it for another farmer, with nobody's consent. The canal stays a tree, no gate moves, and no segment or farmer is removed.
 
 **Proved of the functions that today's routes call:**
 - The search finds an overload in the period that it's asked about exactly when the stored schedule has one. It gives the first moment, the segment that's then furthest over (the earliest entered, in a tie), and its true load.
 - An offer holds just the turns that its proposer listed, each on the side where they listed it, and making it changes nothing else.
-- A fair trade isn't refused. An offer is made if the two farmers hold its turns, none is listed twice, each one's midnight is still to come, and the trade would fit the capacities. Its partner can accept it while it's open and would still fit, and its proposer can withdraw it until it's accepted or withdrawn. The check for overloads on every change doesn't refuse it either, though a quota or a replaced token may.
+- A fair trade isn't refused. An offer is made if the two farmers hold its turns, none is listed twice, each one's midnight is still to come, and the trade would fit the capacities. Its partner can accept it while it's open and would still fit, and its proposer can withdraw it until it's accepted or withdrawn. The check for overloads on every change doesn't refuse it either, though a quota, a replaced token or a server that's full or too busy may.
 - A farmer who asks to see, accept or withdraw a trade between others is refused just as if it didn't exist.
 
 **Where the proofs stop:**
 - They take the store and the time zone library at their word, including that changes are saved one at a time. The time zone database is built into the program, so rebuild it with a newer one when the local clocks' rules change.
 - "Now" is the server's clock. If that's set back, an expired offer can be open again, and turns that were over can exceed a capacity that has since been lowered.
 - They don't rule out a panic, or running out of time or memory. A change that panics saves nothing.
-- They start from an empty store, and follow it through each change. Nothing checks the whole of the data when it's loaded.
+- They start from an empty store, and follow it through each change. The rules aren't checked again when the data is loaded. The store won't start if it finds its journal damaged, but it takes one that was cut short for a crash, and starts without the missing changes, with only a line in the log.
 
 **Checked on every change,** which is discarded if it fails: the quotas, that the caller's token hasn't been replaced, and the rules that are proved for every route, as a second line of defence.
 
-**Only tested:** signing in, reading a request and passing it to those functions, what the replies say (including how they name the bottleneck), that the list of trades shows nothing of other farmers', that the manager's valid changes go through, and that what's confirmed survives a crash. The tests also race trades against each other, crash the server as it saves, and run it at its limits. They compare it with a plain model, through removals, restarts, changes of time zone and days when the clocks change. With 50,000 turns at the end of 1,000 segments in a line, a trade that spans the whole schedule takes about a second, and other writes wait for it.
+**Only tested:** signing in, reading a request and passing it to those functions, what the replies say (including how they name the bottleneck), that the list of trades shows nothing of other farmers', that the manager's valid changes go through, that an offer can be withdrawn when memory is full, and that what's confirmed survives a crash. The tests also race trades against each other, crash the server as it saves, and run it at its limits. They compare it with a plain model, through removals, restarts, changes of time zone and days when the clocks change. With 50,000 turns at the end of 1,000 segments in a line, a trade that spans the whole schedule takes about a second, and other writes wait for it.
