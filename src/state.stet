@@ -33,8 +33,32 @@ pub FarmerIndexes is store.Indexes<Text, Farmer> {
 
 // A turn has no gate of its own. It's drawn through its holder's, so it can't be left behind by a
 // trade. `last_trade` also keeps old offers from coming back to life if a turn returns to a holder.
-pub data Turn { holder: Text, starts: Moment, ends: Moment, flow: Flow, last_trade: Text? = none }
-  where starts < ends
+pub data Turn {
+  holder: Text,
+  starts: Moment,
+  ends: Moment,
+  flow: Flow,
+  last_trade: Text? = none,
+  cut_from: Text? = none,  // the turn that this is a piece of, which is no longer stored
+} where starts < ends
+
+// Some of a turn's time, at some of its flow.
+pub data Part { starts: Moment, ends: Moment, flow: Flow } where starts < ends
+
+pub fn Turn.whole(self) -> Part { Part { starts: @starts, ends: @ends, flow: @flow } }
+
+pub fn Turn.contains(self, part: Part) -> Bool {
+  @starts <= part.starts and part.ends <= @ends and part.flow <= @flow
+}
+
+pub fn Part.flow_at(self, at: Moment) -> Int {
+  if @starts <= at < @ends { @flow } else { 0 }
+}
+
+// How much of this turn's water is the farmer's at one moment.
+pub fn Turn.held_by(self, farmer: Str, at: Moment) -> Int {
+  if @holder == farmer { @whole().flow_at(at) } else { 0 }
+}
 
 pub data TurnIndexes { end: store.Index<Moment>, holder_and_end: store.Index<(Text, Moment)> }
 

@@ -24,9 +24,10 @@ pub data TurnView {
   starts: Timestamp,
   ends: Timestamp,
   flow: Flow,
+  cut_from: Text?,
 }
 
-pub TurnView is Json
+pub TurnView is Json { writes_null = true }
 
 pub fn view(state: State, id: Str, turn: Turn) -> TurnView {
   TurnView {
@@ -36,6 +37,7 @@ pub fn view(state: State, id: Str, turn: Turn) -> TurnView {
     starts: Timestamp.of(turn.starts),
     ends: Timestamp.of(turn.ends),
     flow: turn.flow,
+    cut_from: turn.cut_from,
   }
 }
 

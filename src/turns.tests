@@ -17,7 +17,7 @@ test "a turn is drawn through its holder's gate" {
         .put("gate", "east")
         .put("starts", "2027-03-05T00:30:00Z")
         .put("ends", "2027-03-05T02:30:00Z")
-        .put("flow", 40)
+        .put("flow", 40).put<Text?>("cut_from", none)
         .finish()
     expect farmers.bo.get("/turns/unknown").status() == 404
   })
