@@ -57,6 +57,18 @@ pub State is saved_state.Stored {
       tx.keeps_rule("an accepted trade moves all of its turns", moves_whole_trades(before, after))
     proved require kept_whole_trades
 
+    kept_pieces = tx.keeps_rule(
+      "a piece is cut only as a newly accepted trade says",
+      cuts_as_agreed(before, after),
+    )
+    proved require kept_pieces
+
+    kept_water = tx.keeps_rule(
+      "a cut moves just the agreed water, and makes or loses none",
+      cuts_add_up(before, after),
+    )
+    proved require kept_water
+
     kept_midnights = tx.keeps_rule(
       "a turn changes hands only before its local midnight",
       moves_before_midnight(before, after, tx.now, settings.Given<Zone>.get()),
@@ -124,8 +136,9 @@ inline fn keep_managers_rules(before: State, after: State, edit tx: Tx) {
   )
   proved require kept_farmers
 
+  // Pieces have rules of their own.
   is_entered_by_manager = turns.all_changes(before.turns, (_, was, now) => match (was, now) {
-    (none, some(added)) => is_manager and tx.now < added.starts
+    (none, some(added)) => (is_manager or added.cut_from is not none) and tx.now < added.starts
     else => true
   })
 
@@ -133,8 +146,9 @@ inline fn keep_managers_rules(before: State, after: State, edit tx: Tx) {
     tx.keeps_rule("only the manager enters a turn, and before it starts", is_entered_by_manager)
   proved require kept_entries
 
-  is_only_corrected = turns.all_changes(before.turns, (_, was, now) => match (was, now) {
-    (some(removed), none) => is_manager and tx.now < removed.starts and removed.last_trade is none
+  is_only_corrected = turns.all_changes(before.turns, (id, was, now) => match (was, now) {
+    (some(removed), none) => is_cut(before, after, id)
+      or (is_manager and tx.now < removed.starts and removed.last_trade is none)
     else => true
   })
 
@@ -240,10 +254,12 @@ fn moves_as_agreed(before: State, after: State) -> Bool {
 fn moves_whole_trades(before: State, after: State) -> Bool {
   after.trades.all_changes(before.trades, (trade_id, _, now) => match now {
     some(trade) if trade.outcome is some(:accepted(_)) => trade.terms.turns.all((id, held) => {
-      before.turns.get(id) == held
-        and after.turns.get(id) is some(moved)
-        and moved.last_trade == trade_id
-        and goes_to_other_party(trade.terms, held, moved)
+      before.turns.get(id) == held and match after.turns.get(id) {
+        none => trade.terms.parts.has(id)
+        some(moved) => not trade.terms.parts.has(id)
+          and moved.last_trade == trade_id
+          and goes_to_other_party(trade.terms, held, moved)
+      }
     })
     else => true
   })
@@ -251,19 +267,84 @@ fn moves_whole_trades(before: State, after: State) -> Bool {
 
 // This doesn't go by the trade's deadline, which may date from another time zone.
 fn moves_before_midnight(before: State, after: State, now: Moment, local: Zone) -> Bool {
-  after.turns.all_changes(before.turns, (_, was, row) => match (was, row) {
-    (some(held), some(_)) => now < midnight.preceding(held.starts, local)
+  after.turns.all_changes(before.turns, (id, was, row) => match (was, row) {
+    (some(held), _) if row is not none or is_cut(before, after, id) =>
+      now < midnight.preceding(held.starts, local)
     else => true
   })
 }
 
 fn goes_to_other_party(terms: Terms, held: Turn, moved: Turn) -> Bool {
-  is_given = held.holder == terms.proposer and moved.holder == terms.partner
-  is_received = held.holder == terms.partner and moved.holder == terms.proposer
-  (is_given or is_received)
+  are_the_parties(terms, held.holder, moved.holder)
     and moved.starts == held.starts
     and moved.ends == held.ends
     and moved.flow == held.flow
+    and moved.cut_from == held.cut_from
+}
+
+fn are_the_parties(terms: Terms, giver: Str, taker: Str) -> Bool {
+  (giver == terms.proposer and taker == terms.partner)
+    or (giver == terms.partner and taker == terms.proposer)
+}
+
+// ## Cutting
+
+// Whether this change accepts a trade that lists a part of the turn.
+fn is_cut(before: State, after: State, id: Str) -> Bool {
+  not after.trades.all_changes(before.trades, (_, _, now) => match now {
+    some(Trade { terms, outcome: some(:accepted(_)), .. }) => not terms.parts.has(id)
+    else => true
+  })
+}
+
+fn cuts_as_agreed(before: State, after: State) -> Bool {
+  after.turns.all_changes(before.turns, (_, was, now) => match (was, now) {
+    (none, some(piece)) if piece.cut_from is some(id) => piece.last_trade is some(trade_id)
+      and before.trades.get(trade_id) is some(offered)
+      and offered.outcome is none
+      and after.trades.get(trade_id)?.outcome is some(:accepted(_))
+      and is_agreed_piece(offered.terms, id, piece)
+    else => true
+  })
+}
+
+// The other farmer gets just the part. The holder keeps the time before it, the flow that's left
+// during it, and the time after it.
+fn is_agreed_piece(terms: Terms, id: Str, piece: Turn) -> Bool {
+  held = terms.turns.get(id) else return false
+  part = terms.parts.get(id) else return false
+  if piece.holder != held.holder {
+    return are_the_parties(terms, held.holder, piece.holder) and piece.whole() == part
+  }
+
+  Turn { starts, ends, flow, .. } = piece
+  (starts == held.starts and ends == part.starts and flow == held.flow)
+    or (starts == part.starts and ends == part.ends and flow == held.flow - part.flow)
+    or (starts == part.ends and ends == held.ends and flow == held.flow)
+}
+
+// The rule above doesn't notice a piece that's missing, or is there twice. Either would show at a
+// moment when a piece can start.
+fn cuts_add_up(before: State, after: State) -> Bool {
+  after.trades.all_changes(before.trades, (_, _, now) => match now {
+    some(Trade { terms, outcome: some(:accepted(_)), .. }) => terms.parts.all((id, part) => {
+      [terms.turns[id].starts, part.starts, part.ends].all(at => {
+        gains_as_agreed(before, after, terms, terms.proposer, at)
+          and gains_as_agreed(before, after, terms, terms.partner, at)
+      })
+    })
+    else => true
+  })
+}
+
+fn gains_as_agreed(before: State, after: State, terms: Terms, farmer: Str, at: Moment) -> Bool {
+  var agreed = 0
+  for id, turn in terms.turns {
+    flow = (terms.parts.get(id) else turn.whole()).flow_at(at)
+    agreed += if turn.holder == farmer { -flow } else { flow }
+  }
+
+  after.turns.total_change(before.turns, turn => turn.held_by(farmer, at)) == i128(agreed)
 }
 
 // ## Capacity

@@ -70,11 +70,20 @@ pub TurnIndexes is store.Indexes<Text, Turn> {
 }
 
 // What two farmers agree to. Each of `turns` is as it was when offered, and would go from its
-// holder to the other farmer.
-pub data Terms { proposer: Text, partner: Text, turns: Map<Text, Turn>, deadline: Moment }
+// holder to the other farmer. If its id is in `parts`, only that part would go.
+pub data Terms {
+  proposer: Text,
+  partner: Text,
+  turns: Map<Text, Turn>,
+  deadline: Moment,
+  parts: Map<Text, Part> = Map(),
+}
   where proposer != partner,
     every _, turn in turns { turn.holder == proposer or turn.holder == partner },
-    every _, turn in turns { deadline <= turn.starts }
+    every _, turn in turns { deadline <= turn.starts },
+    every id, part in parts {
+      turns.get(id) is some(turn) and turn.contains(part) and part != turn.whole()
+    }
 
 pub type Outcome = accepted(Moment) | withdrawn(Moment)
 

@@ -260,3 +260,113 @@ test "only the manager removes a turn, before it starts or is traded" {
       == "only the manager removes a turn, before it starts or is traded"
   }
 }
+
+// Ann's offer "x" is for all of "u", and for the middle 20 minutes of "t", at 4 of its flow of 10.
+fn with_part_offered() -> State {
+  var state = with_offer(), turns = anns_offer().terms.turns
+  turns["t"] = turn_at(30, "ann", 10)
+  state.turns.put("t", turns["t"])
+  part = Part { starts: hour(30) + 20m, ends: hour(30) + 40m, flow: 4 }
+  terms = Terms { ..anns_offer().terms, turns, parts: Map.of_pairs<Text, Part>([("t", part)]) }
+  state.trades.put("x", Trade { ..anns_offer(), terms })
+  state
+}
+
+// A piece of "t", between these minutes of its hour.
+fn piece(holder: Str, starts: Int, ends: Int, flow: Flow) -> Turn {
+  Turn {
+    holder,
+    starts: hour(30) + 1m * starts,
+    ends: hour(30) + 1m * ends,
+    flow,
+    last_trade: "x",
+    cut_from: "t",
+  }
+}
+
+fn put_pieces(edit state: State) {
+  state.turns.put("before", piece("ann", 0, 20, 10))
+  state.turns.put("given", piece("bo", 20, 40, 4))
+  state.turns.put("left", piece("ann", 20, 40, 6))
+  state.turns.put("after", piece("ann", 40, 60, 10))
+}
+
+fn carry_out_cut(edit state: State) {
+  put_pieces(edit state)
+  state.turns.remove("t")
+  move(edit state, ["u"], "bo")
+  close(edit state, :accepted(hour(0)))
+}
+
+// Returns the rule that's broken if Bo's acceptance of the part also makes this edit.
+fn broken_by_cut_with(make_edit: fn(edit State)) -> Text {
+  var before = with_part_offered()
+  put_farmer(edit before, "cy", 0)
+  before.turns.put("v", turn_at(40, "ann", 1))
+  broken_by(before, "bo", state => {
+    carry_out_cut(edit state)
+    make_edit(edit state)
+  })
+}
+
+test "a piece is cut only as a newly accepted trade says" {
+  rule = "a piece is cut only as a newly accepted trade says"
+  expect broken_by_cut_with(_ => {}) == ""
+  expect broken_by(with_part_offered(), "bo", put_pieces) == rule
+  expect broken_by(with_part_offered(), "manager", put_pieces) == rule
+  for (id, wrong) in [
+    ("given", piece("cy", 20, 40, 4)),
+    ("given", piece("bo", 20, 40, 5)),
+    ("given", piece("bo", 20, 41, 4)),
+    ("left", piece("bo", 20, 40, 6)),
+    ("left", piece("ann", 20, 40, 5)),
+    ("before", piece("ann", 1, 20, 10)),
+    ("after", piece("ann", 40, 60, 6)),
+    ("after", Turn { ..piece("ann", 40, 60, 10), last_trade: none }),
+    ("after", Turn { ..piece("ann", 40, 60, 10), cut_from: "u" }),
+  ] {
+    expect broken_by_cut_with(state => state.turns.put(id, wrong)) == rule
+  }
+}
+
+test "a cut moves just the agreed water, and makes or loses none" {
+  rule = "a cut moves just the agreed water, and makes or loses none"
+  for id in ["before", "given", "left", "after"] {
+    expect broken_by_cut_with(state => state.turns.remove(id)) == rule
+    expect rule == broken_by_cut_with(state => {
+      state.turns.put("twice", state.turns.get(id) else panic("no such piece"))
+    })
+  }
+}
+
+test "a trade of a part removes that turn, and no other" {
+  rule = "an accepted trade moves all of its turns"
+  expect broken_by_cut_with(state => state.turns.put("t", turn_at(30, "ann", 10))) == rule
+  expect broken_by(with_part_offered(), "bo", carry_out) == rule
+  for id in ["u", "v"] {
+    expect broken_by_cut_with(state => state.turns.remove(id))
+      == "only the manager removes a turn, before it starts or is traded"
+  }
+}
+
+test "a turn is cut only before its local midnight" {
+  with settings.Given = settings.give(tzdata.load("Pacific/Pago_Pago") else panic("no such zone")) {
+    var before = with_part_offered()
+    _ = before.trades.update("x", trade => {
+      trade.terms = Terms {
+        ..trade.terms,
+        turns: Map.of_pairs<Text, Turn>([("t", turn_at(30, "ann", 10))]),
+      }
+    })
+
+    for (now, rule) in [
+      (hour(11) - 1ms, ""),
+      (hour(11), "a turn changes hands only before its local midnight"),
+    ] {
+      expect rule == broken_by(before, "bo", now: now, make_edit: state => {
+        carry_out_cut(edit state)
+        state.turns.put("u", turn_at(31, "ann", 1))
+      })
+    }
+  }
+}

@@ -35,7 +35,7 @@ data TradeView is Json {
 }
 
 fn view(state: State, id: Str, trade: Trade, now: Moment, local: Zone) -> TradeView {
-  Terms { proposer, partner, turns: offered, deadline } = trade.terms
+  Terms { proposer, partner, turns: offered, deadline, .. } = trade.terms
 
   // A change of time zone doesn't rewrite a trade that was accepted or withdrawn.
   closes = if trade.outcome is none { exchange.closing_time(trade.terms, local) } else { deadline }
