@@ -1,19 +1,45 @@
 // The steps of a trade. Each is made in one change, for the farmer whose id is `tx.user_id`.
 import error
 import json { Json }
+import time { Timestamp }
 import zone { Zone }
 import server/saved_state { Tx }
 import ./access
 import ./bottleneck
-import ./canal { Slug }
-import ./loads { Swap }
+import ./canal { Flow, Slug }
+import ./cutting
+import ./loads
 import ./midnight
-import ./state { State, Terms, Trade, Turn }
+import ./state { Part, State, Terms, Trade, Turn }
 
-type TurnIds = List<Text> where it.size <= 100, "must have at most 100 turns"
+// Whatever is left out is the turn's own.
+pub data PartWanted { turn: Text, starts: Timestamp?, ends: Timestamp?, flow: Flow? }
+
+// An offer lists a turn by its id, or a part of one.
+pub type Item = whole(Text) | part(PartWanted)
+pub Item is Json { tag = :untagged }
+
+fn Item.turn_id(self) -> Text {
+  match self {
+    :whole(id) => id
+    :part(wanted) => wanted.turn
+  }
+}
+
+// Returns none if that's empty, or isn't all within the turn.
+fn Item.part_of(self, turn: Turn) -> Part? {
+  :part(wanted) = self else return turn.whole()
+  starts = wanted.starts.map(time => time.moment()) else turn.starts
+  ends = wanted.ends.map(time => time.moment()) else turn.ends
+  flow = wanted.flow else turn.flow
+  if not (turn.starts <= starts < ends <= turn.ends and flow <= turn.flow) { return none }
+  Part { starts, ends, flow }
+}
+
+type Items = List<Item> where it.size <= 100, "must have at most 100 turns"
 
 // What the proposer would give their partner, and receive from them. One of those may be nothing.
-pub data Offer { partner: Slug, give: TurnIds = [], receive: TurnIds = [] }
+pub data Offer { partner: Slug, give: Items = [], receive: Items = [] }
   where not (give.is_empty() and receive.is_empty()), "must give or receive at least one turn"
 
 pub Offer is Json
@@ -71,10 +97,11 @@ pub fn offer(edit state: State, edit tx: Tx, offered: Offer, local: Zone) -> Tex
     fail error.with_field(error.bad_request("must be another farmer"), "partner")
   }
 
-  var turns = Map<Text, Turn>()
-  add_held_turns(edit turns, state, offered.give, proposer, "give")
-  add_held_turns(edit turns, state, offered.receive, partner, "receive")
+  var turns = Map<Text, Turn>(), parts = Map<Text, Part>()
+  add_items(edit turns, edit parts, state, offered.give, proposer, "give")
+  add_items(edit turns, edit parts, state, offered.receive, partner, "receive")
 
+  // A cut affects the whole turn, so this doesn't go by the parts.
   period = bottleneck.period_of(turns.values())
   deadline = midnight.preceding(period.starts, local)
   if tx.now >= deadline {
@@ -82,21 +109,21 @@ pub fn offer(edit state: State, edit tx: Tx, offered: Offer, local: Zone) -> Tex
   }
 
   // allow(slow-guard): an offer has at most 200 turns
-  terms = Terms { proposer, partner, turns, deadline }
+  terms = Terms { proposer, partner, turns, deadline, parts }
   id = tx.new_id()
 
   // The proposer hears at once if it wouldn't fit as things stand.
   var trial = copy state
 
   // allow(lost-edit): it's a dry run
-  hand_over(edit trial, id, terms)
+  hand_over(edit trial, edit tx, id, terms)
 
   state.trades.insert(id, Trade { terms, offered_at: tx.now, outcome: none })
   id
 }
 
-// Two farmers would trade turns that they hold, none is listed twice, each has its midnight still
-// to come, and the canal has room.
+// Two farmers would trade turns that they hold, or parts of those, none is listed twice, each has
+// its midnight still to come, and the canal has room for what's listed.
 spec fn can_be_offered(
   state: State,
   offered: Offer,
@@ -106,21 +133,27 @@ spec fn can_be_offered(
 ) -> Bool {
   Offer { partner, give, receive } = offered
   proposer != partner
-    and give.all_distinct(id => id)
-    and receive.all_distinct(id => id)
-    and (every id in give { can_be_listed(state, id, proposer, now, local) })
-    and (every id in receive { can_be_listed(state, id, partner, now, local) })
-    and loads.has_room_for(
-      state,
-      Swap { first: proposer, second: partner, ids: give + receive },
-      now,
-    )
+    and state.farmers.row(proposer) is not none
+    and state.farmers.row(partner) is not none
+    and give.all_distinct(item => item.turn_id())
+    and receive.all_distinct(item => item.turn_id())
+    and (every item in give { can_be_listed(state, item, proposer, now, local) })
+    and (every item in receive { can_be_listed(state, item, partner, now, local) })
+    and every terms: Terms {
+      if is_as_listed(terms, offered, proposer, state) { loads.has_room_for(state, terms, now) }
+    }
 }
 
-spec fn can_be_listed(state: State, id: Text, holder: Text, now: Moment, local: Zone) -> Bool {
-  state.turns.row(id) is some(turn)
-    and turn.holder == holder
+spec fn can_be_listed(state: State, item: Item, holder: Text, now: Moment, local: Zone) -> Bool {
+  is_held(state, item, holder)
+    and state.turns.row(item.turn_id()) is some(turn)
     and now < midnight.preceding(turn.starts, local)
+}
+
+spec fn is_held(state: State, item: Item, holder: Str) -> Bool {
+  state.turns.row(item.turn_id()) is some(turn)
+    and turn.holder == holder
+    and item.part_of(turn) is not none
 }
 
 spec fn closes_at_midnight(terms: Terms, local: Zone) -> Bool {
@@ -135,53 +168,89 @@ spec fn closes_at_midnight(terms: Terms, local: Zone) -> Bool {
 spec fn is_as_listed(terms: Terms, offered: Offer, proposer: Str, state: State) -> Bool {
   terms.proposer == proposer
     and terms.partner == offered.partner
-    and (every id in offered.give { terms.turns.get(id)?.holder == proposer })
-    and (every id in offered.receive { terms.turns.get(id)?.holder == offered.partner })
+    and (every item in offered.give { has_item(terms.turns, terms.parts, item, proposer) })
+    and (every item in offered.receive {
+      has_item(terms.turns, terms.parts, item, offered.partner)
+    })
     and every id, turn in terms.turns {
-      (offered.give.has(id) or offered.receive.has(id)) and state.turns.row(id) == turn
+      (lists(offered.give, id) or lists(offered.receive, id)) and state.turns.row(id) == turn
     }
 }
 
-fn add_held_turns(edit turns: Map<Text, Turn>, state: State, ids: [Text], holder: Str, field: Str) {
+spec fn lists(items: [Item], id: Text) -> Bool {
+  any item in items { item.turn_id() == id }
+}
+
+// The item's turn is the holder's, and what would change hands of it is just what the item asks
+// for.
+spec fn has_item(turns: Map<Text, Turn>, parts: Map<Text, Part>, item: Item, holder: Str) -> Bool {
+  turns.get(item.turn_id()) is some(turn)
+    and turn.holder == holder
+    and item.part_of(turn) == (parts.get(item.turn_id()) else turn.whole())
+}
+
+spec fn has_only_true_parts(turns: Map<Text, Turn>, parts: Map<Text, Part>) -> Bool {
+  every id, part in parts {
+    turns.get(id) is some(turn) and turn.contains(part) and part != turn.whole()
+  }
+}
+
+fn add_items(
+  edit turns: Map<Text, Turn>,
+  edit parts: Map<Text, Part>,
+  state: State,
+  items: [Item],
+  holder: Str,
+  field: Str,
+) {
+  proved require has_only_true_parts(turns, parts)
+  claim has_only_true_parts(turns, parts)
   claim succeeds
-    == (ids.all_distinct(id => id) and every id in ids {
-      state.turns.row(id)?.holder == holder and not (old turns).has(id)
+    == (items.all_distinct(item => item.turn_id()) and every item in items {
+      is_held(state, item, holder) and not (old turns).has(item.turn_id())
     })
 
   claim if succeeds {
+    every item in items { has_item(turns, parts, item, holder) }
+  }
+
+  claim if succeeds {
     every id: Text {
-      turns.get(id) == if ids.has(id) { state.turns.row(id) } else { (old turns).get(id) }
+      if lists(items, id) {
+        turns.get(id) == state.turns.row(id)
+      } else {
+        turns.get(id) == (old turns).get(id) and parts.get(id) == (old parts).get(id)
+      }
     }
   }
 
-  for index, id in ids {
-    invariant every each in ids[..index] {
-      state.turns.row(each)?.holder == holder and not (old turns).has(each)
-    }
-
-    invariant every each: Text {
-      turns.get(each)
-        == if ids[..index].has(each) { state.turns.row(each) } else { (old turns).get(each) }
-    }
-
-    turn = error.check_field("{field}[{index}]", state.turns.get(id), "isn't a turn")
+  for index, item in items {
+    (id, item_field) = (item.turn_id(), "{field}[{index}]")
+    turn = error.check_field(item_field, state.turns.get(id), "isn't a turn")
     if turns.has(id) {
-      fail error.with_field(error.bad_request("is listed twice"), "{field}[{index}]")
+      fail error.with_field(error.bad_request("is listed twice"), item_field)
     }
+
+    part = error.check_field(
+      item_field,
+      item.part_of(turn),
+      "must be within the turn's period and flow, and end after it starts",
+    )
 
     if turn.holder != holder {
       refusal = error.conflict("that turn is held by someone else", code: "not_held")
-      fail error.with_field(refusal, "{field}[{index}]")
+      fail error.with_field(refusal, item_field)
     }
 
     turns[id] = turn
+    if part != turn.whole() { parts[id] = part }
   }
 }
 
 // If the canal can't carry the trade, it stays open, since other trades may yet make room.
-pub fn accept(edit state: State, tx: Tx, id: Str, local: Zone) {
+pub fn accept(edit state: State, edit tx: Tx, id: Str, local: Zone) {
   claim if (old state).trades.row(id) is some(trade)
-      and can_be_accepted(old state, trade, tx.user_id, tx.now, local) {
+      and can_be_accepted(old state, trade, old tx.user_id, old tx.now, local) {
     succeeds
   }
 
@@ -197,17 +266,17 @@ pub fn accept(edit state: State, tx: Tx, id: Str, local: Zone) {
 
   trade.outcome = :accepted(tx.now)
   state.trades.put(id, trade)
-  hand_over(edit state, id, trade.terms)
+  hand_over(edit state, edit tx, id, trade.terms)
 }
 
 // The partner answers an open offer in time, its turns are as they were, and the canal has room.
 spec fn can_be_accepted(state: State, trade: Trade, farmer: Str, now: Moment, local: Zone) -> Bool {
-  Terms { proposer, partner, turns, .. } = trade.terms
+  Terms { partner, turns, .. } = trade.terms
   farmer == partner
     and trade.outcome is none
     and is_in_time(trade.terms, now, local)
     and (every id, turn in turns { state.turns.row(id) == turn })
-    and loads.has_room_for(state, Swap { first: proposer, second: partner, ids: turns.keys() }, now)
+    and loads.has_room_for(state, trade.terms, now)
 }
 
 // An offer that has expired or is outdated can be withdrawn too.
@@ -233,18 +302,22 @@ fn not_open(current: Status) -> error.Error {
 }
 
 // All of the turns move before the canal is checked, since one may make room for another.
-fn hand_over(edit state: State, trade_id: Str, terms: Terms) {
+fn hand_over(edit state: State, edit tx: Tx, trade_id: Str, terms: Terms) {
   require state.farmers.has(terms.proposer), state.farmers.has(terms.partner)
   claim identical(state, State { ..old state, turns: state.turns })
   claim every id: Text {
-    if terms.turns.get(id) is some(held) {
+    if terms.parts.has(id) {
+      state.turns.row(id) is none
+    } else if terms.turns.get(id) is some(held) {
       state.turns.row(id) is some(moved) and is_handed_over(held, moved, trade_id, terms)
+    } else if (old state).turns.row(id) is some(other) {
+      identical(state.turns.row(id), some(other))
     } else {
-      identical(state.turns.row(id), (old state).turns.row(id))
+      true
     }
   }
 
-  claim if loads.is_sound(state, terms.deadline) { succeeds }
+  claim if loads.has_room_for(old state, terms, terms.deadline) { succeeds }
   claim if succeeds and loads.is_connected(state) {
     every at: Moment {
       if terms.turns.any((_, turn) => turn.starts <= at < turn.ends) { loads.carries(state, at) }
@@ -252,8 +325,16 @@ fn hand_over(edit state: State, trade_id: Str, terms: Terms) {
   }
 
   for id, turn in terms.turns {
-    holder = if turn.holder == terms.proposer { terms.partner } else { terms.proposer }
-    state.turns.put(id, Turn { ..turn, holder, last_trade: trade_id })
+    taker = terms.other_party(turn.holder)
+    if terms.parts.get(id) is some(part) {
+      for piece in cutting.pieces(id, turn, part, taker, trade_id) {
+        state.turns.insert(tx.new_id(), piece)
+      }
+
+      state.turns.remove(id)
+    } else {
+      state.turns.put(id, Turn { ..turn, holder: taker, last_trade: trade_id })
+    }
   }
 
   bottleneck.refuse_overload(state, bottleneck.period_of(terms.turns.values()))

@@ -3,7 +3,7 @@
 part proofs/loads
 
 import ./canal { SegmentNumber }
-import ./state { State, Turn }
+import ./state { State, Terms, Turn }
 
 // Whether the water for `gate` runs through `segment`.
 pub spec fn feeds(state: State, segment: Int, gate: SegmentNumber) -> Bool {
@@ -16,9 +16,13 @@ pub spec fn feeds(state: State, segment: Int, gate: SegmentNumber) -> Bool {
     and feeds(state, segment, upstream)
 }
 
+pub spec fn draws_through(state: State, farmer_id: Str, segment: Int) -> Bool {
+  state.farmers.row(farmer_id) is some(farmer) and feeds(state, segment, farmer.gate)
+}
+
 // How much of a turn's water would be in `segment` at one moment, if `holder` drew it.
 pub spec fn share(state: State, turn: Turn, holder: Str, segment: Int, at: Moment) -> Int {
-  is_on_route = state.farmers.row(holder) is some(farmer) and feeds(state, segment, farmer.gate)
+  is_on_route = draws_through(state, holder, segment)
   if is_on_route and turn.starts <= at < turn.ends { turn.flow } else { 0 }
 }
 
@@ -68,29 +72,29 @@ pub spec fn is_sound(state: State, now: Moment) -> Bool {
 // `State.rules` goes on from here, and shows that every change keeps it so.
 pub proof fn new_state_is_sound(now: Moment) { claim is_sound(State {}, now) }
 
-// Each of the turns with these ids would go from one of the two farmers to the other.
-pub data Swap { first: Text, second: Text, ids: List<Text> }
-
-pub spec fn Swap.next_holder(self, id: Text, turn: Turn) -> Text {
-  if not @ids.has(id) { return turn.holder }
-  if turn.holder == @first { @second } else { @first }
+// How much more `segment` would carry if the taker drew this flow in place of the giver.
+pub spec fn shift(state: State, giver: Str, taker: Str, flow: Int, segment: Int) -> Int {
+  (if draws_through(state, taker, segment) { flow } else { 0 })
+    - (if draws_through(state, giver, segment) { flow } else { 0 })
 }
 
-pub spec fn load_after(state: State, swap: Swap, segment: Int, at: Moment) -> Int {
-  state.turns.contents()
-    .entry_list()
-    .sum(entry => share(state, entry.value, swap.next_holder(entry.key, entry.value), segment, at))
+// The load once just what the terms list has gone from each of the two farmers to the other.
+pub spec fn load_after(state: State, terms: Terms, segment: Int, at: Moment) -> Int {
+  load(state, segment, at) + terms.turns.entry_list().sum(entry => {
+    (giver, flow) = (entry.value.holder, terms.traded_part(entry.key, entry.value).flow_at(at))
+    shift(state, giver, terms.other_party(giver), flow, segment)
+  })
 }
 
-// Whether the swap is between two farmers, and would leave every segment within its capacity, from
+// Whether the trade is between two farmers, and would leave every segment within its capacity, from
 // `now` on.
-pub spec fn has_room_for(state: State, swap: Swap, now: Moment) -> Bool {
+pub spec fn has_room_for(state: State, terms: Terms, now: Moment) -> Bool {
   is_between_farmers =
-    state.farmers.row(swap.first) is not none and state.farmers.row(swap.second) is not none
+    state.farmers.row(terms.proposer) is not none and state.farmers.row(terms.partner) is not none
   is_connected(state) and is_between_farmers and every at: Moment {
     every number: SegmentNumber {
       if now <= at and state.segments.row(number) is some(segment) {
-        load_after(state, swap, number, at) <= segment.capacity
+        load_after(state, terms, number, at) <= segment.capacity
       }
     }
   }

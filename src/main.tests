@@ -6,8 +6,8 @@ import server/request_search
 import server/scenarios { Reply, TestClient, anonymous, power_loss, run_command, start }
 import server/two_worlds
 import ./scenes {
-  add_farmer, add_offer, add_turn, fake_keys, manager, post_offer, post_segment, set_capacity,
-  with_canal, with_server,
+  add_farmer, add_offer, add_turn, fake_keys, manager, moment, part_of, post_items, post_offer,
+  post_segment, set_capacity, with_canal, with_server,
 }
 
 with scenarios
@@ -126,6 +126,13 @@ fn set_up_customer(name: Str) -> Customer {
   expect first.post("{add_offer(first, neighbour, [spare], [])}/withdraw", "").status() == 200
   _ = add_offer(first, neighbour, [spare], [given])
   _ = add_offer(second, name, [given, morning(neighbour, 1)], [received, spare])
+  seven = moment("2027-03-05T07:00:00+05:30")
+  expect post_items(
+    first,
+    neighbour,
+    [part_of(spare, ends: seven)],
+    [part_of(given, starts: seven)],
+  ).status() == 201
 
   leaver = add_farmer("{name}-leaver", name)
   _ = add_offer(first, "{name}-leaver", [spare], [])

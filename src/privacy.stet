@@ -10,7 +10,7 @@ import ./state { State }
 // What each route that takes a trade's id does with it. Add a case for each new one.
 pub type Ask = show | accept | withdraw
 
-fn refusal_of(state: State, tx: Tx, ask: Ask, id: Str, local: Zone) -> error.Error? {
+fn refusal_of(state: State, edit tx: Tx, ask: Ask, id: Str, local: Zone) -> error.Error? {
   var edited = copy state
 
   // allow(lost-edit): only the refusal matters
@@ -18,7 +18,7 @@ fn refusal_of(state: State, tx: Tx, ask: Ask, id: Str, local: Zone) -> error.Err
     :show => _ = access.visible_trade(state, id, tx.user_id, tx.role) catch refusal {
       return refusal
     }
-    :accept => exchange.accept(edit edited, tx, id, local) catch refusal { return refusal }
+    :accept => exchange.accept(edit edited, edit tx, id, local) catch refusal { return refusal }
     :withdraw => exchange.withdraw(edit edited, tx, id, local) catch refusal { return refusal }
   }
 
@@ -26,8 +26,13 @@ fn refusal_of(state: State, tx: Tx, ask: Ask, id: Str, local: Zone) -> error.Err
 }
 
 // A farmer who isn't a party to a trade is refused just as they would be if it didn't exist.
-pub fn hides_trade(edit state: State, tx: Tx, ask: Ask, id: Str, local: Zone) -> ProofOnly<Bool>
-    fails nothing {
+pub fn hides_trade(
+  edit state: State,
+  edit tx: Tx,
+  ask: Ask,
+  id: Str,
+  local: Zone,
+) -> ProofOnly<Bool> fails nothing {
   claim result
 
   // This doesn't use access.stet's tests, or a mistake there would change the rule too.
@@ -36,8 +41,8 @@ pub fn hides_trade(edit state: State, tx: Tx, ask: Ask, id: Str, local: Zone) ->
     return proof_only(true)
   }
 
-  with_trade = refusal_of(state, tx, ask, id, local)
+  with_trade = refusal_of(state, edit tx, ask, id, local)
   state.trades.remove(id)
-  without_trade = refusal_of(state, tx, ask, id, local)
+  without_trade = refusal_of(state, edit tx, ask, id, local)
   proof_only(with_trade is not none and identical(with_trade, without_trade))
 }

@@ -1,5 +1,5 @@
 // Helpers for the tests that run the real server on a simulated network, disk and clock.
-import json
+import json { Json }
 import keys { FakeKeys }
 import time
 import server/scenarios { Reply, TestClient, as_user, checkpoint, move_clock }
@@ -92,9 +92,26 @@ pub fn post_offer(
   give: List<Text>,
   receive: List<Text>,
 ) -> Reply {
-  body = json.object().put("partner", partner).put("give", give).put("receive", receive)
-  proposer.post("/trades", body.finish())
+  post_items(proposer, partner, give.map(id => json.quote(id)), receive.map(id => json.quote(id)))
 }
+
+// Each item is JSON, so it can be a part.
+pub fn post_items(proposer: TestClient, partner: Str, give: [Text], receive: [Text] = []) -> Reply {
+  sides = "\"give\":[{give.join(",")}],\"receive\":[{receive.join(",")}]"
+  proposer.post("/trades", "\{\"partner\":{json.quote(partner)},{sides}}")
+}
+
+// Returns a part as JSON.
+pub fn part_of(id: Str, starts: Moment? = none, ends: Moment? = none, flow: Int? = none) -> Text {
+  json.encode(PartListed {
+    turn: id,
+    starts: starts.map(at => "{at}"),
+    ends: ends.map(at => "{at}"),
+    flow,
+  })
+}
+
+data PartListed is Json { turn: Text, starts: Text?, ends: Text?, flow: Int? }
 
 // Returns the new trade's path.
 pub fn add_offer(
@@ -113,3 +130,54 @@ pub fn is_refused(reply: Reply, status: Int, code: Str) -> Bool {
 pub fn moment(text: Str) -> Moment { time.parse(text) else panic("not a time") }
 
 pub fn set_clock(now: Moment) { move_clock(now - Moment.from_ms(checkpoint().at)) }
+
+// A local time, such as 06:00, on a day of June 2035.
+pub fn june(time_of_day: Str, day: Int = 1) -> Moment {
+  moment("2035-06-{day.zero_pad(2)}T{time_of_day}:00+05:30")
+}
+
+pub fn add_turn_between(holder: Str, starts: Moment, ends: Moment, flow: Int) -> Text {
+  post_turns([turn_between(holder, starts, ends, flow)]).text_at("turns.0.id")
+}
+
+pub data JuneTurns { a: Text, b: Text, c: Text }
+
+// Runs a scene on this canal, with these turns on 1 June 2035.
+//
+//     main (100) -+- east (60): Ann and Di     A: Ann's, 06:00-12:00 at 40
+//                 +- west (30): Bo and Cy      B: Bo's, 14:00-18:00 at 30
+//                                              C: Cy's, 09:00-11:00 at 20
+pub fn with_june_turns(scene: fn(Farmers, JuneTurns)) {
+  with_server(() => {
+    expect post_segment("main", none, 100).status() == 201
+    expect post_segment("east", "main", 60).status() == 201
+    expect post_segment("west", "main", 30).status() == 201
+    farmers = Farmers {
+      ann: add_farmer("ann", "east"),
+      bo: add_farmer("bo", "west"),
+      cy: add_farmer("cy", "west"),
+      di: add_farmer("di", "east"),
+    }
+
+    scene(farmers, JuneTurns {
+      a: add_turn_between("ann", june("06:00"), june("12:00"), 40),
+      b: add_turn_between("bo", june("14:00"), june("18:00"), 30),
+      c: add_turn_between("cy", june("09:00"), june("11:00"), 20),
+    })
+  })
+}
+
+// Describes something that has `starts`, `ends` and `flow`, in local time, as "06:00-12:00 at 40".
+pub fn period_at(reply: Reply, path: Str) -> Text {
+  times = ["starts", "ends"].map(name => "{moment(reply.text_at("{path}.{name}")) + 330m}")
+  "{times[0][11..16]}-{times[1][11..16]} at {reply.int_at("{path}.flow")}"
+}
+
+// Describes each of a list's items in that way.
+pub fn periods(list: Reply) -> List<Text> {
+  List.filled_by(list.int_at("items.size"), index => period_at(list, "items.{index}"))
+}
+
+pub fn accept_offer(partner: TestClient, offer: Reply) -> Reply {
+  partner.post("/trades/{offer.text_at("id")}/accept", "")
+}

@@ -85,6 +85,13 @@ pub data Terms {
       turns.get(id) is some(turn) and turn.contains(part) and part != turn.whole()
     }
 
+// What would change hands of one of the trade's turns.
+pub fn Terms.traded_part(self, id: Str, turn: Turn) -> Part { @parts.get(id) else turn.whole() }
+
+pub fn Terms.other_party(self, farmer: Str) -> Text {
+  if farmer == @proposer { @partner } else { @proposer }
+}
+
 pub type Outcome = accepted(Moment) | withdrawn(Moment)
 
 // The terms never change, so accepting a trade by its id is agreeing to just what was offered.

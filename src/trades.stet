@@ -8,10 +8,10 @@ import server/http { Request, Response, SignedIn }
 import server/saved_state { Tx }
 import server/verbs { Verbs }
 import ./access
+import ./canal { Flow, Slug }
 import ./exchange { Offer, Status }
 import ./paging { Page, PageSize }
-import ./state { State, Terms, Trade, database }
-import ./turns { TurnView }
+import ./state { State, Terms, Trade, Turn, database }
 
 pub fn add_routes(edit router: http.Router<Text>) {
   router.read("GET /trades", list)
@@ -21,14 +21,48 @@ pub fn add_routes(edit router: http.Router<Text>) {
   router.write("POST /trades/:id/withdraw", withdraw)
 }
 
+// What would change hands of the turn with this id. If that's only a part, `part_of` is the whole.
+data ItemView {
+  id: Text,
+  holder: Text,
+  gate: Slug,
+  starts: Timestamp,
+  ends: Timestamp,
+  flow: Flow,
+  part_of: WholeView?,
+}
+
+ItemView is Json { writes_null = true }
+
+data WholeView { starts: Timestamp, ends: Timestamp, flow: Flow }
+
+fn item_view(state: State, terms: Terms, id: Str, turn: Turn) -> ItemView {
+  part = terms.traded_part(id, turn)
+  whole = WholeView {
+    starts: Timestamp.of(turn.starts),
+    ends: Timestamp.of(turn.ends),
+    flow: turn.flow,
+  }
+
+  ItemView {
+    id,
+    holder: turn.holder,
+    gate: state.segment(state.gate_of(turn.holder)).id,
+    starts: Timestamp.of(part.starts),
+    ends: Timestamp.of(part.ends),
+    flow: part.flow,
+    part_of: if terms.parts.has(id) { whole } else { none },
+  }
+}
+
 // `give` and `receive` are from the proposer's side, and show the turns as they were when offered.
 data TradeView is Json {
   id: Text,
   status: Status,
   proposer: Text,
   partner: Text,
-  give: List<TurnView>,
-  receive: List<TurnView>,
+  give: List<ItemView>,
+  receive: List<ItemView>,
   offered_at: Timestamp,
   deadline: Timestamp,
   closed_at: Timestamp?,
@@ -39,7 +73,7 @@ fn view(state: State, id: Str, trade: Trade, now: Moment, local: Zone) -> TradeV
 
   // A change of time zone doesn't rewrite a trade that was accepted or withdrawn.
   closes = if trade.outcome is none { exchange.closing_time(trade.terms, local) } else { deadline }
-  shown = offered.map((turn_id, turn) => turns.view(state, turn_id, turn))
+  shown = offered.map((turn_id, turn) => item_view(state, trade.terms, turn_id, turn))
   TradeView {
     id,
     status: exchange.status(state, trade, now, local),
@@ -116,7 +150,7 @@ fn offer(caller: SignedIn<Text>, request: Request, offered: Offer) -> Response {
 fn accept(caller: SignedIn<Text>, request: Request, id: Str) -> Response {
   database.write(request, caller, (state, tx) => {
     local = settings.Given<Zone>.get()
-    exchange.accept(edit state, tx, id, local)
+    exchange.accept(edit state, edit tx, id, local)
     http.json_of(200, view_saved(state, id, tx.now, local))
   })
 }

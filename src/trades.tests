@@ -20,8 +20,11 @@ test "an offer shows its terms, and closes at the midnight before its earliest t
     seen = farmers.bo.get(trade)
     expect seen.text_at("status") == "open" and seen.text_at("deadline") == "2027-03-04T18:30:00Z"
     expect seen.text_at("proposer") == "ann" and seen.text_at("partner") == "bo"
-    expect seen.json_at("give") == "[{farmers.bo.get("/turns/{anns}").body}]"
-    expect seen.json_at("receive") == "[{farmers.bo.get("/turns/{bos}").body}]"
+    for (side, id) in [("give", anns), ("receive", bos)] {
+      scheduled = farmers.bo.get("/turns/{id}").body
+      expect seen.json_at(side) == "[{scheduled.replace("cut_from", "part_of")}]"
+    }
+
     expect farmers.bo.get("/turns/{anns}").text_at("holder") == "ann"
 
     wait(82h)

@@ -17,7 +17,7 @@ pub fn add_routes(edit router: http.Router<Text>) {
   router.with(http.Options { max_body: 1 << 20 }, group => group.write("POST /turns", add))
 }
 
-pub data TurnView {
+data TurnView {
   id: Text,
   holder: Text,
   gate: Slug,
@@ -27,9 +27,9 @@ pub data TurnView {
   cut_from: Text?,
 }
 
-pub TurnView is Json { writes_null = true }
+TurnView is Json { writes_null = true }
 
-pub fn view(state: State, id: Str, turn: Turn) -> TurnView {
+fn view(state: State, id: Str, turn: Turn) -> TurnView {
   TurnView {
     id,
     holder: turn.holder,

@@ -81,42 +81,3 @@ pub proof fn other_moments_are_safe(before: State, after: State) {
     }
   }
 }
-
-// The canal and the turns are as they were, but for who holds those of the swap.
-pub spec fn is_swapped(before: State, after: State, swap: Swap) -> Bool {
-  identical(after.segments, before.segments)
-    and identical(after.farmers, before.farmers)
-    and every id: Text {
-      if after.turns.row(id) is some(turn) {
-        before.turns.row(id) is some(was)
-          and turn.holder == swap.next_holder(id, was)
-          and turn.starts == was.starts
-          and turn.ends == was.ends
-          and turn.flow == was.flow
-      }
-    }
-}
-
-// Once a swap that has room is made, the canal carries the schedule.
-pub proof fn swap_is_carried(before: State, after: State, swap: Swap, now: Moment, later: Moment) {
-  about has_room_for(before, swap, now), is_sound(after, later)
-
-  require has_room_for(before, swap, now), is_swapped(before, after, swap), now <= later
-
-  claim is_sound(after, later)
-
-  prove every at: Moment {
-    if later <= at { carries(after, at) }
-  } by {
-    prove every number: SegmentNumber {
-      load(after, number, at) <= load_after(before, swap, number, at)
-    } by {
-      total_is_at_most(
-        after.turns.contents(),
-        entry => share(after, entry.value, entry.value.holder, number, at),
-        before.turns.contents(),
-        entry => share(before, entry.value, swap.next_holder(entry.key, entry.value), number, at),
-      )
-    }
-  }
-}
