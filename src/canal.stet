@@ -1,4 +1,5 @@
 // The canal as plain values, and the search for a segment that's overloaded.
+part canal_room
 
 // Flows and capacities are in whole litres per second.
 pub type Capacity = Int where 0 <= it <= 1_000_000_000

@@ -78,13 +78,60 @@ fn plain_overload(segments: [Segment], draws: [Draw]) -> Overload? {
   none
 }
 
-test "the search agrees with a plain one" (shape: [SomeSegment; 6], wanted: List<SomeDraw>) {
+fn segments_of(shape: [SomeSegment]) -> List<Segment> {
   var segments = List<Segment>()
   for number, each in shape {
     upstream = SegmentNumber.of(each.upstream % (number + 1) - 1)
     segments.push(Segment { id: "s{number}", upstream, capacity: 4 * each.capacity })
   }
 
-  draws = wanted.map(it => draw(it.gate, it.starts, it.starts + it.length + 1, it.flow + 1))
+  segments
+}
+
+fn SomeDraw.draw(self) -> Draw { draw(@gate, @starts, @starts + @length + 1, @flow + 1) }
+
+test "the search agrees with a plain one" (shape: [SomeSegment; 6], wanted: List<SomeDraw>) {
+  (segments, draws) = (segments_of(shape), wanted.map(it => it.draw()))
   expect Canal { segments }.find_overload(draws) == plain_overload(segments, draws)
+}
+
+fn room(starts: Int, ends: Int, flow: Capacity) -> Room {
+  Room { starts: hour(starts), ends: hour(ends), flow }
+}
+
+test "the room at another gate goes by the tightest segment that the water doesn't already use" {
+  moved = draw(west, 1, 9, 55)
+  draws = [moved, draw(east, 0, 3, 45), draw(east, 3, 4, 45), draw(east_tail, 5, 12, 20)]
+  expect forked().rooms(draws, moved, east_tail) == [room(1, 4, 15), room(4, 5, 50), room(5, 9, 30)]
+  expect forked().rooms(draws, moved, main_line) == [room(1, 9, 55)]
+  expect forked().rooms(draws, moved, west) == [room(1, 9, 55)]
+}
+
+test "a flow is within the room just if moving it overloads nothing" (
+  shape: [SomeSegment; 6],
+  wanted: List<SomeDraw>,
+  to: Small,
+) {
+  segments = segments_of(shape)
+  var draws = List<Draw>()
+  for each in wanted {
+    if plain_overload(segments, draws + [each.draw()]) is none { draws.push(each.draw()) }
+  }
+
+  moved = draws.first() else return
+  rooms = Canal { segments }.rooms(draws, moved, to)
+  for time in 0..12 {
+    shown = rooms.filter(room => room.starts <= hour(time) < room.ends)
+    expect shown.size == if moved.starts <= hour(time) < moved.ends { 1 } else { 0 }
+    [Room { flow: most, .. }] = shown else continue
+    expect most <= moved.flow
+    for flow in 1..=moved.flow {
+      var after = draws[1..] + [draw(to, time, time + 1, flow)]
+      if flow < moved.flow {
+        after.push(draw(moved.gate, time, time + 1, moved.flow - flow))
+      }
+
+      expect (flow <= most) == (plain_overload(segments, after) is none)
+    }
+  }
 }
