@@ -1,11 +1,11 @@
-// Checks the stored schedule for an overload, and tells the caller where it is.
+// Checks the stored schedule for an overload, and tells the caller where it is, or what would fit.
 part proofs/bottleneck
 
 import error
 import json { Json }
 import time { Timestamp }
 import server/http { Request, Response }
-import ./canal { Canal, Capacity, Draw, Overload, SegmentNumber, Slug }
+import ./canal { Canal, Capacity, Draw, Overload, Room, SegmentNumber, Slug, covers }
 import ./loads
 import ./state { State, Turn }
 
@@ -70,6 +70,37 @@ pub fn find(state: State, period: Period) -> Overload? {
   }
 
   canal = stored_canal(state)
+  canal.find_overload(draws_during(state, canal, period))
+}
+
+// Returns the most of a stored turn that could go to the farmer `to`, for each stretch of the time
+// from `starts` to the turn's end.
+pub fn rooms(state: State, turn: Turn, to: Str, starts: Moment) -> List<Room> {
+  require turn.starts <= starts < turn.ends
+  claim covers(result, starts, turn.ends)
+  claim if loads.is_connected(state) {
+    every room in result { loads.is_room(state, turn, to, room) }
+  }
+
+  (canal, period) = (stored_canal(state), Period { starts, ends: turn.ends })
+  canal.rooms(
+    draws_during(state, canal, period),
+    draw_during(state, turn, period),
+    state.gate_of(to),
+  )
+}
+
+fn draws_during(state: State, canal: Canal, period: Period) -> List<Draw> {
+  proved require is_copy_of(canal, state)
+  claim every segment: Int {
+    every at: Moment {
+      if loads.is_connected(state) {
+        canal.load(result, segment, at)
+          == if period.has(at) { loads.load(state, segment, at) } else { 0 }
+      }
+    }
+  }
+
   turns = turns_during(state, period)
   draws = turns.entry_list().map(entry => draw_during(state, entry.value, period))
   prove every segment: Int {
@@ -83,7 +114,7 @@ pub fn find(state: State, period: Period) -> Overload? {
     same_load(state, period, canal, turns, draws, segment, at)
   }
 
-  canal.find_overload(draws)
+  draws
 }
 
 fn stored_canal(state: State) -> Canal {

@@ -2,7 +2,7 @@
 // reads the tables directly and shares nothing with the search, so one slip can't change both.
 part proofs/loads
 
-import ./canal { SegmentNumber }
+import ./canal { Flow, Room, SegmentNumber }
 import ./state { State, Terms, Turn }
 
 // Whether the water for `gate` runs through `segment`.
@@ -95,6 +95,27 @@ pub spec fn has_room_for(state: State, terms: Terms, now: Moment) -> Bool {
     every number: SegmentNumber {
       if now <= at and state.segments.row(number) is some(segment) {
         load_after(state, terms, number, at) <= segment.capacity
+      }
+    }
+  }
+}
+
+// Whether every segment would be within its capacity at that moment, if the taker drew this flow in
+// place of the giver.
+pub spec fn carries_gift(state: State, giver: Str, taker: Str, flow: Int, at: Moment) -> Bool {
+  every number: SegmentNumber {
+    if state.segments.row(number) is some(segment) {
+      load(state, number, at) + shift(state, giver, taker, flow, number) <= segment.capacity
+    }
+  }
+}
+
+// Throughout its period, the room's flow is the most of the turn that could go to the taker.
+pub spec fn is_room(state: State, turn: Turn, taker: Str, room: Room) -> Bool {
+  room.flow <= turn.flow and every at: Moment {
+    every flow: Flow {
+      if room.starts <= at < room.ends and flow <= turn.flow and carries(state, at) {
+        (flow <= room.flow) == carries_gift(state, turn.holder, taker, flow, at)
       }
     }
   }

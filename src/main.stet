@@ -11,6 +11,7 @@ import ./bottleneck
 import ./farmers
 import ./midnight
 import ./privacy
+import ./room
 import ./segments
 import ./state { database }
 import ./trades
@@ -23,6 +24,7 @@ fn add_routes(edit router: http.Router<Text>) {
   router.with(http.Options { cpu: 10s }, group => {
     segments.add_routes(edit group)
     turns.add_routes(edit group)
+    room.add_routes(edit group)
     trades.add_routes(edit group)
   })
 

@@ -125,6 +125,7 @@ fn set_up_customer(name: Str) -> Customer {
     == 200
   expect first.post("{add_offer(first, neighbour, [spare], [])}/withdraw", "").status() == 200
   _ = add_offer(first, neighbour, [spare], [given])
+  expect first.get("/turns/{spare}/room?to={neighbour}").status() == 200
   _ = add_offer(second, name, [given, morning(neighbour, 1)], [received, spare])
   seven = moment("2027-03-05T07:00:00+05:30")
   expect post_items(
