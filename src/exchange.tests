@@ -1,10 +1,11 @@
 // Plays random days on the real server beside a slow, plain model of the spec, which shares no code
 // with it. The model's times are whole minutes, and each step starts on one.
+import json
 import keys
 import sim
 import server/scenarios { Reply, TestClient, kill, power_loss, start }
 import ./scenes {
-  fake_keys, is_refused, manager, moment, post_offer, post_turns, set_capacity, set_clock,
+  fake_keys, is_refused, manager, moment, part_of, post_items, post_turns, set_capacity, set_clock,
   turn_between, with_canal,
 }
 
@@ -42,13 +43,21 @@ data ModelTurn {
   ends: Moment,
   flow: Int,
   was_traded: Bool = false,
+  cut_from: Text? = none,
+}
+
+// What would change hands of a turn, which may be all of it.
+data ModelItem { id: Text, starts: Moment, ends: Moment, flow: Int }
+
+fn ModelTurn.all_of_it(self) -> ModelItem {
+  ModelItem { id: @id, starts: @starts, ends: @ends, flow: @flow }
 }
 
 data ModelTrade {
   path: Text,
   proposer: Who,
   partner: Who,
-  turn_ids: List<Text>,
+  items: List<ModelItem>,
   first_start: Moment,
   offered_deadline: Moment,
   outcome: Text? = none,
@@ -103,21 +112,52 @@ fn Model.bottleneck(self) -> ModelOverload? {
   overloads.sorted_by(each => (each.at, each.capacity - each.load)).first()
 }
 
+fn Model.turn(self, id: Str) -> ModelTurn {
+  @turns.first_where(turn => turn.id == id) else panic("no such turn")
+}
+
 fn Model.traded(self, trade: ModelTrade) -> Model {
   var next = copy self
-  for edit turn in next.turns {
-    if not trade.turn_ids.has(turn.id) { continue }
-    turn.holder = if turn.holder == trade.proposer { trade.partner } else { trade.proposer }
-    turn.was_traded = true
+  for item in trade.items {
+    is_given = @turn(item.id).holder == trade.proposer
+    next.hand_over(item, if is_given { trade.partner } else { trade.proposer })
+    next.outdate_offers_of(item.id)
   }
 
-  for id in trade.turn_ids { next.outdate_offers_of(id) }
   next
+}
+
+// Pieces have no id until the server has given them one.
+fn Model.hand_over(edit self, item: ModelItem, taker: Who) {
+  turn = ModelTurn { ..@turn(item.id), was_traded: true }
+  @turns.retain(each => each.id != item.id)
+  if item == turn.all_of_it() {
+    @turns.push(ModelTurn { ..turn, holder: taker })
+    return
+  }
+
+  for (holder, starts, ends, flow) in [
+    (taker, item.starts, item.ends, item.flow),
+    (turn.holder, turn.starts, item.starts, turn.flow),
+    (turn.holder, item.starts, item.ends, turn.flow - item.flow),
+    (turn.holder, item.ends, turn.ends, turn.flow),
+  ] {
+    if starts == ends or flow == 0 { continue }
+    @turns.push(ModelTurn {
+      id: "",
+      holder,
+      starts,
+      ends,
+      flow,
+      was_traded: true,
+      cut_from: item.id,
+    })
+  }
 }
 
 fn Model.outdate_offers_of(edit self, turn_id: Str) {
   for edit trade in @trades {
-    if trade.turn_ids.has(turn_id) { trade.is_outdated = true }
+    if trade.items.any(item => item.id == turn_id) { trade.is_outdated = true }
   }
 }
 
@@ -196,15 +236,21 @@ fn Model.try_resizing(edit self) {
 fn Model.try_offering(edit self, clients: [TestClient]) {
   first = Sim.below(4)
   (proposer, partner) = (Who.all[first], Who.all[(first + 1 + Sim.below(3)) % 4])
-  var give = List<Text>(), receive = List<Text>(), starts = List<Moment>()
+  var give = List<ModelItem>(), receive = List<ModelItem>(), starts = List<Moment>()
   for turn in @turns {
     if turn.holder != proposer and turn.holder != partner { continue }
     if turn.ends <= @now or Sim.below(3) > 0 { continue }
-    if turn.holder == proposer { give.push(turn.id) } else { receive.push(turn.id) }
+    item = if Sim.below(2) == 0 { turn.all_of_it() } else { @pick_part(turn) }
+    if turn.holder == proposer { give.push(item) } else { receive.push(item) }
     starts.push(turn.starts)
   }
 
-  reply = post_offer(clients[first], partner.name, give, receive)
+  reply = post_items(
+    clients[first],
+    partner.name,
+    give.map(item => @listed(item)),
+    receive.map(item => @listed(item)),
+  )
   first_start = starts.min() else {
     expect reply.status() == 400
     return
@@ -215,7 +261,7 @@ fn Model.try_offering(edit self, clients: [TestClient]) {
     path: "",
     proposer,
     partner,
-    turn_ids: give + receive,
+    items: give + receive,
     first_start,
     offered_deadline: deadline,
   }
@@ -224,13 +270,64 @@ fn Model.try_offering(edit self, clients: [TestClient]) {
     expect is_refused(reply, 409, "expired")
   } else if @traded(trade).agrees(reply) {
     expect moment(reply.text_at("deadline")) == deadline
-    expect ids_at(reply, "give") == give and ids_at(reply, "receive") == receive
+    @compare_items(reply, "give", give)
+    @compare_items(reply, "receive", receive)
     @trades.push(ModelTrade { ..trade, path: "/trades/{reply.text_at("id")}" })
   }
 }
 
-fn ids_at(reply: Reply, list: Str) -> List<Text> {
-  List.filled_by(reply.int_at("{list}.size"), index => reply.text_at("{list}.{index}.id"))
+// Each of the three is often the turn's own, so this is sometimes all of the turn.
+fn Model.pick_part(self, turn: ModelTurn) -> ModelItem {
+  var item = turn.all_of_it()
+  if Sim.below(2) == 0 {
+    item.starts = min(@pick_time(turn.starts, turn.ends - turn.starts), turn.ends - 1m)
+  }
+
+  if Sim.below(2) == 0 {
+    item.ends = min(@pick_time(item.starts, turn.ends - item.starts), turn.ends)
+  }
+
+  if Sim.below(2) == 0 { item.flow = 1 + Sim.below(turn.flow) }
+  item
+}
+
+// Returns the item as JSON. What's the turn's own may be left out.
+fn Model.listed(self, item: ModelItem) -> Text {
+  turn = @turn(item.id)
+  if Sim.below(3) == 0 { return part_of(item.id, item.starts, item.ends, item.flow) }
+  if item == turn.all_of_it() { return json.quote(item.id) }
+  part_of(
+    item.id,
+    if item.starts != turn.starts { item.starts } else { none },
+    if item.ends != turn.ends { item.ends } else { none },
+    if item.flow != turn.flow { item.flow } else { none },
+  )
+}
+
+fn paths_of(reply: Reply, list: Str) -> List<Text> {
+  List.filled_by(reply.int_at("{list}.size"), index => "{list}.{index}")
+}
+
+fn item_at(reply: Reply, path: Str, id: Str) -> ModelItem {
+  ModelItem {
+    id,
+    starts: moment(reply.text_at("{path}.starts")),
+    ends: moment(reply.text_at("{path}.ends")),
+    flow: reply.int_at("{path}.flow"),
+  }
+}
+
+fn Model.compare_items(self, reply: Reply, side: Str, items: [ModelItem]) {
+  paths = paths_of(reply, side)
+  expect paths.map(path => item_at(reply, path, reply.text_at("{path}.id"))) == items
+  for index, path in paths {
+    whole = @turn(items[index].id).all_of_it()
+    if items[index] == whole {
+      expect reply.json_at("{path}.part_of") == "null"
+    } else {
+      expect item_at(reply, "{path}.part_of", whole.id) == whole
+    }
+  }
 }
 
 fn Model.try_closing(edit self, clients: [TestClient]) {
@@ -255,8 +352,73 @@ fn Model.try_closing(edit self, clients: [TestClient]) {
     expect is_refused(reply, 409, @status(trade))
   } else if @traded(trade).agrees(reply) {
     self = @traded(trade)
+    @learn_ids_of_pieces()
     @trades[index].outcome = "accepted"
   }
+}
+
+// The server makes up the pieces' ids, so they're found by what they hold.
+fn Model.learn_ids_of_pieces(edit self) {
+  if @turns.all(turn => turn.id != "") { return }
+  schedule = manager().get("/turns?limit=1000")
+  for edit piece in @turns {
+    if piece.id != "" { continue }
+    [path] = paths_of(schedule, "items").filter(each => {
+      schedule.json_at("{each}.cut_from") == json.encode(piece.cut_from)
+        and schedule.text_at("{each}.holder") == piece.holder.name
+        and item_at(schedule, each, "") == piece.all_of_it()
+    }) else panic("the schedule should have that piece once")
+
+    piece.id = schedule.text_at("{path}.id")
+  }
+}
+
+// Tries each flow as a gift, from the most down, at a moment of the turn.
+fn Model.room_at(self, turn: ModelTurn, to: Who, at: Moment) -> Int {
+  running = Model { ..self, turns: @turns.filter(each => each.starts <= at < each.ends), now: at }
+  for flow in reverse 1..turn.flow + 1 {
+    var after = copy running
+    after.hand_over(ModelItem { id: turn.id, starts: at, ends: at + 1m, flow }, to)
+    if after.capacities.all((segment, capacity) => after.load(segment, at) <= capacity) {
+      return flow
+    }
+  }
+
+  0
+}
+
+fn Model.try_asking_for_room(self, clients: [TestClient]) {
+  if @turns.is_empty() { return }
+  (turn, to, limit) = (sim.one_of(@turns), sim.one_of(Who.all), sim.one_of([1, 2, 100]))
+  (client, path) = (clients[Sim.below(4)], "/turns/{turn.id}/room?to={to.name}&limit={limit}")
+  var page = client.get(path)
+  if to == turn.holder {
+    expect page.status() == 400
+    return
+  }
+
+  if @now >= @midnight_before(turn.starts) {
+    expect is_refused(page, 409, "expired")
+    return
+  }
+
+  var shown = List<ModelItem>()
+  loop {
+    shown += paths_of(page, "items").map(each => item_at(page, each, ""))
+    if page.json_at("next") == "null" { break }
+    page = client.get("{path}&cursor={page.text_at("next")}")
+  }
+
+  var expected = List<ModelItem>()
+  for at in @turns.flat_map(each => [each.starts, each.ends]).sorted() {
+    if not (turn.starts <= at < turn.ends) { continue }
+    flow = @room_at(turn, to, at)
+    if expected.last()?.flow == flow { continue }
+    if not expected.is_empty() { expected[expected.size - 1].ends = at }
+    expected.push(ModelItem { id: "", starts: at, ends: turn.ends, flow })
+  }
+
+  expect shown == expected
 }
 
 // The server may come back in another time zone.
@@ -286,6 +448,7 @@ fn Model.compare_everything(self) {
     expect shown.text_at("gate") == turn.holder.route.words().last()
     expect moment(shown.text_at("starts")) == turn.starts
     expect moment(shown.text_at("ends")) == turn.ends
+    expect shown.json_at("cut_from") == json.encode(turn.cut_from)
   }
 
   expect manager().get("/trades").int_at("items.size") == @trades.size
@@ -312,15 +475,16 @@ test "the server agrees with a plain model of the spec" (_seed: u64) {
     }
 
     model.restart()
-    for _ in 0..120 {
+    for _ in 0..135 {
       model.now = if Sim.below(10) == 0 { model.pick_time(model.now, 10h) } else { model.now + 1m }
       set_clock(model.now)
-      match Sim.below(25) {
+      match Sim.below(28) {
         0..=5 => model.try_entering()
         6..=13 => model.try_offering(clients)
         14..=19 => model.try_closing(clients)
         20..=21 => model.try_resizing()
         22..=23 => model.try_removing()
+        24..=26 => model.try_asking_for_room(clients)
         else => model.restart()
       }
     }
