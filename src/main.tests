@@ -6,8 +6,9 @@ import server/request_search
 import server/scenarios { Reply, TestClient, anonymous, power_loss, run_command, start }
 import server/two_worlds
 import ./scenes {
-  add_farmer, add_offer, add_turn, fake_keys, manager, moment, part_of, post_items, post_offer,
-  post_segment, set_capacity, with_canal, with_server,
+  accept_offer, add_farmer, add_offer, add_turn, add_turn_between, fake_keys, june, manager, moment,
+  part_of, periods, post_items, post_offer, post_segment, set_capacity, with_canal, with_june_turns,
+  with_server,
 }
 
 with scenarios
@@ -64,6 +65,42 @@ test "when two farmers accept the same turn at once, one gets it" {
   })
 }
 
+fn periods_of(holder: Str) -> List<Text> { periods(manager().get("/turns?holder={holder}")) }
+
+test "when two farmers accept parts of the same turn at once, it's cut only once" {
+  with_june_turns((farmers, turns) => {
+    to_di = post_items(farmers.ann, "di", [part_of(turns.a, ends: june("07:00"))])
+    to_bo = post_items(farmers.ann, "bo", [part_of(turns.a, starts: june("11:00"), flow: 30)])
+    (dis, bos) =
+      at_once(() => accept_offer(farmers.di, to_di), () => accept_offer(farmers.bo, to_bo))
+
+    held = ["ann", "bo", "di"].map(holder => periods_of(holder).join(", "))
+    if dis.status() == 200 {
+      expect bos.text_at("error") == "outdated"
+      expect held == ["07:00-12:00 at 40", "14:00-18:00 at 30", "06:00-07:00 at 40"]
+    } else {
+      expect bos.status() == 200 and dis.text_at("error") == "outdated"
+      expect held
+        == ["06:00-11:00 at 40, 11:00-12:00 at 10", "11:00-12:00 at 30, 14:00-18:00 at 30", ""]
+    }
+  })
+}
+
+test "of two parts that each fill the room, and are accepted at once, one names the bottleneck" {
+  with_june_turns((farmers, turns) => {
+    dis = add_turn_between("di", june("06:00"), june("12:00"), 20)
+    to_bo = post_items(farmers.ann, "bo", [part_of(turns.a, flow: 10)])
+    to_cy = post_items(farmers.di, "cy", [part_of(dis, starts: june("10:00"), flow: 10)])
+    (bos, cys) =
+      at_once(() => accept_offer(farmers.bo, to_bo), () => accept_offer(farmers.cy, to_cy))
+
+    (won, lost) = if bos.status() == 200 { (bos, cys) } else { (cys, bos) }
+    expect won.status() == 200 and lost.status() == 409
+    expect lost.json_at("bottleneck")
+      == `{"segment":"west","at":"2035-06-01T04:30:00Z","load":40,"capacity":30}`
+  })
+}
+
 test "an offer that's accepted and withdrawn at once ends one way" {
   with_canal(farmers => {
     anns = morning("ann", 10)
@@ -103,6 +140,28 @@ test "whatever fails, a swap is saved whole or not at all, and a confirmed one i
     power_loss()
     start([])
     expect holder_of(anns) == "bo" and holder_of(bos) == "ann"
+  })
+}
+
+test "whatever fails, a turn is cut once or not at all, and a confirmed cut is kept" {
+  with_june_turns((farmers, turns) => {
+    offer = post_items(farmers.ann, "bo", [part_of(turns.a, june("08:00"), june("10:00"), 10)])
+    bo = farmers.bo.with_header("idempotency-key", "accept-once")
+    reply = simulate(() => accept_offer(bo, offer))
+
+    uncut: List<Text> = ["06:00-12:00 at 40", "14:00-18:00 at 30"]
+    cut: List<Text> = [
+      "06:00-08:00 at 40", "08:00-10:00 at 30", "10:00-12:00 at 40", "08:00-10:00 at 10",
+      "14:00-18:00 at 30",
+    ]
+    is_accepted = farmers.ann.get("/trades/{offer.text_at("id")}").text_at("status") == "accepted"
+    expect periods_of("ann") + periods_of("bo") == if is_accepted { cut } else { uncut }
+    if reply.end is :status(200) { expect is_accepted }
+
+    expect accept_offer(bo, offer).status() == 200
+    power_loss()
+    start([])
+    expect periods_of("ann") + periods_of("bo") == cut
   })
 }
 

@@ -4,7 +4,7 @@ import keys
 import server/scenarios { Reply, TestClient, power_loss, start }
 import ./scenes {
   accept_offer, add_turn_between, fake_keys, is_refused, june, manager, part_of, period_at, periods,
-  post_items, with_june_turns,
+  post_items, post_turns, turn_between, with_june_turns,
 }
 
 with scenarios
@@ -142,5 +142,25 @@ test "a part that is all of its turn is the whole turn" {
     expect accept_offer(farmers.di, offer).status() == 200
     shown = manager().get("/turns/{turns.a}")
     expect shown.text_at("holder") == "di" and shown.json_at("cut_from") == "null"
+  })
+}
+
+test "pieces count toward the quota of turns" {
+  set_time_limit(120s)
+  with_june_turns((farmers, turns) => {
+    others = List.filled_by(49_995, slot => {
+      starts = june("00:00", day: 2) + 1m * slot
+      turn_between("di", starts, starts + 1m, 1)
+    })
+
+    for batch in others.chunks(1_000) { expect post_turns(batch).status() == 201 }
+    offer = offer_mid_morning(farmers.ann, turns.a, 10)
+    refusal = accept_offer(farmers.bo, offer)
+    expect refusal.status() == 409 and refusal.contains("too many turns")
+    expect periods(turns_of("ann")) == ["06:00-12:00 at 40"]
+    expect farmers.bo.get("/trades/{offer.text_at("id")}").text_at("status") == "open"
+
+    expect manager().delete("/turns/{turns.b}").status() == 204
+    expect accept_offer(farmers.bo, offer).status() == 200
   })
 }
