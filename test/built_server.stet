@@ -10,12 +10,14 @@ pub data Segment is Json { id: Text, upstream: Text?, capacity: Int }
 data Farmer is Json { id: Text, name: Text, gate: Text }
 data Token is Json { token: Text }
 pub data NewTurn is Json { holder: Text, starts: Moment, ends: Moment, flow: Int }
-pub data Turn is Json { id: Text, holder: Text }
+pub data Turn is Json { id: Text, holder: Text, starts: Moment, ends: Moment }
 data Turns<T> { turns: List<T> }
 Turns<T: Json> is Json
-pub data Offer is Json { partner: Text, give: List<Text>, receive: List<Text> }
+pub data Offer<T> { partner: Text, give: List<T>, receive: List<T> }
+pub Offer<T: Json> is Json
+pub data Part is Json { turn: Text, starts: Moment, ends: Moment, flow: Int }
 pub data Trade is Json { id: Text, status: Text }
-pub data Page<T> { items: List<T> }
+pub data Page<T> { items: List<T>, next: Text? }
 pub Page<T: Json> is Json
 
 // Starts the server, and waits until it says that it's ready.

@@ -23,7 +23,7 @@ fn add_schedule(manager: web.Client, holder: Str) -> List<Text> {
 }
 
 // New farmers make the same offer as often as they may, until there's no room for another.
-fn fill_memory(manager: web.Client, offer: Offer) -> List<Proposer> {
+fn fill_memory(manager: web.Client, offer: Offer<Text>) -> List<Proposer> {
   var proposers = List<Proposer>()
   for number in 0..100 {
     proposers.push(Proposer { client: add_farmer(manager, "farmer-{number}", "main") })
