@@ -83,11 +83,16 @@ pub fn rooms(state: State, turn: Turn, to: Str, starts: Moment) -> List<Room> {
   }
 
   (canal, period) = (stored_canal(state), Period { starts, ends: turn.ends })
-  canal.rooms(
-    draws_during(state, canal, period),
-    draw_during(state, turn, period),
-    state.gate_of(to),
-  )
+  (draws, moved) = (draws_during(state, canal, period), draw_during(state, turn, period))
+  gate = state.gate_of(to)
+  found = canal.rooms(draws, moved, gate)
+  prove every room in found {
+    if loads.is_connected(state) { loads.is_room(state, turn, to, room) }
+  } by {
+    same_room(state, canal, draws, turn, moved, to, gate, room)
+  }
+
+  found
 }
 
 fn draws_during(state: State, canal: Canal, period: Period) -> List<Draw> {

@@ -30,13 +30,16 @@ pub spec fn Canal.can_divert(
 }
 
 pub spec fn Canal.is_room(self, draws: [Draw], moved: Draw, to: Int, room: Room) -> Bool {
-  room.flow <= moved.flow and every at: Moment {
-    every flow: Flow {
-      if room.starts <= at < room.ends and flow <= moved.flow {
-        (flow <= room.flow) == @can_divert(draws, moved.gate, to, flow, at)
+  moved.starts <= room.starts
+    and room.ends <= moved.ends
+    and room.flow <= moved.flow
+    and every at: Moment {
+      every flow: Flow {
+        if room.starts <= at < room.ends and flow <= moved.flow {
+          (flow <= room.flow) == @can_divert(draws, moved.gate, to, flow, at)
+        }
       }
     }
-  }
 }
 
 // Returns the most of `moved`, which is one of the draws, that could go to the gate `to`, for each
@@ -49,11 +52,29 @@ pub fn Canal.rooms(self, draws: [Draw], moved: Draw, to: SegmentNumber) -> List<
   changes = @changes_in_order(draws)
   var loads = List.filled(@segments.size, 0), rooms = List<Room>(), starts = moved.starts
   for done in 0..changes.size + 1 {
+    invariant loads.size == @segments.size
+    invariant every number, load in loads {
+      load == @net_flow(changes[..min(done, changes.size)], number)
+    }
+
+    invariant starts
+      == if done == 0 {
+        moved.starts
+      } else {
+        max(moved.starts, min(changes.get(done - 1)?.at else moved.ends, moved.ends))
+      }
+
+    invariant covers(rooms, moved.starts, starts)
+    invariant every room in rooms { @is_room(draws, moved, to, room) }
+
     // The loads stay as they are until the next change.
     next = changes.get(done)
     ends = min(next?.at else moved.ends, moved.ends)
     if starts < ends {
-      add_room(edit rooms, Room { starts, ends, flow: @spare(loads, gained, moved.flow) })
+      stretch = Room { starts, ends, flow: @spare(loads, gained, moved.flow) }
+      proof @level_between(changes, done)
+      prove @is_room(draws, moved, to, stretch)
+      add_room(edit rooms, stretch)
       starts = ends
     }
 
@@ -65,6 +86,14 @@ pub fn Canal.rooms(self, draws: [Draw], moved: Draw, to: SegmentNumber) -> List<
 
 // Water that's diverted adds nothing to the segments that the two gates share.
 fn Canal.segments_gained(self, from: SegmentNumber, to: SegmentNumber) -> List<SegmentNumber> {
+  claim every number in result {
+    number < @segments.size and @feeds(number, to) and not @feeds(number, from)
+  }
+
+  claim every number in 0..@segments.size {
+    if @feeds(number, to) and not @feeds(number, from) { result.has(number) }
+  }
+
   var shifts = List.filled(@segments.size, 0), gained = List<SegmentNumber>()
   _ = @add_flow(edit shifts, to, 1)
   _ = @add_flow(edit shifts, from, -1)
@@ -77,6 +106,13 @@ fn Canal.segments_gained(self, from: SegmentNumber, to: SegmentNumber) -> List<S
 
 // Returns how much more all of these segments could carry, from 0 to `most`.
 fn Canal.spare(self, loads: [Int], numbers: [SegmentNumber], most: Flow) -> Capacity {
+  require loads.size == @segments.size, every number in numbers { number < loads.size }
+  claim result <= most
+  claim result == 0
+    or every number in numbers { loads[number] + result <= @segments[number].capacity }
+  claim result == most
+    or any number in numbers { loads[number] + result >= @segments[number].capacity }
+
   var spare: Int = most
   for number in numbers {
     spare = min(spare, @segments[number].capacity - loads[number])

@@ -10,7 +10,7 @@ import ./canal { Flow, Slug }
 import ./cutting
 import ./loads
 import ./midnight
-import ./state { Part, State, Terms, Trade, Turn }
+import ./state { Part, State, Terms, Trade, Turn, is_agreed_piece }
 
 // Whatever is left out is the turn's own.
 pub data PartWanted { turn: Text, starts: Timestamp?, ends: Timestamp?, flow: Flow? }
@@ -28,6 +28,21 @@ fn Item.turn_id(self) -> Text {
 
 // Returns none if that's empty, or isn't all within the turn.
 fn Item.part_of(self, turn: Turn) -> Part? {
+  claim if self is :whole(_) {
+    result == Part { starts: turn.starts, ends: turn.ends, flow: turn.flow }
+  }
+
+  claim if self is :part(asked) {
+    first = if asked.starts is some(time) { time.moment() } else { turn.starts }
+    last = if asked.ends is some(time) { time.moment() } else { turn.ends }
+    amount = asked.flow else turn.flow
+    match result {
+      some(part) =>
+        (part.starts, part.ends, part.flow) == (first, last, amount) and turn.contains(part)
+      none => first < turn.starts or last > turn.ends or first >= last or amount > turn.flow
+    }
+  }
+
   :part(wanted) = self else return turn.whole()
   starts = wanted.starts.map(time => time.moment()) else turn.starts
   ends = wanted.ends.map(time => time.moment()) else turn.ends
@@ -86,6 +101,12 @@ pub fn offer(edit state: State, edit tx: Tx, offered: Offer, local: Zone) -> Tex
   }
 
   claim if can_be_offered(old state, offered, old tx.user_id, old tx.now, local) { succeeds }
+
+  // An offer that wouldn't fit isn't made.
+  claim if succeeds and loads.is_sound(old state, old tx.now) {
+    state.trades.row(result) is some(trade)
+      and loads.has_room_for(old state, trade.terms, old tx.now)
+  }
 
   // Making an offer does nothing else.
   claim identical(state, State { ..old state, trades: state.trades })
@@ -225,6 +246,21 @@ fn add_items(
   }
 
   for index, item in items {
+    invariant has_only_true_parts(turns, parts)
+    invariant items[..index].all_distinct(each => each.turn_id())
+    invariant every each in items[..index] {
+      is_held(state, each, holder) and not (old turns).has(each.turn_id())
+    }
+
+    invariant every each in items[..index] { has_item(turns, parts, each, holder) }
+    invariant every each: Text {
+      if lists(items[..index], each) {
+        turns.get(each) == state.turns.row(each)
+      } else {
+        turns.get(each) == (old turns).get(each) and parts.get(each) == (old parts).get(each)
+      }
+    }
+
     (id, item_field) = (item.turn_id(), "{field}[{index}]")
     turn = error.check_field(item_field, state.turns.get(id), "isn't a turn")
     if turns.has(id) {
@@ -255,6 +291,11 @@ pub fn accept(edit state: State, edit tx: Tx, id: Str, local: Zone) {
   }
 
   claim if succeeds { state.trades.row(id)?.outcome is some(:accepted(_)) }
+  claim if succeeds and loads.is_connected(state) {
+    every at: Moment {
+      loads.carries(state, at) or loads.asks_no_more(old state, state, at)
+    }
+  }
 
   var trade = access.visible_trade(state, id, tx.user_id, tx.role)
   if tx.user_id != trade.terms.partner {
@@ -271,11 +312,10 @@ pub fn accept(edit state: State, edit tx: Tx, id: Str, local: Zone) {
 
 // The partner answers an open offer in time, its turns are as they were, and the canal has room.
 spec fn can_be_accepted(state: State, trade: Trade, farmer: Str, now: Moment, local: Zone) -> Bool {
-  Terms { partner, turns, .. } = trade.terms
-  farmer == partner
+  farmer == trade.terms.partner
     and trade.outcome is none
     and is_in_time(trade.terms, now, local)
-    and (every id, turn in turns { state.turns.row(id) == turn })
+    and is_current(trade.terms, state)
     and loads.has_room_for(state, trade.terms, now)
 }
 
@@ -304,19 +344,8 @@ fn not_open(current: Status) -> error.Error {
 // All of the turns move before the canal is checked, since one may make room for another.
 fn hand_over(edit state: State, edit tx: Tx, trade_id: Str, terms: Terms) {
   require state.farmers.has(terms.proposer), state.farmers.has(terms.partner)
-  claim identical(state, State { ..old state, turns: state.turns })
-  claim every id: Text {
-    if terms.parts.has(id) {
-      state.turns.row(id) is none
-    } else if terms.turns.get(id) is some(held) {
-      state.turns.row(id) is some(moved) and is_handed_over(held, moved, trade_id, terms)
-    } else if (old state).turns.row(id) is some(other) {
-      identical(state.turns.row(id), some(other))
-    } else {
-      true
-    }
-  }
-
+  proved require is_current(terms, state)
+  claim is_carried_out(old state, state, trade_id, terms)
   claim if loads.has_room_for(old state, terms, terms.deadline) { succeeds }
   claim if succeeds and loads.is_connected(state) {
     every at: Moment {
@@ -324,24 +353,140 @@ fn hand_over(edit state: State, edit tx: Tx, trade_id: Str, terms: Terms) {
     }
   }
 
-  for id, turn in terms.turns {
-    taker = terms.other_party(turn.holder)
-    if terms.parts.get(id) is some(part) {
-      for piece in cutting.pieces(id, turn, part, taker, trade_id) {
-        state.turns.insert(tx.new_id(), piece)
-      }
-
-      state.turns.remove(id)
-    } else {
-      state.turns.put(id, Turn { ..turn, holder: taker, last_trade: trade_id })
+  claim if succeeds and loads.is_connected(state) {
+    every at: Moment {
+      loads.carries(state, at) or loads.asks_no_more(old state, state, at)
     }
   }
 
+  claim every now: Moment {
+    if succeeds and loads.is_sound(old state, now) { loads.has_room_for(old state, terms, now) }
+  }
+
+  move_turns(edit state, edit tx, trade_id, terms)
+  proof loads.other_moments_are_safe(old state, state)
+  proof loads.moves_agreed_load(old state, state, terms)
   bottleneck.refuse_overload(state, bottleneck.period_of(terms.turns.values()))
 }
 
-spec fn is_handed_over(held: Turn, moved: Turn, trade_id: Str, terms: Terms) -> Bool {
-  moved.holder == (if held.holder == terms.proposer { terms.partner } else { terms.proposer })
+spec fn is_current(terms: Terms, state: State) -> Bool {
+  every id, turn in terms.turns { state.turns.row(id) == turn }
+}
+
+spec fn is_carried_out(before: State, after: State, trade_id: Str, terms: Terms) -> Bool {
+  identical(after, State { ..before, turns: after.turns })
+    and loads.moves_agreed_water(before, after, terms)
+    and every id: Text {
+      if terms.turns.has(id) {
+        is_handed_over(after.turns.row(id), id, trade_id, terms)
+      } else {
+        is_kept_or_new(before.turns.row(id), after.turns.row(id), trade_id, terms)
+      }
+    }
+}
+
+spec fn is_handed_over(row: Turn?, id: Text, trade_id: Str, terms: Terms) -> Bool {
+  if terms.parts.has(id) { return row is none }
+  terms.turns.get(id) is some(held)
+    and row is some(moved)
+    and moved.holder == (if held.holder == terms.proposer { terms.partner } else { terms.proposer })
     and moved.last_trade == trade_id
+    and moved.cut_from == held.cut_from
     and (moved.starts, moved.ends, moved.flow) == (held.starts, held.ends, held.flow)
+}
+
+// The row is as it was, or else it's a new piece of one of the trade's turns.
+spec fn is_kept_or_new(was: Turn?, row: Turn?, trade_id: Str, terms: Terms) -> Bool {
+  identical(row, was)
+    or (was is none
+      and row is some(piece)
+      and piece.last_trade == trade_id
+      and is_agreed_piece(terms, piece))
+}
+
+fn move_turns(edit state: State, edit tx: Tx, trade_id: Str, terms: Terms) {
+  proved require is_current(terms, state)
+  claim is_carried_out(old state, state, trade_id, terms)
+
+  listed = terms.turns.entry_list()
+  for done, MapEntry { key: id, value: turn } in listed {
+    invariant identical(state, State { ..old state, turns: state.turns })
+    invariant state.turns.has_same_origin((old state).turns)
+    invariant every each in 0..done {
+      is_handed_over(state.turns.row(listed[each].key), listed[each].key, trade_id, terms)
+    }
+
+    invariant every each in done..listed.size {
+      state.turns.row(listed[each].key) == listed[each].value
+    }
+
+    invariant every each: Text {
+      terms.turns.has(each)
+        or is_kept_or_new((old state).turns.row(each), state.turns.row(each), trade_id, terms)
+    }
+
+    invariant every farmer: Text {
+      every at: Moment {
+        loads.held(state, farmer, at)
+          == loads.held(old state, farmer, at) + loads.gain(terms, listed[..done], farmer, at)
+      }
+    }
+
+    move_turn(edit state, edit tx, trade_id, terms, id, turn)
+  }
+}
+
+fn move_turn(edit state: State, edit tx: Tx, trade_id: Str, terms: Terms, id: Text, turn: Turn) {
+  proved require terms.turns.get(id) == turn, state.turns.row(id) == turn
+  claim identical(state, State { ..old state, turns: state.turns })
+  claim state.turns.has_same_origin((old state).turns)
+  claim is_handed_over(state.turns.row(id), id, trade_id, terms)
+  claim every other: Text {
+    if terms.turns.has(other) {
+      other == id or identical(state.turns.row(other), (old state).turns.row(other))
+    } else {
+      is_kept_or_new((old state).turns.row(other), state.turns.row(other), trade_id, terms)
+    }
+  }
+
+  claim every farmer: Text {
+    every at: Moment {
+      loads.held(state, farmer, at)
+        == loads.held(old state, farmer, at) + loads.gain_from(terms, id, turn, farmer, at)
+    }
+  }
+
+  taker = terms.other_party(turn.holder)
+  part = terms.parts.get(id) else {
+    state.turns.put(id, Turn { ..turn, holder: taker, last_trade: trade_id })
+    return
+  }
+
+  pieces = cutting.pieces(id, turn, part, taker, trade_id)
+  for done, piece in pieces {
+    invariant identical(state, State { ..old state, turns: state.turns })
+    invariant state.turns.has_same_origin((old state).turns)
+    invariant every other: Text {
+      if terms.turns.has(other) {
+        identical(state.turns.row(other), (old state).turns.row(other))
+      } else {
+        is_kept_or_new((old state).turns.row(other), state.turns.row(other), trade_id, terms)
+      }
+    }
+
+    invariant every farmer: Text {
+      every at: Moment {
+        loads.held(state, farmer, at)
+          == loads.held(old state, farmer, at)
+            + pieces[..done].sum(each => each.held_by(farmer, at))
+      }
+    }
+
+    // `insert` can't see that an id was in use if this trade has just cut its turn.
+    piece_id = tx.new_id()
+    if terms.turns.has(piece_id) { panic("ids are never used twice") }
+    state.turns.insert(piece_id, piece)
+  }
+
+  state.turns.remove(id)
 }

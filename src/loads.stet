@@ -2,7 +2,7 @@
 // reads the tables directly and shares nothing with the search, so one slip can't change both.
 part proofs/loads
 
-import ./canal { Flow, Room, SegmentNumber }
+import ./canal { Flow, Room, SegmentNumber, covers }
 import ./state { State, Terms, Turn }
 
 // Whether the water for `gate` runs through `segment`.
@@ -72,6 +72,32 @@ pub spec fn is_sound(state: State, now: Moment) -> Bool {
 // `State.rules` goes on from here, and shows that every change keeps it so.
 pub proof fn new_state_is_sound(now: Moment) { claim is_sound(State {}, now) }
 
+// The combined flow of a farmer's turns at one moment.
+pub spec fn held(state: State, farmer: Str, at: Moment) -> Int {
+  state.turns.sum(turn => turn.held_by(farmer, at))
+}
+
+// What a farmer agreed to gain at one moment, or to lose, by one of a trade's turns.
+pub spec fn gain_from(terms: Terms, id: Str, turn: Turn, farmer: Str, at: Moment) -> Int {
+  flow = (terms.parts.get(id) else turn.whole()).flow_at(at)
+  if farmer == turn.holder { return -flow }
+  if farmer == terms.proposer or farmer == terms.partner { flow } else { 0 }
+}
+
+pub spec fn gain(terms: Terms, listed: [MapEntry<Text, Turn>], farmer: Str, at: Moment) -> Int {
+  listed.sum(entry => gain_from(terms, entry.key, entry.value, farmer, at))
+}
+
+// At every moment, each farmer's water has changed by just what the terms say.
+pub spec fn moves_agreed_water(before: State, after: State, terms: Terms) -> Bool {
+  after.turns.has_same_origin(before.turns) and every farmer: Text {
+    every at: Moment {
+      held(after, farmer, at)
+        == held(before, farmer, at) + gain(terms, terms.turns.entry_list(), farmer, at)
+    }
+  }
+}
+
 // How much more `segment` would carry if the taker drew this flow in place of the giver.
 pub spec fn shift(state: State, giver: Str, taker: Str, flow: Int, segment: Int) -> Int {
   (if draws_through(state, taker, segment) { flow } else { 0 })
@@ -117,6 +143,54 @@ pub spec fn is_room(state: State, turn: Turn, taker: Str, room: Room) -> Bool {
       if room.starts <= at < room.ends and flow <= turn.flow and carries(state, at) {
         (flow <= room.flow) == carries_gift(state, turn.holder, taker, flow, at)
       }
+    }
+  }
+}
+
+// A gift of a part fits the canal exactly when its flow is within the room throughout its period.
+// `bottleneck.rooms` returns rooms like these, and `has_room_for` is what an offer is judged by.
+pub proof fn gift_fits_room(
+  state: State,
+  terms: Terms,
+  id: Text,
+  turn: Turn,
+  rooms: [Room],
+  now: Moment,
+) {
+  require is_sound(state, now), now <= turn.starts
+  require state.farmers.row(terms.proposer) is not none,
+    state.farmers.row(terms.partner) is not none
+  require terms.turns.size == 1, terms.turns.get(id) == turn
+  require covers(rooms, turn.starts, turn.ends)
+  require every room in rooms { is_room(state, turn, terms.other_party(turn.holder), room) }
+
+  spec part = terms.traded_part(id, turn)
+  claim has_room_for(state, terms, now) == every room in rooms {
+    if room.starts < part.ends and part.starts < room.ends { part.flow <= room.flow }
+  }
+
+  spec taker = terms.other_party(turn.holder)
+  prove every number: SegmentNumber {
+    every at: Moment {
+      load_after(state, terms, number, at)
+        == load(state, number, at) + shift(state, turn.holder, taker, part.flow_at(at), number)
+    }
+  }
+
+  if has_room_for(state, terms, now) {
+    prove every room in rooms {
+      if room.starts < part.ends and part.starts < room.ends { part.flow <= room.flow }
+    } by {
+      spec at = max(room.starts, part.starts)
+      prove carries(state, at) and carries_gift(state, turn.holder, taker, part.flow, at)
+    }
+  } else if every room in rooms {
+    if room.starts < part.ends and part.starts < room.ends { part.flow <= room.flow }
+  } {
+    prove every at: Moment {
+      if part.starts <= at < part.ends { carries_gift(state, turn.holder, taker, part.flow, at) }
+    } by {
+      covers_each_moment(rooms, turn.starts, turn.ends, at)
     }
   }
 }

@@ -82,6 +82,7 @@ pub State is saved_state.Stored {
 
     // No route needs that guard. Only the tests that break a rule on purpose skip this proof.
     if not tx.skips_proof {
+      proved require moves_agreed_water(before, after)
       proved require if loads.is_connected(before) { loads.is_connected(after) }
       proof loads.other_moments_are_safe(before, after)
       proved require if loads.is_sound(before, tx.now) { loads.is_sound(after, tx.now) }
@@ -299,18 +300,19 @@ fn is_cut(before: State, after: State, id: Str) -> Bool {
 
 fn cuts_as_agreed(before: State, after: State) -> Bool {
   after.turns.all_changes(before.turns, (_, was, now) => match (was, now) {
-    (none, some(piece)) if piece.cut_from is some(id) => piece.last_trade is some(trade_id)
+    (none, some(piece)) if piece.cut_from is not none => piece.last_trade is some(trade_id)
       and before.trades.get(trade_id) is some(offered)
       and offered.outcome is none
       and after.trades.get(trade_id)?.outcome is some(:accepted(_))
-      and is_agreed_piece(offered.terms, id, piece)
+      and is_agreed_piece(offered.terms, piece)
     else => true
   })
 }
 
 // The other farmer gets just the part. The holder keeps the time before it, the flow that's left
 // during it, and the time after it.
-fn is_agreed_piece(terms: Terms, id: Str, piece: Turn) -> Bool {
+pub fn is_agreed_piece(terms: Terms, piece: Turn) -> Bool {
+  id = piece.cut_from else return false
   held = terms.turns.get(id) else return false
   part = terms.parts.get(id) else return false
   if piece.holder != held.holder {
@@ -337,14 +339,47 @@ fn cuts_add_up(before: State, after: State) -> Bool {
   })
 }
 
+// This is the same rule for every moment and every farmer, which only a proof can check.
+spec fn moves_agreed_water(before: State, after: State) -> Bool {
+  every id: Text {
+    if before.trades.row(id)?.outcome is none
+        and after.trades.row(id) is some(trade)
+        and trade.outcome is some(:accepted(_)) {
+      loads.moves_agreed_water(before, after, trade.terms)
+    }
+  }
+}
+
 fn gains_as_agreed(before: State, after: State, terms: Terms, farmer: Str, at: Moment) -> Bool {
-  var agreed = 0
-  for id, turn in terms.turns {
-    flow = (terms.parts.get(id) else turn.whole()).flow_at(at)
-    agreed += if turn.holder == farmer { -flow } else { flow }
+  claim if loads.moves_agreed_water(before, after, terms)
+      and (farmer == terms.proposer or farmer == terms.partner) {
+    result
   }
 
-  after.turns.total_change(before.turns, turn => turn.held_by(farmer, at)) == i128(agreed)
+  agreed = terms.turns.entry_list().sum(entry => {
+    flow = (terms.parts.get(entry.key) else entry.value.whole()).flow_at(at)
+    if entry.value.holder == farmer { -flow } else { flow }
+  })
+
+  prove if farmer == terms.proposer or farmer == terms.partner {
+    agreed == loads.gain(terms, terms.turns.entry_list(), farmer, at)
+  }
+
+  gained = after.turns.total_change(before.turns, turn => turn.held_by(farmer, at))
+  prove if after.turns.has_same_origin(before.turns) {
+    after.turns.sum_change(before.turns, turn => turn.held_by(farmer, at)) is some(change)
+      and change == gained
+  }
+
+  prove if after.turns.has_same_origin(before.turns) {
+    gained
+      == after.turns.sum(turn => turn.held_by(farmer, at))
+        - before.turns.sum(turn => turn.held_by(farmer, at))
+  }
+
+  prove after.turns.sum(turn => turn.held_by(farmer, at)) == loads.held(after, farmer, at)
+  prove before.turns.sum(turn => turn.held_by(farmer, at)) == loads.held(before, farmer, at)
+  gained == i128(agreed)
 }
 
 // ## Capacity

@@ -100,3 +100,38 @@ proof fn same_load(
     )
   }
 }
+
+proof fn same_room(
+  state: State,
+  canal: Canal,
+  draws: [Draw],
+  turn: Turn,
+  moved: Draw,
+  to: Str,
+  gate: SegmentNumber,
+  room: Room,
+) {
+  require loads.is_connected(state),
+    is_copy_of(canal, state),
+    canal.is_room(draws, moved, gate, room)
+  require state.farmers.row(turn.holder)?.gate == moved.gate,
+    state.farmers.row(to)?.gate == gate,
+    moved.flow == turn.flow
+  require every segment: Int {
+    every at: Moment {
+      if room.starts <= at < room.ends {
+        canal.load(draws, segment, at) == loads.load(state, segment, at)
+      }
+    }
+  }
+
+  claim loads.is_room(state, turn, to, room)
+
+  prove every segment: Int {
+    canal.feeds(segment, gate) == loads.draws_through(state, to, segment)
+      and canal.feeds(segment, moved.gate) == loads.draws_through(state, turn.holder, segment)
+  } by {
+    same_route(state, canal, segment, gate)
+    same_route(state, canal, segment, moved.gate)
+  }
+}

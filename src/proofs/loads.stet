@@ -81,3 +81,118 @@ pub proof fn other_moments_are_safe(before: State, after: State) {
     }
   }
 }
+
+spec fn is_party(terms: Terms, farmer: Str) -> Bool {
+  farmer == terms.proposer or farmer == terms.partner
+}
+
+spec fn outsiders_share(state: State, terms: Terms, turn: Turn, segment: Int, at: Moment) -> Int {
+  if is_party(terms, turn.holder) { 0 } else { share(state, turn, turn.holder, segment, at) }
+}
+
+// How much of this flow of a farmer's would be in the segment.
+spec fn through(state: State, farmer: Str, flow: Int, segment: Int) -> Int {
+  if draws_through(state, farmer, segment) { flow } else { 0 }
+}
+
+proof fn held_is_total(state: State, farmer: Str, at: Moment) {
+  claim held(state, farmer, at)
+    == state.turns.contents().entry_list().sum(entry => entry.value.held_by(farmer, at))
+
+  unfold state.turns.sum(turn => turn.held_by(farmer, at))
+}
+
+proof fn shares_by_holder(
+  state: State,
+  terms: Terms,
+  entries: [MapEntry<Text, Turn>],
+  segment: Int,
+  at: Moment,
+) {
+  claim entries.sum(entry => share(state, entry.value, entry.value.holder, segment, at))
+    == through(
+      state,
+      terms.proposer,
+      entries.sum(entry => entry.value.held_by(terms.proposer, at)),
+      segment,
+    )
+      + through(
+        state,
+        terms.partner,
+        entries.sum(entry => entry.value.held_by(terms.partner, at)),
+        segment,
+      )
+      + entries.sum(entry => outsiders_share(state, terms, entry.value, segment, at))
+  decreases entries.size
+
+  if not entries.is_empty() {
+    shares_by_holder(state, terms, entries[..entries.size - 1], segment, at)
+  }
+}
+
+// A load is made up of the two farmers' water, and everyone else's.
+proof fn load_by_holder(state: State, terms: Terms, segment: Int, at: Moment) {
+  claim load(state, segment, at)
+    == through(state, terms.proposer, held(state, terms.proposer, at), segment)
+      + through(state, terms.partner, held(state, terms.partner, at), segment)
+      + state.turns.contents()
+        .entry_list()
+        .sum(entry => outsiders_share(state, terms, entry.value, segment, at))
+
+  held_is_total(state, terms.proposer, at)
+  held_is_total(state, terms.partner, at)
+  shares_by_holder(state, terms, state.turns.contents().entry_list(), segment, at)
+}
+
+proof fn shifts_by_holder(state: State, terms: Terms, segment: Int, at: Moment) {
+  spec listed = terms.turns.entry_list()
+  claim load_after(state, terms, segment, at)
+    == load(state, segment, at)
+      + through(state, terms.proposer, gain(terms, listed, terms.proposer, at), segment)
+      + through(state, terms.partner, gain(terms, listed, terms.partner, at), segment)
+}
+
+// Only turns of the trade's two farmers have changed.
+pub spec fn leaves_outsiders(before: State, after: State, terms: Terms) -> Bool {
+  identical(after.segments, before.segments)
+    and identical(after.farmers, before.farmers)
+    and every id: Text {
+      identical(after.turns.row(id), before.turns.row(id))
+        or (is_party(terms, before.turns.row(id)?.holder else terms.proposer)
+          and is_party(terms, after.turns.row(id)?.holder else terms.proposer))
+    }
+}
+
+// Once the agreed water has changed hands, the loads are those that the terms foretold.
+pub proof fn moves_agreed_load(before: State, after: State, terms: Terms) {
+  require moves_agreed_water(before, after, terms), leaves_outsiders(before, after, terms)
+  claim every segment: Int {
+    every at: Moment {
+      load(after, segment, at) == load_after(before, terms, segment, at)
+    }
+  } by {
+    load_by_holder(before, terms, segment, at)
+    load_by_holder(after, terms, segment, at)
+    shifts_by_holder(before, terms, segment, at)
+    total_is_at_most(
+      after.turns.contents(),
+      entry => outsiders_share(after, terms, entry.value, segment, at),
+      before.turns.contents(),
+      entry => outsiders_share(before, terms, entry.value, segment, at),
+    )
+    total_is_at_most(
+      before.turns.contents(),
+      entry => outsiders_share(before, terms, entry.value, segment, at),
+      after.turns.contents(),
+      entry => outsiders_share(after, terms, entry.value, segment, at),
+    )
+  }
+}
+
+proof fn covers_each_moment(rooms: [Room], starts: Moment, ends: Moment, at: Moment) {
+  require covers(rooms, starts, ends), starts <= at < ends
+  claim any room in rooms { room.starts <= at < room.ends }
+  decreases rooms.size
+
+  if at >= rooms[0].ends { covers_each_moment(rooms[1..], rooms[0].ends, ends, at) }
+}
