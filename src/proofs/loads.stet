@@ -139,8 +139,9 @@ proof fn load_by_holder(state: State, terms: Terms, segment: Int, at: Moment) {
         .entry_list()
         .sum(entry => outsiders_share(state, terms, entry.value, segment, at))
 
+  // The store's totals are sums over the same rows as the load.
   held_is_total(state, terms.proposer, at)
-  held_is_total(state, terms.partner, at)
+  held_is_total(state, terms.partner, at)  // The same goes for the partner.
   shares_by_holder(state, terms, state.turns.contents().entry_list(), segment, at)
 }
 
