@@ -8,7 +8,7 @@ import ./built_server {
 }
 
 // A reply with more turns would be too long for a full server to keep with its idempotency key.
-const turns_in_offer = 8
+const turns_in_offer = 6
 const offers_a_day = 200
 
 data Proposer { client: web.Client, trade_ids: List<Text> = [] }
