@@ -46,6 +46,6 @@
 ## Known limits
 
 - A turn that has been traded or has started can't be removed, so one that ends in 2072 by mistake holds its capacity until 2072.
-- Every trade is kept in memory for good, and so is every turn that wasn't removed or cut. A farmer who makes the largest offers of whole turns that the quota allows adds 10 MB a day, which fills a server of 1 GB in about 75 days. Nobody can then offer until it's given more memory.
+- Every trade is kept in memory for good, and so is every turn that wasn't removed or cut. A farmer who makes the largest offers that the quota allows adds 10 MB a day with whole turns, which fills a server of 1 GB in about 75 days, or about twice that much with parts. Nobody can then offer until it's given more memory.
 - Refused requests aren't limited, and an acceptance is timed when its turn to be saved comes, not when it arrives. With 50,000 turns on a line of 1,000 segments, one farmer who keeps sending refused offers delays it by 0.4 s. Twenty delay it by up to 30 s, which could take it past midnight. With 5,000 turns on 30 segments, twenty delay it by under 0.1 s.
 - An expiry isn't saved, so an offer opens again if the server's clock is set back to before its deadline.

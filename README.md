@@ -1,6 +1,6 @@
 # Canal water turn exchange
 
-An HTTP service where farmers trade timed irrigation turns on a branching canal. The manager enters the segments, the farmers and the starting schedule. A farmer offers a trade, and it takes effect if the other farmer accepts before the local midnight preceding its earliest turn, and no segment would be overloaded.
+An HTTP service where farmers trade timed irrigation turns on a branching canal. The manager enters the segments, the farmers and the starting schedule. A farmer offers a trade of whole turns or parts of them, and it takes effect if the other farmer accepts before the local midnight preceding its earliest turn, and no segment would be overloaded.
 
 ## Running it
 
@@ -32,6 +32,16 @@ Here Ann gives Bo a turn, once the manager has widened his branch:
     call $BO POST /trades/$TRADE/accept
     call $BO GET '/turns?holder=bo'
 
+Bo then sees how much of it would fit at Ann's gate, and gives her back half the flow of its last hour:
+
+    call $BO GET "/turns/$TURN/room?to=ann"
+    # {"items":[{"starts":"2035-06-01T00:30:00Z","ends":"2035-06-01T03:30:00Z","flow":40}],"next":null}
+
+    PART='{"turn": "'$TURN'", "starts": "2035-06-01T08:00:00+05:30", "flow": 20}'
+    TRADE=$(call $BO POST /trades '{"partner": "ann", "give": ['"$PART"']}' | first id)
+    call $ANN POST /trades/$TRADE/accept
+    call $ANN GET /turns
+
 ## Routes
 
 | Route | Who | What it does |
@@ -44,14 +54,17 @@ Here Ann gives Bo a turn, once the manager has widened his branch:
 | `DELETE /turns/:id` | Manager | Removes a turn that hasn't started and was never traded |
 | `GET /segments`, `GET /farmers`, `GET /turns/:id` | Signed in | |
 | `GET /turns` | Signed in | Lists turns in the order that they end. Takes `?holder=`, and `?ends_after=`, which is now unless given |
-| `POST /trades` | Farmer | Offers `{partner, give, receive}`, the last two being lists of turn ids |
-| `POST /trades/:id/accept` | Its partner | Hands over all of its turns |
+| `GET /turns/:id/room` | Signed in | Lists `{starts, ends, flow}` in time order: the most of the turn that could then be given to the farmer `?to=` with no overload. After the turn's midnight it gets 409 `expired` |
+| `POST /trades` | Farmer | Offers `{partner, give, receive}`, the last two being lists of turn ids and parts |
+| `POST /trades/:id/accept` | Its partner | Hands over all of its turns and parts |
 | `POST /trades/:id/withdraw` | Its proposer | Takes the offer back |
 | `GET /trades`, `GET /trades/:id` | Its two farmers, and the manager | The list has the newest first, and takes `?status=` |
 | `GET /healthz` | Anyone | |
 
 - Flows and capacities are whole litres per second. Times are RFC 3339 with an offset, and come back in UTC. A segment's or a farmer's id has up to 64 lower-case letters, digits and hyphens.
-- A trade is `open`, `accepted`, `withdrawn`, `expired` (its `deadline` has come) or `outdated` (one of its turns has since been traded or removed). Accepting one that isn't open gets 409, with that word as its `error`.
+- A part is `{turn, starts, ends, flow}`, where `turn` is an id and the other three are the turn's own if they're left out. It has to lie within the turn. In a trade, each item shows what would change hands, and its `part_of` is the whole turn's `{starts, ends, flow}`, or null if it goes whole.
+- Accepting a part cuts its turn, which is then gone. The part and up to three pieces that stay with the holder become new turns, whose `cut_from` is the old id. Any other turn's is null.
+- A trade is `open`, `accepted`, `withdrawn`, `expired` (its `deadline` has come) or `outdated` (one of its turns has since been traded, cut or removed). Accepting one that isn't open gets 409, with that word as its `error`.
 - A list is `{items, next}`. Pass `next` as `?cursor=` for more, and `?limit=` for up to 1,000 at a time.
 - A refusal is `{error, message}`, with the `field` at fault or the `bottleneck` if there is one.
 - To retry a write without doing it twice, send the same `idempotency-key` header.
@@ -60,23 +73,27 @@ Here Ann gives Bo a turn, once the manager has widened his branch:
 
 **Proved for every route,** including any that's added later:
 - No segment is scheduled to carry more than its capacity, now or at any later moment. That's so of a new server, and every change keeps it so, counting each stored turn through its holder's gate. The routes keep it by searching for an overload before they save, and that search is proved too.
-- No route edits a turn, except by accepting a trade that lists it. It then goes to the other of the two farmers, with the same times and flow, and so does every other turn in the trade. No turn is given to anyone but a farmer.
+- No route edits a turn, except by accepting a trade that lists it. It then goes to the other of the two farmers, with the same times and flow, or is replaced by pieces if a part was listed. The same goes for every other turn in the trade. No turn is given to anyone but a farmer.
+- A turn is only cut by accepting a trade that lists a part of it. Each piece has an id that wasn't in use, counts as traded, and is either just that part, held by the other farmer, or the holder's time before it, flow left during it or time after it. At every moment, each farmer's combined flow changes by just what the trade lists, so no water is made or lost.
 - A trade is offered and withdrawn only by its proposer, and accepted only by its partner, before its deadline. Its terms never change, and it's accepted or withdrawn at most once.
-- A new offer's deadline is the start of the local day of its earliest turn. No turn changes hands once its own local day has started, even if the server's time zone has been changed since the offer. Both are proved for years before 9999.
-- Only the manager changes segments and farmers, or adds and removes turns. A turn is only added or removed before it starts, and never removed once it's traded. Until then, the manager can remove it and enter one like it for another farmer, with nobody's consent. The canal stays a tree, no gate moves, and no segment or farmer is removed.
+- A new offer's deadline is the start of the local day of its earliest turn. No turn changes hands or is cut once its own local day has started, even if the server's time zone has been changed since the offer. Both are proved for years before 9999.
+- Only the manager changes segments and farmers, or adds and removes turns other than by a cut. They only add or remove a turn before it starts, and never remove one that's been traded. Until then, the manager can remove it and enter one like it for another farmer, with nobody's consent. The canal stays a tree, no gate moves, and no segment or farmer is removed.
 
 **Proved of the functions that today's routes call:**
 - The search finds an overload in the period that it's asked about exactly when the stored schedule has one. It gives the first moment, the segment that's then furthest over (the earliest entered, in a tie), and its true load.
-- An offer holds just the turns that its proposer listed, each on the side where they listed it, and making it changes nothing else.
-- A fair trade isn't refused. An offer is made if the two farmers hold its turns, none is listed twice, each one's midnight is still to come, and the trade would fit the capacities. Its partner can accept it while it's open and would still fit, and its proposer can withdraw it until it's accepted or withdrawn. The check for overloads on every change doesn't refuse it either, though a quota, a replaced token or a server that's full or too busy may.
+- An offer holds just the turns and parts that its proposer listed, each on the side where they listed it, and making it changes nothing else. It's only made if the canal would carry it, with just those parts moved.
+- At every moment, the flows of a turn's pieces add up to the turn's. The other farmer's add up to the part's, and the holder's to the rest.
+- The room that's worked out for a turn covers it exactly, in time order, and neighbouring periods have different flows. A gift of a part fits the canal exactly when its flow is within that room throughout its period. Splitting the room into pages is only tested.
+- A fair trade isn't refused. An offer is made if the two farmers hold its turns, none is listed twice, each part is within its turn, each turn's midnight is still to come, and the trade would fit the capacities. Its partner can accept it while it's open and would still fit, and its proposer can withdraw it until it's accepted or withdrawn. The checks on every change for overloads and wrong cuts don't refuse it either, though a quota, a replaced token or a server that's full or too busy may.
 - A farmer who asks to see, accept or withdraw a trade between others is refused just as if it didn't exist.
 
 **Where the proofs stop:**
 - They take the store and the time zone library at their word, including that changes are saved one at a time. The time zone database is built into the program, so rebuild it with a newer one when the local clocks' rules change.
 - "Now" is the server's clock. If that's set back, an expired offer can be open again, and turns that were over can exceed a capacity that has since been lowered.
+- They don't know that the store never repeats the id of a turn that's gone. Its ids are made from the time and 18 random hex digits.
 - They don't rule out a panic, or running out of time or memory. A change that panics saves nothing.
 - They start from an empty store, and follow it through each change. The rules aren't checked again when the data is loaded. The store won't start if it finds its journal damaged, but it takes one that was cut short for a crash, and starts without the missing changes, with only a line in the log.
 
-**Checked on every change,** which is discarded if it fails: the quotas, that the caller's token hasn't been replaced, and the rules that are proved for every route, as a second line of defence.
+**Checked on every change,** which is discarded if it fails: the quotas, that the caller's token hasn't been replaced, and the rules that are proved for every route, as a second line of defence. A cut's water is checked at each moment when a piece can start.
 
-**Only tested:** signing in, reading a request and passing it to those functions, what the replies say (including how they name the bottleneck), that the list of trades shows nothing of other farmers', that the manager's valid changes go through, that an offer can be withdrawn when memory is full, and that what's confirmed survives a crash. The tests also race trades against each other, crash the server as it saves, and run it at its limits. They compare it with a plain model, through removals, restarts, changes of time zone and days when the clocks change. With 50,000 turns at the end of 1,000 segments in a line, a trade that spans the whole schedule takes about a second, and other writes wait for it.
+**Only tested:** signing in, reading a request and passing it to those functions, what the replies say (including how they name the bottleneck), when a request for the room is refused, that the list of trades shows nothing of other farmers', that the manager's valid changes go through, that an offer can be withdrawn when memory is full, and that what's confirmed survives a crash. The tests also race trades against each other, crash the server as it saves, and run it at its limits. They compare it with a plain model, through cuts, removals, restarts, changes of time zone and days when the clocks change. With 50,000 turns at the end of 1,000 segments in a line, a trade that spans the whole schedule takes about a second, or 1.4 s if it cuts 200 turns, and other writes wait for it. A page of room takes up to 0.6 s.
