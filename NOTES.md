@@ -2,11 +2,11 @@
 
 ## Open questions about the spec
 
-- **Should cutting be limited for each farmer?** It isn't, since the ticket only gives the quota of turns, which everyone shares. One trade can add 600 turns, so two farmers who cut theirs into slivers can use it up in 84 trades. The manager can't remove pieces, so nobody can then enter or cut a turn until some have ended, or untraded ones are removed. Whole turns still trade. The alternatives are a quota of pieces for each farmer, and a shortest piece.
+- **Should a gate be corrected even if that overloads a segment?** It isn't. The ticket lists no such refusal, but rule 1 outranks it, and a correction may not take anyone's water to make room. So it gets 409 `overload`, and the gate stays wrong until the manager raises a capacity or removes a turn, or the turns in the way are traded or have ended. Two farmers who were entered on each other's full branches may have to go by way of a segment above both. The alternative is to save the correction and report the overload, which gives up rule 1.
 
 ## Rules that must always hold
 
-1. No segment is ever scheduled to carry more than its capacity, even when two trades are accepted at once. A refusal names the bottleneck.
+1. No segment is ever scheduled to carry more than its capacity, even when two trades are accepted at once, or a gate is corrected. A refusal names the bottleneck.
 2. My turn goes to someone else only if we both agreed to the same terms. If we agreed on a part, only that part leaves me, and the rest stays mine. I can withdraw my offer even when the server's memory is full.
 3. Nothing changes hands at or after the local midnight before the earliest turn in the trade. For a part, that goes by the whole turn's start.
 4. Each turn has exactly one holder, and a trade moves all of its turns and parts or none. An id always means the same times and flow, so a turn that's cut is gone, and each piece has a new id.
@@ -16,10 +16,15 @@
 8. Only its two farmers and the manager can read a trade. The others only see the schedule, and so which turns have changed hands or been cut.
 9. Cutting never makes or loses water. At every moment the pieces' flows add up to the turn's.
 10. A gift of a part fits the canal exactly when its flow is within the room shown throughout its period.
+11. Only the manager can change my gate.
+12. Correcting a gate takes no water from anyone. Every turn keeps its id, holder, times and flow.
 
 ## Other rules
 
-- A farmer has one gate, which draws through the segment that it's on and all those above it. Gates don't move, and segments and farmers are never removed.
+- A farmer has one gate, which draws through the segment that it's on and all those above it. Segments and farmers are never removed.
+- A corrected gate applies at once, with nobody's consent and no wait for a midnight. Every turn that the farmer holds shows it, even one that's under way or over, and so does every item in a trade that names them as its holder.
+- A correction is checked for overload from now on, including what's left of turns that are under way. It isn't compared with the past, so turns that are over may show more than a segment could have carried. Setting the gate that a farmer already has is never refused for an overload.
+- A correction isn't a trade. Open offers stay open with the same deadline, even if they no longer fit, and are judged by the new gate when they're accepted. A turn that could be removed still can be.
 - A turn runs from its start up to but not including its end, so one may start as another ends. One farmer's turns may overlap, and their flows add up.
 - A turn can only be entered before it starts.
 - The midnight before a turn that starts at exactly 00:00 is that same instant, so all the turns of one local day share a deadline.
@@ -45,6 +50,7 @@
 
 ## Known limits
 
+- Cutting has no limit for each farmer, and no shortest piece. One trade can add 600 turns, so two farmers who cut theirs into slivers can use up the quota of turns, which everyone shares, in 84 trades. The manager can't remove pieces, so nobody can then enter or cut a turn until some have ended, or untraded ones are removed. Whole turns still trade.
 - A turn that has been traded or has started can't be removed, so one that ends in 2072 by mistake holds its capacity until 2072.
 - Every trade is kept in memory for good, and so is every turn that wasn't removed or cut. A farmer who makes the largest offers that the quota allows adds 10 MB a day with whole turns, which fills a server of 1 GB in about 75 days, or about twice that much with parts. Nobody can then offer until it's given more memory.
 - Refused requests aren't limited, and an acceptance is timed when its turn to be saved comes, not when it arrives. With 50,000 turns on a line of 1,000 segments, one farmer who keeps sending refused offers delays it by 0.4 s. Twenty delay it by up to 30 s, which could take it past midnight. With 5,000 turns on 30 segments, twenty delay it by under 0.1 s.
