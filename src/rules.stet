@@ -102,7 +102,7 @@ fn State.check_token(self, farmer_id: Str, token_hash: Str) {
 // ## The manager's work
 
 inline fn keep_managers_rules(before: State, after: State, edit tx: Tx) {
-  State { segments, farmers, turns, .. } = after
+  State { segments, farmers, turns, trades } = after
   is_manager = access.is_manager(tx.role)
 
   // A segment can only branch off an earlier one, so water never flows in a circle.
@@ -121,11 +121,10 @@ inline fn keep_managers_rules(before: State, after: State, edit tx: Tx) {
   )
   proved require kept_canal
 
-  // Moving a gate would move the water of all that farmer's turns, with no check of the capacities.
   keeps_gate = farmers.all_changes(before.farmers, (_, was, now) => match (was, now) {
     (_, none) => false
     (none, some(added)) => segments.has(added.gate)
-    (some(was_farmer), some(edited)) => edited.gate == was_farmer.gate
+    (some(was_farmer), some(edited)) => edited.gate == was_farmer.gate or segments.has(edited.gate)
   })
 
   kept_gates = tx.keeps_rule("a farmer keeps one gate on the canal", keeps_gate)
@@ -136,6 +135,14 @@ inline fn keep_managers_rules(before: State, after: State, edit tx: Tx) {
     is_manager or farmers.all_changes(before.farmers, (_, _, _) => false),
   )
   proved require kept_farmers
+
+  kept_schedule = tx.keeps_rule(
+    "correcting a gate changes no turn or trade",
+    moves_no_gate(before, after)
+      or (turns.all_changes(before.turns, (_, _, _) => false)
+        and trades.all_changes(before.trades, (_, _, _) => false)),
+  )
+  proved require kept_schedule
 
   // Pieces have rules of their own.
   is_entered_by_manager = turns.all_changes(before.turns, (_, was, now) => match (was, now) {
@@ -158,6 +165,10 @@ inline fn keep_managers_rules(before: State, after: State, edit tx: Tx) {
     is_only_corrected,
   )
   proved require kept_removals
+}
+
+fn moves_no_gate(before: State, after: State) -> Bool {
+  after.farmers.all_changes(before.farmers, (_, was, now) => was is none or now?.gate == was?.gate)
 }
 
 // ## Quotas
@@ -408,5 +419,7 @@ fn adds_no_overload(before: State, after: State, now: Moment) -> Bool {
     }
   }
 
-  narrows_nothing or bottleneck.find(after, Period { starts: now, ends: none }) is none
+  // Moving a gate moves the water of all that farmer's turns, though none of their rows changes.
+  if narrows_nothing and moves_no_gate(before, after) { return true }
+  bottleneck.find(after, Period { starts: now, ends: none }) is none
 }

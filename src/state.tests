@@ -65,10 +65,17 @@ test "only the manager changes a farmer" {
     == "only the manager changes a farmer"
 }
 
+test "only the manager changes a farmer's gate" {
+  rule = "only the manager changes a farmer"
+  for (user, broken) in [("manager", ""), ("ann", rule), ("bo", rule)] {
+    expect broken_by(small_canal(), user, state => put_farmer(edit state, "ann", 1)) == broken
+  }
+}
+
 test "a farmer keeps one gate on the canal" {
   (before, rule) = (small_canal(), "a farmer keeps one gate on the canal")
   expect broken_by(before, "manager", state => put_farmer(edit state, "cy", 2)) == rule
-  expect broken_by(before, "manager", state => put_farmer(edit state, "ann", 1)) == rule
+  expect broken_by(before, "manager", state => put_farmer(edit state, "ann", 2)) == rule
   expect broken_by(before, "manager", state => state.farmers.remove("ann")) == rule
 }
 
@@ -119,6 +126,21 @@ test "no segment is overloaded" {
   })
 }
 
+test "a corrected gate overloads no segment, from now on" {
+  var before = small_canal()
+  before.turns.put("bo's", turn_at(30, "bo", 50))
+  rule = "no segment is overloaded"
+  for (flow, now, broken) in [
+    (10, hour(0), ""),
+    (11, hour(0), rule),
+    (11, hour(31) - 1ms, rule),
+    (11, hour(31), ""),
+  ] {
+    before.turns.put("ann's", turn_at(30, "ann", flow))
+    expect broken_by(before, "manager", state => put_farmer(edit state, "ann", 1), now) == broken
+  }
+}
+
 // Ann offers Bo her turns "t" and "u".
 fn anns_offer(deadline: Int = 24) -> Trade {
   turns = Map.of_pairs<Text, Turn>([("t", turn_at(30, "ann", 1)), ("u", turn_at(31, "ann", 1))])
@@ -132,6 +154,23 @@ fn with_offer(deadline: Int = 24) -> State {
   for id, turn in anns_offer().terms.turns { state.turns.put(id, turn) }
   state.trades.put("x", anns_offer(deadline))
   state
+}
+
+// Returns the rule that's broken if the correction of Ann's gate also makes this edit.
+fn broken_by_correction_with(make_edit: fn(edit State)) -> Text {
+  broken_by(with_offer(), "manager", state => {
+    put_farmer(edit state, "ann", 1)
+    make_edit(edit state)
+  })
+}
+
+test "correcting a gate changes no turn or trade" {
+  rule = "correcting a gate changes no turn or trade"
+  expect broken_by_correction_with(_ => {}) == ""
+  expect broken_by_correction_with(state => state.turns.remove("t")) == rule
+  expect broken_by_correction_with(state => state.turns.put("t", turn_at(30, "bo", 1))) == rule
+  expect broken_by_correction_with(state => state.turns.put("v", turn_at(40, "ann", 1))) == rule
+  expect broken_by_correction_with(withdraw) == rule
 }
 
 test "a trade starts as its proposer's own offer" {
