@@ -1,4 +1,4 @@
-// The routes for farmers and their tokens.
+// The routes for farmers, their gates and their tokens.
 import codec
 import error
 import json { Json }
@@ -6,7 +6,8 @@ import server/auth
 import server/http { Request, Response, SignedIn, Staff }
 import server/verbs { Verbs }
 import ./access
-import ./canal { Slug }
+import ./bottleneck { Period }
+import ./canal { SegmentNumber, Slug }
 import ./paging { Page, PageWanted }
 import ./state { Farmer, FarmerName, State, database }
 
@@ -14,6 +15,9 @@ pub fn add_routes(edit router: http.Router<Text>) {
   router.read("GET /farmers", list)
   router.write("POST /farmers", add)
   router.write("POST /farmers/:id/token", replace_token)
+
+  // A correction checks the whole schedule, which can take about a second.
+  router.with(http.Options { cpu: 10s }, group => group.write("PATCH /farmers/:id", set_gate))
 }
 
 // A farmer as they're sent and shown. `gate` is the segment that their gate is on.
@@ -44,6 +48,28 @@ fn add(manager: Staff<Text>, request: Request, new: FarmerView) -> Response {
     state.farmers.insert(new.id, Farmer { name: new.name, gate, token_hash: codec.hex(token.hash) })
     http.json_of(201, new).with_token("token", token)
   })
+}
+
+data NewGate is Json { gate: Slug }
+
+fn set_gate(manager: Staff<Text>, request: Request, id: Slug, new: NewGate) -> Response {
+  database.write(request, manager, (state, tx) => {
+    access.check_is_manager(tx)
+    farmer = error.found(state.farmers.get(id))
+    gate = error.check_field("gate", state.segment_number(new.gate), "isn't a segment")
+    correct_gate(edit state, id, gate, tx.now)
+    http.json_of(200, view(state, id, Farmer { ..farmer, gate }))
+  })
+}
+
+// Turns are drawn through their holder's gate, so they all follow it, and the canal has to carry
+// what's left of them.
+fn correct_gate(edit state: State, id: Str, gate: SegmentNumber, now: Moment) {
+  require state.farmers.has(id)
+
+  if state.gate_of(id) == gate { return }
+  _ = state.farmers.update(id, farmer => farmer.gate = gate)
+  bottleneck.refuse_overload(state, Period { starts: now, ends: none })
 }
 
 // For a token that's lost or stolen. The old one stops working at once.

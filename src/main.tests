@@ -200,7 +200,7 @@ fn set_up_customer(name: Str) -> Customer {
   Customer {
     people: [first, second],
     staff: [manager()],
-    staff_only: ["POST PATCH /segments/*", "POST /farmers/*", "POST DELETE /turns/*"],
+    staff_only: ["POST PATCH /segments/*", "POST PATCH /farmers/*", "POST DELETE /turns/*"],
     leavers: [(leaver, manager().new_request("POST", "/farmers/{name}-leaver/token", ""))],
   }
 }

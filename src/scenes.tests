@@ -34,6 +34,10 @@ pub fn add_farmer(id: Str, gate: Str) -> TestClient {
   signed_in(id, manager().post("/farmers", body).text_at("token"))
 }
 
+pub fn set_gate(farmer: Str, gate: Str) -> Reply {
+  manager().patch("/farmers/{farmer}", json.object().put("gate", gate).finish())
+}
+
 pub data Farmers { ann: TestClient, bo: TestClient, cy: TestClient, di: TestClient }
 
 // Runs a scene on this canal, whose capacities are in brackets. It begins on 2027-03-01, at 14:30
