@@ -6,19 +6,22 @@ import sim
 import server/scenarios { Reply, TestClient, kill, power_loss, start }
 import ./scenes {
   fake_keys, is_refused, manager, moment, part_of, post_items, post_turns, set_capacity, set_clock,
-  turn_between, with_canal,
+  set_gate, turn_between, with_canal,
 }
 
 with scenarios
 with Keys, keys.KeyChecks = fake_keys()
 
-// Each farmer's segments, from the source to their gate, on the canal of `with_canal`.
-table Who | route: Str {
-  ann     | "main east"
-  bo      | "main west"
-  cy      | "main west tail"
-  di      | "spring"
+// The segments from the source to each gate, on the canal of `with_canal`.
+table Gate | route: Str {
+  main     | "main"
+  east     | "main east"
+  west     | "main west"
+  tail     | "main west tail"
+  spring   | "spring"
 }
+
+type Who = ann | bo | cy | di
 
 // A zone's offsets from UTC in minutes, and the hours in UTC at which its clocks change on 12 March
 // and 5 November 2028. Havana's skip midnight in March, and show it twice in November.
@@ -70,6 +73,7 @@ data Model {
   now: Moment,
   place: Place = :kolkata,
   capacities: Map<Text, Int>,  // in the order that the segments were entered
+  gates: List<Gate> = [:east, :west, :tail, :spring],  // in the order of `Who`
   turns: List<ModelTurn> = [],
   trades: List<ModelTrade> = [],
 }
@@ -91,9 +95,11 @@ fn Model.status(self, trade: ModelTrade) -> Text {
   if @now >= @deadline(trade) { "expired" } else if trade.is_outdated { "outdated" } else { "open" }
 }
 
+fn Model.gate(self, farmer: Who) -> Gate { @gates[Int(farmer)] }
+
 fn Model.load(self, segment: Str, at: Moment) -> Int {
   @turns
-    .filter(turn => turn.starts <= at < turn.ends and turn.holder.route.words().has(segment))
+    .filter(turn => turn.starts <= at < turn.ends and @gate(turn.holder).route.words().has(segment))
     .sum(turn => turn.flow)
 }
 
@@ -231,6 +237,13 @@ fn Model.try_resizing(edit self) {
   var next = copy self
   next.capacities[segment] = capacity
   if next.agrees(set_capacity(segment, capacity)) { self = next }
+}
+
+fn Model.try_correcting(edit self) {
+  (farmer, gate) = (sim.one_of(Who.all), sim.one_of(Gate.all))
+  var next = copy self
+  next.gates[Int(farmer)] = gate
+  if next.agrees(set_gate(farmer.name, gate.name)) { self = next }
 }
 
 fn Model.try_offering(edit self, clients: [TestClient]) {
@@ -440,12 +453,15 @@ fn Model.compare_everything(self) {
     expect segments.int_at("items.{index}.capacity") == capacity
   }
 
+  farmers = manager().get("/farmers")
+  for index, gate in @gates { expect farmers.text_at("items.{index}.gate") == gate.name }
+
   expect manager().get("/turns?ends_after=2027-01-01T00:00:00Z&limit=1000").int_at("items.size")
     == @turns.size
   for turn in @turns {
     shown = manager().get("/turns/{turn.id}")
     expect shown.text_at("holder") == turn.holder.name and shown.int_at("flow") == turn.flow
-    expect shown.text_at("gate") == turn.holder.route.words().last()
+    expect shown.text_at("gate") == @gate(turn.holder).name
     expect moment(shown.text_at("starts")) == turn.starts
     expect moment(shown.text_at("ends")) == turn.ends
     expect shown.json_at("cut_from") == json.encode(turn.cut_from)
@@ -456,6 +472,11 @@ fn Model.compare_everything(self) {
     shown = manager().get(trade.path)
     expect shown.text_at("status") == @status(trade)
     expect moment(shown.text_at("deadline")) == @deadline(trade)
+    for (side, holder) in [("give", trade.proposer), ("receive", trade.partner)] {
+      for path in paths_of(shown, side) {
+        expect shown.text_at("{path}.gate") == @gate(holder).name
+      }
+    }
   }
 }
 
@@ -475,16 +496,17 @@ test "the server agrees with a plain model of the spec" (_seed: u64) {
     }
 
     model.restart()
-    for _ in 0..135 {
+    for _ in 0..145 {
       model.now = if Sim.below(10) == 0 { model.pick_time(model.now, 10h) } else { model.now + 1m }
       set_clock(model.now)
-      match Sim.below(28) {
+      match Sim.below(30) {
         0..=5 => model.try_entering()
         6..=13 => model.try_offering(clients)
         14..=19 => model.try_closing(clients)
         20..=21 => model.try_resizing()
         22..=23 => model.try_removing()
         24..=26 => model.try_asking_for_room(clients)
+        27..=28 => model.try_correcting()
         else => model.restart()
       }
     }
