@@ -7,8 +7,8 @@ import server/scenarios { Reply, TestClient, anonymous, power_loss, run_command,
 import server/two_worlds
 import ./scenes {
   accept_offer, add_farmer, add_offer, add_turn, add_turn_between, fake_keys, june, manager, moment,
-  part_of, periods, post_items, post_offer, post_segment, set_capacity, with_canal, with_june_turns,
-  with_server,
+  part_of, periods, post_items, post_offer, post_segment, set_capacity, set_gate, signed_in,
+  with_canal, with_june_turns, with_server,
 }
 
 with scenarios
@@ -124,6 +124,53 @@ test "a trade and a lower capacity that don't both fit aren't both saved" {
   })
 }
 
+fn gate_of(turn: Str) -> Text { manager().get("/turns/{turn}").text_at("gate") }
+
+test "a trade and a correction that don't both fit aren't both saved" {
+  with_june_turns((farmers, turns) => {
+    offer = post_offer(farmers.ann, "di", [turns.a], [])
+    (accepted, corrected) =
+      at_once(() => accept_offer(farmers.di, offer), () => set_gate("di", "west"))
+
+    outcome = (accepted.status(), corrected.status(), holder_of(turns.a))
+    expect outcome is (200, 409, "di") | (409, 200, "ann")
+    expect gate_of(turns.a) == "east"
+  })
+}
+
+test "of two corrections that only fit one at a time, one is saved" {
+  with_june_turns((_, turns) => {
+    bos = add_turn_between("bo", june("10:00"), june("11:00"), 10)
+    (bo, cy) = at_once(() => set_gate("bo", "east"), () => set_gate("cy", "east"))
+    outcome = (bo.status(), cy.status(), gate_of(bos), gate_of(turns.c))
+    expect outcome is (200, 409, "east", "west") | (409, 200, "west", "east")
+  })
+}
+
+test "a correction and a new token at once are both kept" {
+  with_june_turns((farmers, turns) => {
+    (corrected, replaced) =
+      at_once(() => set_gate("cy", "east"), () => manager().post("/farmers/cy/token", ""))
+
+    expect corrected.status() == 200 and farmers.cy.get("/farmers").status() == 401
+    cy = signed_in("cy", replaced.text_at("token"))
+    expect cy.get("/turns/{turns.c}").text_at("gate") == "east"
+  })
+}
+
+test "whatever fails, a correction takes no water, and a confirmed one is kept" {
+  with_june_turns((_, turns) => {
+    reply = simulate(() => set_gate("cy", "east"))
+    expect periods_of("cy") == ["09:00-11:00 at 20"]
+    if reply.end is :status(200) { expect gate_of(turns.c) == "east" }
+
+    expect set_gate("cy", "east").status() == 200
+    power_loss()
+    start([])
+    expect gate_of(turns.c) == "east"
+  })
+}
+
 test "whatever fails, a swap is saved whole or not at all, and a confirmed one is kept" {
   with_canal(farmers => {
     (anns, bos) = (morning("ann", 40), morning("bo", 20))
@@ -179,6 +226,7 @@ fn set_up_customer(name: Str) -> Customer {
   expect post_segment(name, none, 6).status() == 201
   neighbour = "{name}-neighbour"
   (first, second) = (add_farmer(name, name), add_farmer(neighbour, name))
+  expect set_gate(name, name).status() == 200
   (given, received, spare) = (morning(name, 1), morning(neighbour, 1), morning(name, 1))
   expect second.post("{add_offer(first, neighbour, [given], [received])}/accept", "").status()
     == 200

@@ -40,16 +40,21 @@ fn enter_schedule(manager: web.Client) -> List<Turn> {
   last
 }
 
-fn set_capacity(manager: web.Client, capacity: Int) -> Int {
-  body = json.object().put("capacity", capacity).finish()
-  _ = manager.request("/segments/s500", web.Request {
-    method: "PATCH",
-    body: :json(body),
-  }) catch e {
+// Returns the reply's status.
+fn patch(manager: web.Client, path: Url, body: Text) -> Int {
+  _ = manager.request(path, web.Request { method: "PATCH", body: :json(body) }) catch e {
     return e.code.to_int() else fail e
   }
 
   200
+}
+
+fn set_capacity(manager: web.Client, capacity: Int) -> Int {
+  patch(manager, "/segments/s500", json.object().put("capacity", capacity).finish())
+}
+
+fn set_gate(manager: web.Client, farmer: Str, gate: Str) -> Int {
+  patch(manager, "/farmers/{farmer}", json.object().put("gate", gate).finish())
 }
 
 fn remove(manager: web.Client, turn: Turn) {
@@ -100,6 +105,10 @@ fn main() {
   }
 
   if set_capacity(manager, 2 * flow - 1) != 409 { panic("two turns don't fit") }
+
+  if timed("correct a gate", () => set_gate(manager, "bo", "s{segment_count - 1}")) != 200 {
+    panic("Bo's turns fit the last segment")
+  }
 
   // This leaves the quota just enough for the pieces.
   for index, turn in turns {
