@@ -8,6 +8,7 @@ import server/verbs { Verbs }
 import ./access
 import ./bottleneck { Period }
 import ./canal { SegmentNumber, Slug }
+import ./loads
 import ./paging { Page, PageWanted }
 import ./state { Farmer, FarmerName, State, database }
 
@@ -66,6 +67,20 @@ fn set_gate(manager: Staff<Text>, request: Request, id: Slug, new: NewGate) -> R
 // what's left of them.
 fn correct_gate(edit state: State, id: Str, gate: SegmentNumber, now: Moment) {
   require state.farmers.has(id)
+
+  // Only this farmer's gate changes. That's so of a refusal too, until its change is discarded.
+  claim identical(state, State { ..old state, farmers: state.farmers })
+  claim every other: Text {
+    other == id or identical(state.farmers.row(other), (old state).farmers.row(other))
+  }
+
+  claim (old state).farmers.row(id) is some(was)
+    and identical(state.farmers.row(id), some(Farmer { ..was, gate }))
+
+  // It's refused just when the gate moves, and the canal then can't carry what's still to come.
+  claim if loads.is_connected(old state) and gate < state.segments.size() {
+    succeeds == ((old state).farmers.row(id)?.gate == gate or loads.is_sound(state, now))
+  }
 
   if state.gate_of(id) == gate { return }
   _ = state.farmers.update(id, farmer => farmer.gate = gate)
