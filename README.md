@@ -49,6 +49,7 @@ Bo then sees how much of it would fit at Ann's gate, and gives her back half the
 | `POST /segments` | Manager | Adds `{id, upstream, capacity}`. With no `upstream`, it leaves the source |
 | `PATCH /segments/:id` | Manager | Sets `{capacity}` |
 | `POST /farmers` | Manager | Adds `{id, name, gate}`, where `gate` is a segment. The reply has their `token`, which is shown once |
+| `PATCH /farmers/:id` | Manager | Sets `{gate}`, and all of the farmer's turns follow it at once. If that would overload a segment from now on, it gets 409 `overload` |
 | `POST /farmers/:id/token` | Manager | Replaces a farmer's token |
 | `POST /turns` | Manager | Adds all or none of `{turns: [{holder, starts, ends, flow}]}` |
 | `DELETE /turns/:id` | Manager | Removes a turn that hasn't started and was never traded |
@@ -77,7 +78,8 @@ Bo then sees how much of it would fit at Ann's gate, and gives her back half the
 - A turn is only cut by accepting a trade that lists a part of it. Each piece has an id that wasn't in use, counts as traded, and is either just that part, held by the other farmer, or the holder's time before it, flow left during it or time after it. At every moment, each farmer's combined flow changes by just what the trade lists, so no water is made or lost.
 - A trade is offered and withdrawn only by its proposer, and accepted only by its partner, before its deadline. Its terms never change, and it's accepted or withdrawn at most once.
 - A new offer's deadline is the start of the local day of its earliest turn. No turn changes hands or is cut once its own local day has started, even if the server's time zone has been changed since the offer. Both are proved for years before 9999.
-- Only the manager changes segments and farmers, or adds and removes turns other than by a cut. They only add or remove a turn before it starts, and never remove one that's been traded. Until then, the manager can remove it and enter one like it for another farmer, with nobody's consent. The canal stays a tree, no gate moves, and no segment or farmer is removed.
+- Only the manager changes segments and farmers, or adds and removes turns other than by a cut. They only add or remove a turn before it starts, and never remove one that's been traded. Until then, the manager can remove it and enter one like it for another farmer, with nobody's consent. The canal stays a tree, every gate is on a segment, and no segment or farmer is removed.
+- Only the manager changes a farmer's gate. A change that does so adds, edits and removes no turn or trade, so every turn keeps its id, holder, times and flow.
 
 **Proved of the functions that today's routes call:**
 - The search finds an overload in the period that it's asked about exactly when the stored schedule has one. It gives the first moment, the segment that's then furthest over (the earliest entered, in a tie), and its true load.
@@ -85,15 +87,16 @@ Bo then sees how much of it would fit at Ann's gate, and gives her back half the
 - At every moment, the flows of a turn's pieces add up to the turn's. The other farmer's add up to the part's, and the holder's to the rest.
 - The room that's worked out for a turn covers it exactly, in time order, and neighbouring periods have different flows. A gift of a part fits the canal exactly when its flow is within that room throughout its period. Splitting the room into pages is only tested.
 - A fair trade isn't refused. An offer is made if the two farmers hold its turns, none is listed twice, each part is within its turn, each turn's midnight is still to come, and the trade would fit the capacities. Its partner can accept it while it's open and would still fit, and its proposer can withdraw it until it's accepted or withdrawn. The checks on every change for overloads and wrong cuts don't refuse it either, though a quota, a replaced token or a server that's full or too busy may.
+- A correction sets that farmer's gate, and changes nothing else. Given a farmer and a segment, it's refused exactly when the gate would move and a segment would then be overloaded, now or later.
 - A farmer who asks to see, accept or withdraw a trade between others is refused just as if it didn't exist.
 
 **Where the proofs stop:**
 - They take the store and the time zone library at their word, including that changes are saved one at a time. The time zone database is built into the program, so rebuild it with a newer one when the local clocks' rules change.
-- "Now" is the server's clock. If that's set back, an expired offer can be open again, and turns that were over can exceed a capacity that has since been lowered.
+- "Now" is the server's clock. If that's set back, an expired offer can be open again, and turns that were over can exceed a capacity, if it has since been lowered or a gate corrected.
 - They don't know that the store never repeats the id of a turn that's gone. Its ids are made from the time and 18 random hex digits.
 - They don't rule out a panic, or running out of time or memory. A change that panics saves nothing.
 - They start from an empty store, and follow it through each change. The rules aren't checked again when the data is loaded. The store won't start if it finds its journal damaged, but it takes one that was cut short for a crash, and starts without the missing changes, with only a line in the log.
 
 **Checked on every change,** which is discarded if it fails: the quotas, that the caller's token hasn't been replaced, and the rules that are proved for every route, as a second line of defence. A cut's water is checked at each moment when a piece can start.
 
-**Only tested:** signing in, reading a request and passing it to those functions, what the replies say (including how they name the bottleneck), when a request for the room is refused, that the list of trades shows nothing of other farmers', that the manager's valid changes go through, that an offer can be withdrawn when memory is full, and that what's confirmed survives a crash. The tests also race trades against each other, crash the server as it saves, and run it at its limits. They compare it with a plain model, through cuts, removals, restarts, changes of time zone and days when the clocks change. With 50,000 turns at the end of 1,000 segments in a line, a trade that spans the whole schedule takes about a second, or 1.4 s if it cuts 200 turns, and other writes wait for it. A page of room takes up to 0.6 s.
+**Only tested:** signing in, reading a request and passing it to those functions, what the replies say (including how they name the bottleneck, and which gate they show), when a request for the room is refused, that the list of trades shows nothing of other farmers', that the manager's valid changes go through, that an offer can be withdrawn when memory is full, and that what's confirmed survives a crash. The tests also race trades and corrections against each other, crash the server as it saves, and run it at its limits. They compare it with a plain model, through cuts, removals, corrected gates, restarts, changes of time zone and days when the clocks change. With 50,000 turns at the end of 1,000 segments in a line, a trade that spans the whole schedule takes about a second, or 1.4 s if it cuts 200 turns, and other writes wait for it. Correcting a gate takes about a second too. A page of room takes up to 0.6 s.
