@@ -73,30 +73,45 @@ Bo then sees how much of it would fit at Ann's gate, and gives her back half the
 ## What's proved, and what isn't
 
 **Proved for every route,** including any that's added later:
-- No segment is scheduled to carry more than its capacity, now or at any later moment. That's so of a new server, and every change keeps it so, counting each stored turn through its holder's gate. The routes keep it by searching for an overload before they save, and that search is proved too.
-- No route edits a turn, except by accepting a trade that lists it. It then goes to the other of the two farmers, with the same times and flow, or is replaced by pieces if a part was listed. The same goes for every other turn in the trade. No turn is given to anyone but a farmer.
-- A turn is only cut by accepting a trade that lists a part of it. Each piece has an id that wasn't in use, counts as traded, and is either just that part, held by the other farmer, or the holder's time before it, flow left during it or time after it. At every moment, each farmer's combined flow changes by just what the trade lists, so no water is made or lost.
-- A trade is offered and withdrawn only by its proposer, and accepted only by its partner, before its deadline. Its terms never change, and it's accepted or withdrawn at most once.
-- A new offer's deadline is the start of the local day of its earliest turn. No turn changes hands or is cut once its own local day has started, even if the server's time zone has been changed since the offer. Both are proved for years before 9999.
-- Only the manager changes segments and farmers, or adds and removes turns other than by a cut. They only add or remove a turn before it starts, and never remove one that's been traded. Until then, the manager can remove it and enter one like it for another farmer, with nobody's consent. The canal stays a tree, every gate is on a segment, and no segment or farmer is removed.
-- Only the manager changes a farmer's gate. A change that does so adds, edits and removes no turn or trade, so every turn keeps its id, holder, times and flow.
+- No segment is scheduled to carry more than its capacity, now or at any later moment. Each turn counts through its holder's gate.
+- A turn's holder is always a farmer. Its holder, times and flow stay as they are until a trade that lists it is accepted. It then goes to the other farmer with the same times and flow, or is cut if a part was listed. A trade moves all of its turns and parts, or none.
+- A cut gives the other farmer just the agreed part, and leaves the rest with the holder. No water is made or lost at any moment. Each piece has a new id, and counts as traded.
+- Only its proposer offers or withdraws a trade. Only its partner accepts it, and only before its deadline. It's accepted or withdrawn at most once.
+- A trade's terms never change. They don't include the farmers' gates, which the manager can correct after an offer is made.
+- A new offer's deadline is the start of the local day of its earliest turn. No turn is traded or cut once its own local day has started, even if the server's time zone has been changed since the offer. Both are proved for years before 9999.
+- Only the manager changes segments and farmers, and none is ever removed. The canal stays a tree, and every gate is on a segment.
+- Apart from cuts, only the manager adds or removes a turn, and only before it starts. A turn that's been traded can't be removed. The manager can still remove an untraded one and enter it for another farmer, with nobody's consent, even after its midnight.
+- Only the manager changes a farmer's gate. Doing so adds and removes no turn or trade, and every turn keeps its id, holder, times and flow.
 
 **Proved of the functions that today's routes call:**
-- The search finds an overload in the period that it's asked about exactly when the stored schedule has one. It gives the first moment, the segment that's then furthest over (the earliest entered, in a tie), and its true load.
+- The search for an overload misses none in the period that it checks, and reports no false one. It gives the first moment, the segment that's then furthest over (the earliest entered, in a tie), and its true load.
 - An offer holds just the turns and parts that its proposer listed, each on the side where they listed it, and making it changes nothing else. It's only made if the canal would carry it, with just those parts moved.
-- At every moment, the flows of a turn's pieces add up to the turn's. The other farmer's add up to the part's, and the holder's to the rest.
-- The room that's worked out for a turn covers it exactly, in time order, and neighbouring periods have different flows. A gift of a part fits the canal exactly when its flow is within that room throughout its period. Splitting the room into pages is only tested.
-- A fair trade isn't refused. An offer is made if the two farmers hold its turns, none is listed twice, each part is within its turn, each turn's midnight is still to come, and the trade would fit the capacities. Its partner can accept it while it's open and would still fit, and its proposer can withdraw it until it's accepted or withdrawn. The checks on every change for overloads and wrong cuts don't refuse it either, though a quota, a replaced token or a server that's full or too busy may.
-- A correction sets that farmer's gate, and changes nothing else. Given a farmer and a segment, it's refused exactly when the gate would move and a segment would then be overloaded, now or later.
+- A fair offer is made. It's fair if the two farmers hold its turns, none is listed twice, each part is within its turn, each turn's midnight is still to come, and the trade would fit the capacities.
+- Its partner can accept an offer while it's open and would still fit. Its proposer can withdraw it until it's accepted or withdrawn.
+- The room for a turn covers all of the turn's time, in order, and neighbouring periods have different flows. A gift of a part fits the canal exactly when its flow is within that room throughout its period.
+- A correction sets that farmer's gate, and changes nothing else. It's refused for an overload exactly when the gate would move and a segment would then be over its capacity, now or later.
 - A farmer who asks to see, accept or withdraw a trade between others is refused just as if it didn't exist.
 
 **Where the proofs stop:**
-- They take the store and the time zone library at their word, including that changes are saved one at a time. The time zone database is built into the program, so rebuild it with a newer one when the local clocks' rules change.
-- "Now" is the server's clock. If that's set back, an expired offer can be open again, and turns that were over can exceed a capacity, if it has since been lowered or a gate corrected.
-- They don't know that the store never repeats the id of a turn that's gone. Its ids are made from the time and 18 random hex digits.
-- They don't rule out a panic, or running out of time or memory. A change that panics saves nothing.
-- They start from an empty store, and follow it through each change. The rules aren't checked again when the data is loaded. The store won't start if it finds its journal damaged, but it takes one that was cut short for a crash, and starts without the missing changes, with only a line in the log.
+- They go by the gates and capacities on record. If a corrected gate or a lower capacity is refused, trades are still checked against the old one, so the real canal can be overloaded.
+- They say nothing of past overloads. Turns that are over can show more than a segment could carry, once a gate is corrected or a capacity lowered.
+- A caller is whoever their token says. The manager issues the farmers' tokens, so could act as any of them, and an offer made with a stolen token stands until it's withdrawn.
+- A fair request can still be refused by a quota or a limit on its size, because its token was replaced, or because the server is full or too busy. Nor do the proofs rule out a panic, which saves nothing.
+- "Now" is the server's clock when it starts work on a change, which on a busy server is later than when the request came. If the clock is set back, an expired offer can be open again.
+- They trust the time zone database, which is built into the program. Rebuild it with a newer one when the local clocks' rules change.
+- They trust the store to save changes one at a time, and never to repeat the id of a turn that's gone.
+- They start from an empty store, and the rules aren't checked again when the data is loaded. The server won't start if it finds its journal damaged. But if the journal is cut short after a crash, it starts without the missing changes, and only says so in the log.
 
-**Checked on every change,** which is discarded if it fails: the quotas, that the caller's token hasn't been replaced, and the rules that are proved for every route, as a second line of defence. A cut's water is checked at each moment when a piece can start.
+**Checked on every change,** which is discarded if it fails: the quotas, and that the caller's token hasn't been replaced. The rules that are proved for every route are checked too, as a second line of defence.
 
-**Only tested:** signing in, reading a request and passing it to those functions, what the replies say (including how they name the bottleneck, and which gate they show), when a request for the room is refused, that the list of trades shows nothing of other farmers', that the manager's valid changes go through, that an offer can be withdrawn when memory is full, and that what's confirmed survives a crash. The tests also race trades and corrections against each other, crash the server as it saves, and run it at its limits. They compare it with a plain model, through cuts, removals, corrected gates, restarts, changes of time zone and days when the clocks change. With 50,000 turns at the end of 1,000 segments in a line, a trade that spans the whole schedule takes about a second, or 1.4 s if it cuts 200 turns, and other writes wait for it. Correcting a gate takes about a second too. A page of room takes up to 0.6 s.
+**Only tested:**
+- Signing in, which decides who the caller is and whether they're the manager.
+- Reading a request, and passing it to the proved functions.
+- That the manager's valid changes go through, and are saved as they were sent. That includes finding the segment that a `gate` or an `upstream` names.
+- What the replies say, including the bottleneck and the gates that they show, and that the list of trades shows nothing of other farmers'.
+- Splitting the room into pages, and when a request for it is refused.
+- That an offer can be withdrawn when memory is full, and that what's confirmed survives a crash.
+
+The tests also race trades and corrections against each other, crash the server as it saves, and run it at its limits. They compare it with a plain model, through cuts, removals, corrected gates, restarts, changes of time zone and days when the clocks change.
+
+With 50,000 turns at the end of 1,000 segments in a line, a trade that spans the whole schedule takes about a second, or 1.4 s if it cuts 200 turns, and other writes wait for it. Correcting a gate takes about a second too. A page of room takes up to 0.6 s.
