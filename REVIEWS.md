@@ -1,5 +1,44 @@
 # Reviews
 
+## 6 January 2027, a second review, at e779144
+
+**One bug found.**
+
+### Bug: a stolen token can lock its farmer out after it's been replaced, so they can't withdraw the thief's offer
+
+**Input,** on the built server, with the ticket's canal:
+
+1. With Cy's token, a thief sends `POST /trades` with `{"partner": "di", "give": [C]}`, and gets 201.
+2. The thief opens 16 connections. On each they send the headers of `POST /trades`, with that token, `Content-Type: application/json` and `Content-Length: 60000`, and then one space every 20 s.
+3. The manager sends `POST /farmers/cy/token`, and gets 200. A new request with the old token now gets 401.
+4. With the new token, and one request at a time, Cy sends `GET /trades` and `POST /trades/:id/withdraw`.
+5. Di accepts the offer.
+
+**The right answer** is 200 for both of Cy's requests, and 409 `withdrawn` for Di, so C stays Cy's. NOTES.md's remedy for a stolen token is to replace it and have the farmer withdraw the thief's offers, and its rule 2 says that a turn only goes with its holder's consent. It does give 429 to "a caller with over 16 requests under way", but Cy has just one. The others are someone else's, under a token that's no longer valid.
+
+**What the program did.** Every one of Cy's requests got 429 `too_many`, "this account has too many calls open", for all of the nine minutes that this was kept up, on an otherwise idle server. Replacing the token a second time didn't help, and the manager got 403 for trying to withdraw the offer. Di then accepted with 200, and C became Di's. The manager got 409 `traded` for trying to remove it. Cy was let in as soon as the thief finished one of the 16 requests.
+
+This goes beyond the earlier review's third question, where Cy could still withdraw the offer.
+
+### What else was tried
+
+All of this was on the built server, and showed no bug.
+
+- Data written by the releases before parts (6a6c986) and before corrections (45a7f47), after a kill and after a clean stop. Its lists, tokens, open and outdated offers and idempotency keys all carried over. Going back to either release lost nothing, and the older one refused to start.
+- About 4,800 deadlines in 312 time zones, around each change of the clocks in 2028, 2040 and 2101, against Python's. They matched in 306 zones. The other six are in Canada, Morocco and Western Sahara, and were put down to the program's newer database (2026f against 2025b), though that couldn't be confirmed.
+- Idempotency keys that were repeated after a crash, by another farmer, with a replaced token, on another route, and on replies with a token or 1,000 turns. No token was in the data or the log.
+- 300 races of a whole turn's acceptance, a part's acceptance, a withdrawal and a removal. Each ended as if they'd come one at a time. Of 230 offers from one farmer on eight connections, exactly 200 were made, and the quota outlasted a crash.
+- Entering farmers up to the quota of 100,000, through 19 kills and clean stops while busy. None that was confirmed was lost.
+- A journal that couldn't grow, which gave 507, lost nothing and still allowed a withdrawal. A second server on the same data, which refused to start. With memory full, a cut, corrections, 31,555 withdrawals and 2,000 new tokens.
+- Each `?status=` for each caller, in pages. Another caller's cursor, the edges of `?ends_after=`, odd numbers as a flow, and a stranger who guesses tokens.
+
+### For the owner to decide
+
+The earlier review's questions still stand. These two are small, and aren't counted as bugs.
+
+1. **An acceptance ignores its body.** Cy accepted an offer of all of B (30 L/s) with `{"give": [{"turn": B, "flow": 5}]}`, and got 200 and all of B. A farmer who meant that as a counter-offer can't undo it alone. Should a body get 400?
+2. **A `MANAGER_TOKEN` that ends in a newline starts a server that the manager can't sign in to.** They get 401. Should it be refused at startup?
+
 ## 6 January 2027, at 39f1e33
 
 **No bug found.**
