@@ -34,6 +34,13 @@ pub fn add_farmer(id: Str, gate: Str) -> TestClient {
   signed_in(id, manager().post("/farmers", body).text_at("token"))
 }
 
+// Returns the farmer, signed in with their new token.
+pub fn replace_token(farmer: Str) -> TestClient {
+  reply = manager().post("/farmers/{farmer}/token", "")
+  expect reply.status() == 200
+  signed_in(farmer, reply.text_at("token"))
+}
+
 pub fn set_gate(farmer: Str, gate: Str) -> Reply {
   manager().patch("/farmers/{farmer}", json.object().put("gate", gate).finish())
 }
