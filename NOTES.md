@@ -18,6 +18,7 @@
 10. A gift of a part fits the canal exactly when its flow is within the room shown throughout its period.
 11. Only the manager can change my gate.
 12. Correcting a gate takes no water from anyone. Every turn keeps its id, holder, times and flow.
+13. Once my token is replaced, nothing that was done with the old one can use up my share of requests.
 
 ## Other rules
 
@@ -46,7 +47,7 @@
 - The manager can't offer, accept or withdraw. They issue the farmers' tokens, though, so they're trusted not to use one.
 - The quotas are 1,000 segments, 100,000 farmers, 50,000 turns that haven't ended, and 200 offers by one farmer in 24 hours. Going over one gets 409. Pieces count as turns, and an acceptance that would make too many leaves its offer open.
 - Once the server's memory is full, new offers get 507, and so may other writes. Withdrawing an offer and replacing a token still work. Such a withdrawal's idempotency key isn't kept, so a repeat gets 409 `withdrawn`.
-- A request may add 1,000 turns, or offer 100 each way. A flow or a capacity is at most 1,000,000,000 L/s. A caller with over 16 requests under way gets 429.
+- A request may add 1,000 turns, or offer 100 each way. A flow or a capacity is at most 1,000,000,000 L/s. A token with over 16 requests under way gets 429.
 
 ## Known limits
 

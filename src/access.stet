@@ -30,10 +30,14 @@ pub fn sign_in(request: http.SignInRequest, manager: keys.Key) -> auth.SignIn<Te
 
   if manager_proof is not none { return auth.by_proof(manager_proof, manager_role) }
 
-  auth.by_hash(request.bearer(), hash => {
-    id = database.state().farmer_with_token(codec.hex(hash)) else return :unknown
-    :found(id, farmer_role)
-  })
+  // Each token has its own share of requests, so a thief's can't use up that of the next one.
+  state = database.state()
+  auth
+    .by_hash(request.bearer(), hash => {
+      id = state.farmer_with_token(codec.hex(hash)) else return :unknown
+      :found(id, farmer_role)
+    })
+    .limit_by_tenant(id => "{id}/{state.token_number_of(id)}")
 }
 
 // A route's `Staff` parameter has already tested this, but the proofs of the rules can't see that.

@@ -94,6 +94,7 @@ fn replace_token(manager: Staff<Text>, request: Request, id: Slug) -> Response {
     var farmer = error.found(state.farmers.get(id))
     token = auth.new_token()
     farmer.token_hash = codec.hex(token.hash)
+    farmer.token_number += 1
     state.farmers.put(id, farmer)
     http.json_of(200, view(state, id, farmer)).with_token("token", token)
   })

@@ -40,7 +40,7 @@ fn main() {
   http_config = http.Config {
     max_body: 65_536,
     staff_role: access.manager_role,
-    calls_per_tenant: 16,  // so that one caller can't fill the queue of changes
+    calls_per_tenant: 16,  // so that one token can't fill the queue of changes
     logged_params: ["id"],
   }
 

@@ -22,8 +22,12 @@ pub SegmentIndexes is store.Indexes<SegmentNumber, Segment> {
 pub type FarmerName = Text
   where not it.is_blank() and it.char_count() <= 200, "must have 1 to 200 characters"
 
-// `gate` is the segment that the farmer's gate is on.
-pub data Farmer { name: FarmerName, gate: SegmentNumber, token_hash: Text }
+pub data Farmer {
+  name: FarmerName,
+  gate: SegmentNumber,  // the segment that their gate is on
+  token_hash: Text,
+  token_number: Int = 0,  // goes up each time that their token is replaced
+}
 
 pub data FarmerIndexes { token_hash: store.Index<Text> }
 
@@ -134,4 +138,8 @@ pub fn State.farmer_with_token(self, token_hash: Str) -> Text? {
 
 pub fn State.gate_of(self, farmer_id: Str) -> SegmentNumber {
   @farmers.read(farmer_id, farmer => farmer.gate) else panic("farmers are never removed")
+}
+
+pub fn State.token_number_of(self, farmer_id: Str) -> Int {
+  @farmers.read(farmer_id, farmer => farmer.token_number) else panic("farmers are never removed")
 }
