@@ -1,9 +1,11 @@
 // Tests of what's left of a token's doings once it has been replaced.
 import keys
 import sim
-import server/scenarios { Reply, TestClient, served_routes, write }
+import server/scenarios { Reply, TestClient, power_loss, served_routes, start, write }
+import ./main
 import ./scenes {
-  accept_offer, fake_keys, is_refused, manager, part_of, post_offer, replace_token, with_june_turns,
+  accept_offer, add_offer, fake_keys, is_refused, manager, part_of, post_items, post_offer,
+  replace_token, with_june_turns,
 }
 
 with scenarios
@@ -15,8 +17,8 @@ const body_size = 60_000
 fn begin_request(connection: Str, caller: TestClient, method_and_path: Str) {
   lines = ["{method_and_path} HTTP/1.1", "host: 127.0.0.1", "content-type: application/json"]
     + caller.headers.map(((name, value)) => "{name}: {value}")
-  start = "{lines.join("\r\n")}\r\ncontent-length: {body_size}\r\n\r\n "
-  expect write(connection, start, 10ms).all(reply => reply.end is :gave_up)
+  sent = "{lines.join("\r\n")}\r\ncontent-length: {body_size}\r\n\r\n "
+  expect write(connection, sent, 10ms).all(reply => reply.end is :gave_up)
 }
 
 fn finish_request(connection: Str, body: Str) -> Reply {
@@ -73,5 +75,71 @@ test "a token gets 429 just when it has 16 requests of its own open" (_seed: u64
         expect client.get("/trades").status() == expected
       }
     }
+  })
+}
+
+fn status_of(trade: Str) -> Text { manager().get(trade).text_at("status") }
+fn holder_of(turn: Str) -> Text { manager().get("/turns/{turn}").text_at("holder") }
+
+// Returns the paths of the caller's trades that have this status.
+fn listed(caller: TestClient, status: Str) -> List<Text> {
+  page = caller.get("/trades?status={status}")
+  List.filled_by(page.int_at("items.size"), index => "/trades/{page.text_at("items.{index}.id")}")
+}
+
+test "a new token outdates its farmer's offers for good, and not those made to them" {
+  with_june_turns((farmers, turns) => {
+    stolen = add_offer(farmers.cy, "di", [turns.c], [])
+    to_cy = add_offer(farmers.bo, "cy", [turns.b], [])
+    cy = replace_token("cy")
+    for has_crashed in [false, true] {
+      if has_crashed {
+        power_loss()
+        start([])
+      }
+
+      expect is_refused(farmers.di.post("{stolen}/accept", ""), 409, "outdated")
+      expect status_of(stolen) == "outdated" and holder_of(turns.c) == "cy"
+      expect listed(cy, "outdated") == [stolen] and listed(cy, "open") == [to_cy]
+    }
+
+    expect cy.post("{to_cy}/accept", "").status() == 200
+    again = post_offer(cy, "di", [turns.c], [])
+    expect again.status() == 201 and status_of(stolen) == "outdated"
+    expect accept_offer(farmers.di, again).status() == 200
+  })
+}
+
+test "a new token outdates a request for a part, and changes no turn or closed trade" {
+  with_june_turns((farmers, turns) => {
+    accepted = add_offer(farmers.cy, "di", [turns.c], [])
+    expect farmers.di.post("{accepted}/accept", "").status() == 200
+    withdrawn = add_offer(farmers.cy, "bo", [], [turns.b])
+    expect farmers.cy.post("{withdrawn}/withdraw", "").status() == 200
+    asked = post_items(farmers.cy, "ann", [], [part_of(turns.a, flow: 5)])
+    paths: List<Text> = [accepted, withdrawn, "/turns"]
+    before = paths.map(path => manager().get(path).body)
+
+    _ = replace_token("cy")
+    expect is_refused(accept_offer(farmers.ann, asked), 409, "outdated")
+    expect paths.map(path => manager().get(path).body) == before
+    expect holder_of(turns.c) == "di"
+  })
+}
+
+// The last release before tokens were numbered wrote this. It has the canal of `with_june_turns`,
+// where Cy has offered Di all of C.
+const old_data: [(Str, [u8])] = embed "../test/data_with_open_offer/"
+
+test "an offer in an older release's data is open until its proposer's token is replaced" {
+  scenarios.run(main.main, autostart: false, settings: ["TIME_ZONE=Asia/Kolkata"], () => {
+    for (name, contents) in old_data { scenarios.write_file("data/{name}", contents) }
+    start([])
+    [offer] = listed(manager(), "open") else panic("the data has one open offer")
+    di = replace_token("di")
+    expect status_of(offer) == "open"
+    _ = replace_token("cy")
+    expect status_of(offer) == "outdated"
+    expect is_refused(di.post("{offer}/accept", ""), 409, "outdated")
   })
 }

@@ -1,0 +1,2 @@
+
+2392202276 3033 13 2 1932
