@@ -129,8 +129,10 @@ pub fn offer(edit state: State, edit tx: Tx, offered: Offer, local: Zone) -> Tex
     fail error.conflict("the midnight before the earliest turn has passed", code: "expired")
   }
 
+  token_number = state.token_number_of(proposer)
+
   // allow(slow-guard): an offer has at most 200 turns
-  terms = Terms { proposer, partner, turns, deadline, parts }
+  terms = Terms { proposer, partner, turns, deadline, parts, token_number }
   id = tx.new_id()
 
   // The proposer hears at once if it wouldn't fit as things stand.

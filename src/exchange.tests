@@ -5,8 +5,8 @@ import keys
 import sim
 import server/scenarios { Reply, TestClient, kill, power_loss, start }
 import ./scenes {
-  fake_keys, is_refused, manager, moment, part_of, post_items, post_turns, set_capacity, set_clock,
-  set_gate, turn_between, with_canal,
+  fake_keys, is_refused, manager, moment, part_of, post_items, post_turns, replace_token,
+  set_capacity, set_clock, set_gate, turn_between, with_canal,
 }
 
 with scenarios
@@ -246,6 +246,14 @@ fn Model.try_correcting(edit self) {
   if next.agrees(set_gate(farmer.name, gate.name)) { self = next }
 }
 
+fn Model.replace_a_token(edit self, edit clients: [TestClient]) {
+  farmer = sim.one_of(Who.all)
+  clients[Int(farmer)] = replace_token(farmer.name)
+  for edit trade in @trades {
+    if trade.proposer == farmer { trade.is_outdated = true }
+  }
+}
+
 fn Model.try_offering(edit self, clients: [TestClient]) {
   first = Sim.below(4)
   (proposer, partner) = (Who.all[first], Who.all[(first + 1 + Sim.below(3)) % 4])
@@ -483,7 +491,7 @@ fn Model.compare_everything(self) {
 test "the server agrees with a plain model of the spec" (_seed: u64) {
   set_time_limit(120s)
   with_canal(farmers => {
-    clients = [farmers.ann, farmers.bo, farmers.cy, farmers.di]
+    var clients = [farmers.ann, farmers.bo, farmers.cy, farmers.di]
     var model = Model {
       now: sim.one_of([march_change, november_change]) - 48h,
       capacities: Map.of_pairs([
@@ -496,10 +504,10 @@ test "the server agrees with a plain model of the spec" (_seed: u64) {
     }
 
     model.restart()
-    for _ in 0..145 {
+    for _ in 0..150 {
       model.now = if Sim.below(10) == 0 { model.pick_time(model.now, 10h) } else { model.now + 1m }
       set_clock(model.now)
-      match Sim.below(30) {
+      match Sim.below(31) {
         0..=5 => model.try_entering()
         6..=13 => model.try_offering(clients)
         14..=19 => model.try_closing(clients)
@@ -507,6 +515,7 @@ test "the server agrees with a plain model of the spec" (_seed: u64) {
         22..=23 => model.try_removing()
         24..=26 => model.try_asking_for_room(clients)
         27..=28 => model.try_correcting()
+        29 => model.replace_a_token(edit clients)
         else => model.restart()
       }
     }

@@ -13,6 +13,7 @@ pub State is saved_state.Stored {
     State { segments: _, farmers: _, turns: _, trades: _ } = after
 
     keep_managers_rules(before, after, edit tx)
+    keep_token_rules(before, after, edit tx)
     guard_quotas(before, after, edit tx)
 
     kept_holders = tx.keeps_rule("a turn's holder is a farmer", has_holders(before, after))
@@ -169,6 +170,33 @@ inline fn keep_managers_rules(before: State, after: State, edit tx: Tx) {
 
 fn moves_no_gate(before: State, after: State) -> Bool {
   after.farmers.all_changes(before.farmers, (_, was, now) => was is none or now?.gate == was?.gate)
+}
+
+// ## Tokens
+
+// Together these stop an offer from being accepted once the token that made it has been replaced.
+inline fn keep_token_rules(before: State, after: State, edit tx: Tx) {
+  is_numbered = after.farmers.all_changes(before.farmers, (_, was, now) => match (was, now) {
+    (some(was_farmer), some(edited)) => if edited.token_hash == was_farmer.token_hash {
+      edited.token_number >= was_farmer.token_number
+    } else {
+      edited.token_number > was_farmer.token_number
+    }
+    else => true
+  })
+
+  kept_numbers = tx.keeps_rule("a new token has a number that's never been used", is_numbered)
+  proved require kept_numbers
+
+  is_current = after.trades.all_changes(before.trades, (_, _, now) => match now {
+    some(Trade { terms, outcome: none | some(:accepted(_)), .. }) =>
+      after.farmers.get(terms.proposer)?.token_number == terms.token_number
+    else => true
+  })
+
+  kept_consent =
+    tx.keeps_rule("a trade is offered and accepted under one token of its proposer's", is_current)
+  proved require kept_consent
 }
 
 // ## Quotas

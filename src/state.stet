@@ -81,6 +81,7 @@ pub data Terms {
   turns: Map<Text, Turn>,
   deadline: Moment,
   parts: Map<Text, Part> = Map(),
+  token_number: Int = 0,  // which of the proposer's tokens offered them
 }
   where proposer != partner,
     every _, turn in turns { turn.holder == proposer or turn.holder == partner },

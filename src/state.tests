@@ -252,6 +252,39 @@ test "only its proposer withdraws a trade" {
   expect broken_by(with_offer(), "bo", withdraw) == "only its proposer withdraws a trade"
 }
 
+fn set_token(edit state: State, id: Str, token_hash: Str, token_number: Int) {
+  _ = state.farmers.update(id, farmer => farmer = Farmer { ..farmer, token_hash, token_number })
+}
+
+test "a new token has a number that's never been used" {
+  var before = small_canal()
+  set_token(edit before, "ann", "second", 1)
+  rule = "a new token has a number that's never been used"
+  for (hash, number, broken) in [
+    ("third", 2, ""),
+    ("third", 1, rule),
+    ("third", 0, rule),
+    ("second", 0, rule),
+  ] {
+    expect broken
+      == broken_by(before, "manager", state => set_token(edit state, "ann", hash, number))
+  }
+}
+
+test "a trade is offered and accepted under one token of its proposer's" {
+  var before = with_offer()
+  set_token(edit before, "bo", "Bo's second", 1)
+  expect broken_by(before, "bo", carry_out) == ""
+
+  rule = "a trade is offered and accepted under one token of its proposer's"
+  early = Trade { ..anns_offer(), terms: Terms { ..anns_offer().terms, token_number: 1 } }
+  expect broken_by(before, "ann", state => state.trades.put("y", early)) == rule
+
+  set_token(edit before, "ann", "Ann's second", 1)
+  expect broken_by(before, "bo", carry_out) == rule
+  expect broken_by(before, "ann", withdraw) == ""
+}
+
 test "a trade that's accepted or withdrawn stays so" {
   var withdrawn = with_offer(), accepted = with_offer()
   withdraw(edit withdrawn)
