@@ -18,7 +18,7 @@
 10. A gift of a part fits the canal exactly when its flow is within the room shown throughout its period.
 11. Only the manager can change my gate.
 12. Correcting a gate takes no water from anyone. Every turn keeps its id, holder, times and flow.
-13. Once my token is replaced, nothing that was done with the old one can use up my share of requests.
+13. Once my token is replaced, nothing that was done with the old one can trade my turns or use up my share of requests.
 
 ## Other rules
 
@@ -43,7 +43,7 @@
 - If a change of `TIME_ZONE` or of its clock rules moves midnight, an open offer closes at the earlier of that midnight and the one that it was made with. A trade that was accepted or withdrawn shows the one that it was made with.
 - If the clocks skip midnight, the deadline is when they jump, and if they repeat it, it's the first time.
 - A new capacity applies from now on, and isn't compared with turns that are over. One that can't carry what's already scheduled is refused, even if the segment is damaged, and trades are still checked against the old one.
-- Replacing a farmer's token leaves their open offers standing. If it was stolen, they have to withdraw the thief's.
+- Replacing a farmer's token outdates every open offer that they proposed, whether it was stolen or only lost. They can offer the same terms again. Offers made to them stay open, and no turn changes, nor any trade that was accepted or withdrawn. An offer from a release before this rule stays open until its proposer's token is next replaced.
 - The manager can't offer, accept or withdraw. They issue the farmers' tokens, though, so they're trusted not to use one.
 - The quotas are 1,000 segments, 100,000 farmers, 50,000 turns that haven't ended, and 200 offers by one farmer in 24 hours. Going over one gets 409. Pieces count as turns, and an acceptance that would make too many leaves its offer open.
 - Once the server's memory is full, new offers get 507, and so may other writes. Withdrawing an offer and replacing a token still work. Such a withdrawal's idempotency key isn't kept, so a repeat gets 409 `withdrawn`.

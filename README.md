@@ -50,7 +50,7 @@ Bo then sees how much of it would fit at Ann's gate, and gives her back half the
 | `PATCH /segments/:id` | Manager | Sets `{capacity}` |
 | `POST /farmers` | Manager | Adds `{id, name, gate}`, where `gate` is a segment. The reply has their `token`, which is shown once |
 | `PATCH /farmers/:id` | Manager | Sets `{gate}`, and all of the farmer's turns follow it at once. If that would overload a segment from now on, it gets 409 `overload` |
-| `POST /farmers/:id/token` | Manager | Replaces a farmer's token |
+| `POST /farmers/:id/token` | Manager | Replaces a farmer's token, which outdates the open offers that they proposed |
 | `POST /turns` | Manager | Adds all or none of `{turns: [{holder, starts, ends, flow}]}` |
 | `DELETE /turns/:id` | Manager | Removes a turn that hasn't started and was never traded |
 | `GET /segments`, `GET /farmers`, `GET /turns/:id` | Signed in | |
@@ -65,7 +65,7 @@ Bo then sees how much of it would fit at Ann's gate, and gives her back half the
 - Flows and capacities are whole litres per second. Times are RFC 3339 with an offset, and come back in UTC. A segment's or a farmer's id has up to 64 lower-case letters, digits and hyphens.
 - A part is `{turn, starts, ends, flow}`, where `turn` is an id and the other three are the turn's own if they're left out. It has to lie within the turn. In a trade, each item shows what would change hands, and its `part_of` is the whole turn's `{starts, ends, flow}`, or null if it goes whole.
 - Accepting a part cuts its turn, which is then gone. The part and up to three pieces that stay with the holder become new turns, whose `cut_from` is the old id. Any other turn's is null.
-- A trade is `open`, `accepted`, `withdrawn`, `expired` (its `deadline` has come) or `outdated` (one of its turns has since been traded, cut or removed). Accepting one that isn't open gets 409, with that word as its `error`.
+- A trade is `open`, `accepted`, `withdrawn`, `expired` (its `deadline` has come) or `outdated` (one of its turns has since been traded, cut or removed, or its proposer's token has been replaced). Accepting one that isn't open gets 409, with that word as its `error`.
 - A list is `{items, next}`. Pass `next` as `?cursor=` for more, and `?limit=` for up to 1,000 at a time.
 - A refusal is `{error, message}`, with the `field` at fault or the `bottleneck` if there is one.
 - To retry a write without doing it twice, send the same `idempotency-key` header.
@@ -77,6 +77,7 @@ Bo then sees how much of it would fit at Ann's gate, and gives her back half the
 - A turn's holder is always a farmer. Its holder, times and flow stay as they are until a trade that lists it is accepted. It then goes to the other farmer with the same times and flow, or is cut if a part was listed. A trade moves all of its turns and parts, or none.
 - A cut gives the other farmer just the agreed part, and leaves the rest with the holder. No water is made or lost at any moment. Each piece has a new id, and counts as traded.
 - Only its proposer offers or withdraws a trade. Only its partner accepts it, and only before its deadline. It's accepted or withdrawn at most once.
+- An offer is never accepted once its proposer's token has been replaced. For an offer from a release before this rule, that counts only replacements since the upgrade.
 - A trade's terms never change. They don't include the farmers' gates, which the manager can correct after an offer is made.
 - A new offer's deadline is the start of the local day of its earliest turn. No turn is traded or cut once its own local day has started, even if the server's time zone has been changed since the offer. Both are proved for years before 9999.
 - Only the manager changes segments and farmers, and none is ever removed. The canal stays a tree, and every gate is on a segment.
@@ -95,7 +96,7 @@ Bo then sees how much of it would fit at Ann's gate, and gives her back half the
 **Where the proofs stop:**
 - They go by the gates and capacities on record. If a corrected gate or a lower capacity is refused, trades are still checked against the old one, so the real canal can be overloaded.
 - They say nothing of past overloads. Turns that are over can show more than a segment could carry, once a gate is corrected or a capacity lowered.
-- A caller is whoever their token says. The manager issues the farmers' tokens, so could act as any of them, and an offer made with a stolen token stands until it's withdrawn.
+- A caller is whoever their token says. The manager issues the farmers' tokens, so could act as any of them. A thief can too until the token is replaced, and a trade that's accepted by then stands.
 - A fair request can still be refused by a quota or a limit on its size, because its token was replaced, or because the server is full or too busy. Nor do the proofs rule out a panic, which saves nothing.
 - "Now" is the server's clock when it starts work on a change, which on a busy server is later than when the request came. If the clock is set back, an expired offer can be open again.
 - They trust the time zone database, which is built into the program. Rebuild it with a newer one when the local clocks' rules change.

@@ -59,7 +59,7 @@ pub data Offer { partner: Slug, give: Items = [], receive: Items = [] }
 
 pub Offer is Json
 
-// Only the first three are stored. The others follow from the time and the schedule.
+// Only the first three are stored. The others follow from the time, the tokens and the schedule.
 pub type Status = open | accepted | withdrawn | expired | outdated
 
 pub fn status(state: State, trade: Trade, now: Moment, local: Zone) -> Status {
@@ -67,6 +67,7 @@ pub fn status(state: State, trade: Trade, now: Moment, local: Zone) -> Status {
     some(:accepted(_)) => :accepted
     some(:withdrawn(_)) => :withdrawn
     none if now >= closing_time(trade.terms, local) => :expired
+    none if trade.terms.token_number != state.token_number_of(trade.terms.proposer) => :outdated
     none if trade.terms.turns.any((id, turn) => state.turns.get(id) != turn) => :outdated
     none => :open
   }
@@ -312,11 +313,13 @@ pub fn accept(edit state: State, edit tx: Tx, id: Str, local: Zone) {
   hand_over(edit state, edit tx, id, trade.terms)
 }
 
-// The partner answers an open offer in time, its turns are as they were, and the canal has room.
+// The partner answers an open offer in time, its proposer's token and its turns are as they were,
+// and the canal has room.
 spec fn can_be_accepted(state: State, trade: Trade, farmer: Str, now: Moment, local: Zone) -> Bool {
   farmer == trade.terms.partner
     and trade.outcome is none
     and is_in_time(trade.terms, now, local)
+    and state.farmers.row(trade.terms.proposer)?.token_number == trade.terms.token_number
     and is_current(trade.terms, state)
     and loads.has_room_for(state, trade.terms, now)
 }

@@ -87,7 +87,8 @@ fn correct_gate(edit state: State, id: Str, gate: SegmentNumber, now: Moment) {
   bottleneck.refuse_overload(state, Period { starts: now, ends: none })
 }
 
-// For a token that's lost or stolen. The old one stops working at once.
+// For a token that's lost or stolen. The old one stops working at once, and the offers that it
+// made are outdated. None of those is rewritten, so this works even when memory is full.
 fn replace_token(manager: Staff<Text>, request: Request, id: Slug) -> Response {
   database.write(request, manager, (state, tx) => {
     access.check_is_manager(tx)
