@@ -143,3 +143,15 @@ test "an offer in an older release's data is open until its proposer's token is 
     expect is_refused(di.post("{offer}/accept", ""), 409, "outdated")
   })
 }
+
+test "a thief's offers don't use up the quota of the next token" {
+  set_time_limit(120s)
+  with_june_turns((farmers, turns) => {
+    var cy = farmers.cy
+    for _ in 0..2 {
+      for _ in 0..200 { expect post_offer(cy, "di", [turns.c], []).status() == 201 }
+      expect post_offer(cy, "di", [turns.c], []).contains("too many offers")
+      cy = replace_token("cy")
+    }
+  })
+}
