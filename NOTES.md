@@ -3,6 +3,7 @@
 ## Open questions about the spec
 
 - **Should a gate be corrected even if that overloads a segment?** It isn't. The ticket lists no such refusal, but rule 1 outranks it, and a correction may not take anyone's water to make room. So it gets 409 `overload`, and the gate stays wrong until the manager raises a capacity or removes a turn, or the turns in the way are traded or have ended. Two farmers who were entered on each other's full branches may have to go by way of a segment above both. The alternative is to save the correction and report the overload, which gives up rule 1.
+- **Does a new token start a new quota of offers?** It does. The ticket names only the limit of 16 requests, but it says that a replaced token's requests never count against the new one, and that the farmer can offer again. Otherwise a thief's 200 offers would stop that for a day. So a farmer whose token is replaced can make more than 200 in 24 hours.
 
 ## Rules that must always hold
 
@@ -45,7 +46,7 @@
 - A new capacity applies from now on, and isn't compared with turns that are over. One that can't carry what's already scheduled is refused, even if the segment is damaged, and trades are still checked against the old one.
 - Replacing a farmer's token outdates every open offer that they proposed, whether it was stolen or only lost. They can offer the same terms again. Offers made to them stay open, and no turn changes, nor any trade that was accepted or withdrawn. An offer from a release before this rule stays open until its proposer's token is next replaced.
 - The manager can't offer, accept or withdraw. They issue the farmers' tokens, though, so they're trusted not to use one.
-- The quotas are 1,000 segments, 100,000 farmers, 50,000 turns that haven't ended, and 200 offers by one farmer in 24 hours. Going over one gets 409. Pieces count as turns, and an acceptance that would make too many leaves its offer open.
+- The quotas are 1,000 segments, 100,000 farmers, 50,000 turns that haven't ended, and 200 offers with one token in 24 hours. Going over one gets 409. Pieces count as turns, and an acceptance that would make too many leaves its offer open.
 - Once the server's memory is full, new offers get 507, and so may other writes. Withdrawing an offer and replacing a token still work. Such a withdrawal's idempotency key isn't kept, so a repeat gets 409 `withdrawn`.
 - A request may add 1,000 turns, or offer 100 each way. A flow or a capacity is at most 1,000,000,000 L/s. A token with over 16 requests under way gets 429.
 

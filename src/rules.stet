@@ -224,13 +224,19 @@ fn guard_quotas(before: State, after: State, edit tx: Tx) {
     message: "the schedule has too many turns that haven't ended",
   )
 
-  recent =
-    trades.all_by(it => it.proposer_and_time).under(tx.user_id).after((tx.user_id, tx.now - 24h))
   tx.guard_rule(
     "a farmer makes a limited number of offers",
-    trades.size() <= before.trades.size() or recent.count() <= max_offers_a_day,
+    trades.size() <= before.trades.size()
+      or recent_offers(after, tx.user_id, tx.now) <= max_offers_a_day,
     message: "you have made too many offers in the last 24 hours",
   )
+}
+
+// Those of a replaced token don't count, since they may be a thief's.
+fn recent_offers(state: State, farmer: Str, now: Moment) -> Int {
+  number = state.token_number_of(farmer)
+  offers = state.trades.all_by(it => it.token_and_time).under((farmer, number))
+  offers.after((farmer, number, now - 24h)).count()
 }
 
 // ## Consent

@@ -102,13 +102,13 @@ pub type Outcome = accepted(Moment) | withdrawn(Moment)
 // The terms never change, so accepting a trade by its id is agreeing to just what was offered.
 pub data Trade { terms: Terms, offered_at: Moment, outcome: Outcome? }
 
-pub data TradeIndexes { party: store.Index<Text>, proposer_and_time: store.Index<(Text, Moment)> }
+pub data TradeIndexes { party: store.Index<Text>, token_and_time: store.Index<(Text, Int, Moment)> }
 
 pub TradeIndexes is store.Indexes<Text, Trade> {
   fn add_keys(edit self, _id: Text, trade: Trade) {
     @party.add(trade.terms.proposer)
     @party.add(trade.terms.partner)
-    @proposer_and_time.add((trade.terms.proposer, trade.offered_at))
+    @token_and_time.add((trade.terms.proposer, trade.terms.token_number, trade.offered_at))
   }
 }
 
