@@ -1,7 +1,12 @@
 // Tests of the writes that take no input.
+import json
 import keys
-import server/scenarios { anonymous }
-import ./scenes { add_offer, fake_keys, manager, signed_in, with_june_turns }
+import sim
+import server/scenarios { BodyType, TestClient, anonymous, served_routes, stored_rows }
+import ./scenes {
+  Farmers, JuneTurns, add_offer, fake_keys, june, manager, post_offer, signed_in, turn_between,
+  with_june_turns,
+}
 
 with scenarios
 with Keys, keys.KeyChecks = fake_keys()
@@ -32,5 +37,75 @@ test "a removal or a new token that comes with a body is refused" {
     expect manager().post(token, `{"token": "chosen-by-the-manager"}`).status() == 400
     expect farmers.cy.get(turn).status() == 200
     expect manager().delete(turn).status() == 204 and manager().post(token, "").status() == 200
+  })
+}
+
+// A request that would succeed. Its body is empty if its route takes no input.
+data Write { by: TestClient, method: Text, path: Text, body: Text }
+
+// Returns one for each route that the server has and that writes, so a new route can't be left out.
+fn every_write(farmers: Farmers, turns: JuneTurns) -> List<Write> {
+  new_turn = turn_between("di", june("20:00"), june("21:00"), 1)
+  served_routes().filter(((method, _)) => method != "GET").map(((method, pattern)) => {
+    (by, id, body): (TestClient, Text, Text) = match "{method} {pattern}" {
+      "POST /segments" => (manager(), "", `{"id":"spring","capacity":1}`)
+      "PATCH /segments/:id" => (manager(), "main", `{"capacity":101}`)
+      "POST /farmers" => (manager(), "", `{"id":"eve","name":"Eve","gate":"main"}`)
+      "PATCH /farmers/:id" => (manager(), "di", `{"gate":"main"}`)
+      "POST /farmers/:id/token" => (manager(), "ann", "")
+      "POST /turns" => (manager(), "", "\{\"turns\":[{new_turn}]}")
+      "DELETE /turns/:id" => (manager(), turns.a, "")
+      "POST /trades" => (farmers.cy, "", "\{\"partner\":\"di\",\"give\":[\"{turns.c}\"]}")
+      "POST /trades/:id/accept" =>
+        (farmers.cy, post_offer(farmers.bo, "cy", [turns.b], []).text_at("id"), "")
+      "POST /trades/:id/withdraw" =>
+        (farmers.cy, post_offer(farmers.cy, "di", [turns.c], []).text_at("id"), "")
+      else => panic("a new route needs a request here")
+    }
+
+    Write { by, method, path: pattern.replace(":id", id), body }
+  })
+}
+
+test "no write ignores what it's sent, or saves anything when it refuses that" (text: Text) {
+  set_time_limit(120s)
+  field = "{json.quote("x{text}")}:5"
+  bodies: List<Text> = [
+    "\{{field}}",
+    "\{}{text}x",
+    "x{text}",
+    json.quote(text),
+    "[]",
+    "null",
+    " ",
+    "\{",
+  ]
+  word = text.percent_encode()
+  with_june_turns((farmers, turns) => {
+    for Write { by, method, path, body } in every_write(farmers, turns) {
+      before = stored_rows()
+      if body.is_empty() {
+        for sent in bodies {
+          body_type = sim.one_of([BodyType.json, :form, :text, :bytes])
+          expect by.call(method, path, sent, body_type).status() == 400
+        }
+
+        for query in ["x{word}", "x={word}", "={word}", "&x{word}="] {
+          expect by.call(method, "{path}?{query}", sim.one_of(["", `{}`])).status() == 400
+        }
+      } else {
+        expect by.call(method, path, "\{{field},{body[1..]}").status() == 400
+      }
+
+      expect stored_rows() == before
+      reply = if body.is_empty() {
+        nothing = sim.one_of(["", `{}`, " \{ }\r\n"])
+        by.call(method, path + sim.one_of(["", "?"]), nothing, sim.one_of([BodyType.json, :form]))
+      } else {
+        by.call(method, path, body)
+      }
+
+      expect reply.status() is 200 | 201 | 204 and stored_rows() != before
+    }
   })
 }
