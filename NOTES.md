@@ -20,6 +20,7 @@
 11. Only the manager can change my gate.
 12. Correcting a gate takes no water from anyone. Every turn keeps its id, holder, times and flow.
 13. Once my token is replaced, nothing that was done with the old one can trade my turns or use up my share of requests.
+14. An acceptance that states terms of its own moves no water.
 
 ## Other rules
 

@@ -66,6 +66,7 @@ Bo then sees how much of it would fit at Ann's gate, and gives her back half the
 - A part is `{turn, starts, ends, flow}`, where `turn` is an id and the other three are the turn's own if they're left out. It has to lie within the turn. In a trade, each item shows what would change hands, and its `part_of` is the whole turn's `{starts, ends, flow}`, or null if it goes whole.
 - Accepting a part cuts its turn, which is then gone. The part and up to three pieces that stay with the holder become new turns, whose `cut_from` is the old id. Any other turn's is null.
 - A trade is `open`, `accepted`, `withdrawn`, `expired` (its `deadline` has come) or `outdated` (one of its turns has since been traded, cut or removed, or its proposer's token has been replaced). Accepting one that isn't open gets 409, with that word as its `error`.
+- Accepting, withdrawing, removing a turn and replacing a token take no input. With a query parameter, or any body but an empty one or `{}`, they get 400 and change nothing.
 - A list is `{items, next}`. Pass `next` as `?cursor=` for more, and `?limit=` for up to 1,000 at a time.
 - A refusal is `{error, message}`, with the `field` at fault or the `bottleneck` if there is one.
 - To retry a write without doing it twice, send the same `idempotency-key` header.
@@ -107,7 +108,7 @@ Bo then sees how much of it would fit at Ann's gate, and gives her back half the
 
 **Only tested:**
 - Signing in, which decides who the caller is and whether they're the manager.
-- Reading a request, and passing it to the proved functions.
+- Reading a request, and passing it to the proved functions. That includes refusing an acceptance that states terms of its own.
 - That the manager's valid changes go through, and are saved as they were sent. That includes finding the segment that a `gate` or an `upstream` names.
 - What the replies say, including the bottleneck and the gates that they show, and that the list of trades shows nothing of other farmers'.
 - Splitting the room into pages, and when a request for it is refused.
