@@ -4,14 +4,12 @@ import exec
 import json
 import web
 import ./built_server {
-  NewTurn, Offer, Page, Segment, Trade, add_farmer, add_turns, client, manager_token, start,
+  NewTurn, Offer, Page, Segment, Trade, add_farmer, add_turns, client, fill_memory, manager_token,
+  start,
 }
 
 // A reply with more turns would be too long for a full server to keep with its idempotency key.
 const turns_in_offer = 6
-const offers_a_day = 200
-
-data Proposer { client: web.Client, trade_ids: List<Text> = [] }
 
 fn add_schedule(manager: web.Client, holder: Str) -> List<Text> {
   season = Clock.now() + 72h
@@ -20,25 +18,6 @@ fn add_schedule(manager: web.Client, holder: Str) -> List<Text> {
   })
 
   add_turns(manager, turns).map(turn => turn.id)
-}
-
-// New farmers make the same offer as often as they may, until there's no room for another.
-fn fill_memory(manager: web.Client, offer: Offer<Text>) -> List<Proposer> {
-  var proposers = List<Proposer>()
-  for number in 0..100 {
-    proposers.push(Proposer { client: add_farmer(manager, "farmer-{number}", "main") })
-    edit proposer = proposers[number]
-    for _ in 0..offers_a_day {
-      trade = proposer.client.post_json<Trade>("/trades", json.encode(offer)) catch e {
-        if e.code == "507" { return proposers }
-        fail e
-      }
-
-      proposer.trade_ids.push(trade.id)
-    }
-  }
-
-  panic("the memory never filled")
 }
 
 // The server would store the key too, which is what there's no room for.
@@ -54,7 +33,7 @@ fn main() {
   _ = add_farmer(manager, "bo", "main")
 
   offer = Offer { partner: "bo", give: [], receive: add_schedule(manager, "bo") }
-  for proposer in fill_memory(manager, offer) {
+  for proposer in fill_memory(manager, json.encode(offer)) {
     for id in proposer.trade_ids { post_with_key(proposer.client, "/trades/{id}/withdraw", id) }
   }
 
