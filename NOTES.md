@@ -8,7 +8,7 @@
 ## Rules that must always hold
 
 1. No segment is ever scheduled to carry more than its capacity, even when two trades are accepted at once, or a gate is corrected. A refusal names the bottleneck.
-2. My turn goes to someone else only if we both agreed to the same terms. If we agreed on a part, only that part leaves me, and the rest stays mine. I can withdraw my offer even when the server's memory is full.
+2. My turn goes to someone else only if we both agreed to the same terms. If we agreed on a part, only that part leaves me, and the rest stays mine. I can find and withdraw my offers even when the server's memory is full.
 3. Nothing changes hands at or after the local midnight before the earliest turn in the trade. For a part, that goes by the whole turn's start.
 4. Each turn has exactly one holder, and a trade moves all of its turns and parts or none. An id always means the same times and flow, so a turn that's cut is gone, and each piece has a new id.
 5. Only I can offer, accept or withdraw in my name, and only the manager can enter the canal and its schedule.

@@ -67,7 +67,7 @@ Bo then sees how much of it would fit at Ann's gate, and gives her back half the
 - Accepting a part cuts its turn, which is then gone. The part and up to three pieces that stay with the holder become new turns, whose `cut_from` is the old id. Any other turn's is null.
 - A trade is `open`, `accepted`, `withdrawn`, `expired` (its `deadline` has come) or `outdated` (one of its turns has since been traded, cut or removed, or its proposer's token has been replaced). Accepting one that isn't open gets 409, with that word as its `error`.
 - Accepting, withdrawing, removing a turn and replacing a token take no input. With a query parameter, or any body but an empty one or `{}`, they get 400 and change nothing.
-- A list is `{items, next}`. Pass `next` as `?cursor=` for more, and `?limit=` for up to 1,000 at a time.
+- A list is `{items, next}`. Pass `next` as `?cursor=` for more, and `?limit=` for up to 1,000 at a time. A page of trades may end before its limit, so go on until `next` is null. One always has room for 100 trades of one or two turns each.
 - A refusal is `{error, message}`, with the `field` at fault or the `bottleneck` if there is one.
 - To retry a write without doing it twice, send the same `idempotency-key` header.
 

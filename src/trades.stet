@@ -97,6 +97,10 @@ data TradesWanted is http.Query {
   limit: PageSize = paging.usual_page_size,
 }
 
+// A server whose memory is full stops any request that needs much, so a page ends once its trades
+// take this many bytes. That's enough for 100 of two turns each, even with the longest ids.
+const max_page_bytes = 110_000
+
 // The newest come first.
 fn list(caller: SignedIn<Text>, request: Request, wanted: TradesWanted) -> Page<TradeView> {
   (now, local) = (Clock.now(), settings.Given<Zone>.get())
@@ -107,6 +111,7 @@ fn list(caller: SignedIn<Text>, request: Request, wanted: TradesWanted) -> Page<
         wanted.cursor,
         wanted.limit,
         (id, trade) => wanted.view(state, id, trade, now, local),
+        max_page_bytes,
       )
     } else {
       own = state.trades.all_with_key(it => it.party, caller.id).reversed()
@@ -114,6 +119,7 @@ fn list(caller: SignedIn<Text>, request: Request, wanted: TradesWanted) -> Page<
         wanted.cursor,
         wanted.limit,
         (id, trade) => wanted.view(state, id, trade, now, local),
+        max_page_bytes,
       )
     }
 
