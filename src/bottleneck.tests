@@ -1,9 +1,7 @@
-import keys
 import server/scenarios { wait }
-import ./scenes { add_turn, fake_keys, manager, post_turns, set_capacity, turn, with_canal }
+import ./scenes { add_turn, manager, post_turns, set_capacity, turn, with_canal }
 
 with scenarios
-with Keys, keys.KeyChecks = fake_keys()
 
 test "a schedule that overloads a segment is refused, with the bottleneck named" {
   with_canal(_ => {

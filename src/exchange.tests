@@ -1,16 +1,14 @@
 // Plays random days on the real server beside a slow, plain model of the spec, which shares no code
 // with it. The model's times are whole minutes, and each step starts on one.
 import json
-import keys
 import sim
 import server/scenarios { Reply, TestClient, kill, power_loss, start }
 import ./scenes {
-  fake_keys, is_refused, manager, moment, part_of, post_items, post_turns, replace_token,
-  set_capacity, set_clock, set_gate, turn_between, with_canal,
+  is_refused, manager, moment, part_of, post_items, post_turns, replace_token, set_capacity,
+  set_clock, set_gate, turn_between, with_canal,
 }
 
 with scenarios
-with Keys, keys.KeyChecks = fake_keys()
 
 // The segments from the source to each gate, on the canal of `with_canal`.
 table Gate | route: Str {

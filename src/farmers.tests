@@ -1,9 +1,7 @@
-import keys
 import server/scenarios
-import ./scenes { add_farmer, fake_keys, is_refused, manager, post_segment, signed_in, with_server }
+import ./scenes { add_farmer, is_refused, manager, post_segment, signed_in, with_server }
 
 with scenarios
-with Keys, keys.KeyChecks = fake_keys()
 
 test "a farmer signs in with their token, and sees the other farmers a page at a time" {
   with_server(() => {

@@ -1,13 +1,11 @@
 // Tests of correcting a farmer's gate.
-import keys
 import server/scenarios { anonymous, power_loss, start }
 import ./scenes {
-  accept_offer, add_offer, add_turn_between, fake_keys, is_refused, june, manager, part_of, periods,
+  accept_offer, add_offer, add_turn_between, is_refused, june, manager, part_of, periods,
   post_items, post_offer, set_capacity, set_clock, set_gate, with_june_turns,
 }
 
 with scenarios
-with Keys, keys.KeyChecks = fake_keys()
 
 // Describes a turn's holder and gate, as "cy on west".
 fn place_of(turn: Str) -> Text {

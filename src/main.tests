@@ -1,18 +1,16 @@
 // Tests of the whole server: races, failures, and requests that nobody thought of.
-import keys
 import tasks
 import server/access_test { Customer }
 import server/request_search
 import server/scenarios { Reply, TestClient, anonymous, power_loss, run_command, start }
 import server/two_worlds
 import ./scenes {
-  accept_offer, add_farmer, add_offer, add_turn, add_turn_between, fake_keys, june, manager, moment,
-  part_of, periods, post_items, post_offer, post_segment, set_capacity, set_gate, signed_in,
-  with_canal, with_june_turns, with_server,
+  accept_offer, add_farmer, add_offer, add_turn, add_turn_between, june, manager, moment, part_of,
+  periods, post_items, post_offer, post_segment, set_capacity, set_gate, signed_in, with_canal,
+  with_june_turns, with_server,
 }
 
 with scenarios
-with Keys, keys.KeyChecks = fake_keys()
 
 fn morning(holder: Str, flow: Int) -> Text {
   add_turn(holder, "2027-03-05T06:00", "2027-03-05T08:00", flow)
@@ -213,8 +211,8 @@ test "whatever fails, a turn is cut once or not at all, and a confirmed cut is k
 }
 
 test "the server won't start without a time zone that it knows" {
-  for given in [List<Str>(), ["TIME_ZONE=Asia/Atlantis"]] {
-    scenarios.run(main, autostart: false, settings: given, () => {
+  for given in [List<Text>(), ["TIME_ZONE=Asia/Atlantis"]] {
+    scenarios.run(main, autostart: false, settings: given + [scenes.manager_setting], () => {
       ended = run_command("")
       expect ended.exit_code == 2 and ended.stderr.contains("TIME_ZONE")
     })

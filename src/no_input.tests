@@ -1,15 +1,13 @@
 // Tests of the writes that take no input.
 import json
-import keys
 import sim
 import server/scenarios { BodyType, TestClient, anonymous, served_routes, stored_rows }
 import ./scenes {
-  Farmers, JuneTurns, add_offer, fake_keys, june, manager, post_offer, signed_in, turn_between,
+  Farmers, JuneTurns, add_offer, june, manager, post_offer, signed_in, turn_between,
   with_june_turns,
 }
 
 with scenarios
-with Keys, keys.KeyChecks = fake_keys()
 
 test "an acceptance or a withdrawal that states terms of its own is refused" {
   with_june_turns((farmers, turns) => {

@@ -1,15 +1,13 @@
 // A full server stops any request that needs much memory. A scene has no such limit, so these
 // tests go by the size of the replies.
-import keys
 import sim
 import server/scenarios { TestClient }
 import ./scenes {
-  add_farmer, fake_keys, june, manager, part_of, post_items, post_segment, post_turns, turn_between,
+  add_farmer, june, manager, part_of, post_items, post_segment, post_turns, turn_between,
   with_server,
 }
 
 with scenarios
-with Keys, keys.KeyChecks = fake_keys()
 
 // A full server of 32 MB can send a page of about this size.
 const max_reply_bytes = 190_000

@@ -1,14 +1,12 @@
 // Trades of part of a turn, on the real server.
 import json
-import keys
 import server/scenarios { Reply, TestClient, power_loss, start }
 import ./scenes {
-  accept_offer, add_turn_between, fake_keys, is_refused, june, manager, part_of, period_at, periods,
+  accept_offer, add_turn_between, is_refused, june, manager, part_of, period_at, periods,
   post_items, post_turns, turn_between, with_june_turns,
 }
 
 with scenarios
-with Keys, keys.KeyChecks = fake_keys()
 
 fn turns_of(holder: Str) -> Reply { manager().get("/turns?holder={holder}") }
 

@@ -1,12 +1,10 @@
-import keys
 import server/scenarios { anonymous }
 import ./scenes {
-  accept_offer, add_turn_between, fake_keys, is_refused, june, manager, part_of, periods,
-  post_items, set_clock, with_june_turns,
+  accept_offer, add_turn_between, is_refused, june, manager, part_of, periods, post_items,
+  set_clock, with_june_turns,
 }
 
 with scenarios
-with Keys, keys.KeyChecks = fake_keys()
 
 test "the room follows the rest of the schedule, and not the open offers" {
   with_june_turns((farmers, turns) => {

@@ -1,16 +1,14 @@
 // Helpers for the tests that run the real server on a simulated network, disk and clock.
 import json { Json }
-import keys { FakeKeys }
 import time
 import server/scenarios { Reply, TestClient, as_user, checkpoint, move_clock }
 import ./main
 
 const manager_token: Str = "the-manager's-token-in-tests"
-
-pub fn fake_keys() -> FakeKeys { FakeKeys.with_keys([("MANAGER_TOKEN", manager_token.bytes)]) }
+pub const manager_setting: Text = "MANAGER_TOKEN={manager_token}"
 
 pub fn with_server(scene: fn()) {
-  scenarios.run(main.main, settings: ["TIME_ZONE=Asia/Kolkata"], scene)
+  scenarios.run(main.main, settings: [manager_setting, "TIME_ZONE=Asia/Kolkata"], scene)
 }
 
 pub fn signed_in(name: Str, token: Str) -> TestClient {

@@ -1,9 +1,7 @@
-import keys
 import server/scenarios { anonymous }
-import ./scenes { add_farmer, fake_keys, is_refused, post_segment, with_server }
+import ./scenes { add_farmer, is_refused, post_segment, with_server }
 
 with scenarios
-with Keys, keys.KeyChecks = fake_keys()
 
 test "a segment branches off the source or off one that exists" {
   with_server(() => {

@@ -1,15 +1,13 @@
 // Tests of what's left of a token's doings once it has been replaced.
-import keys
 import sim
 import server/scenarios { Reply, TestClient, power_loss, served_routes, start, write }
 import ./main
 import ./scenes {
-  accept_offer, add_offer, fake_keys, is_refused, manager, part_of, post_items, post_offer,
-  replace_token, with_june_turns,
+  accept_offer, add_offer, is_refused, manager, part_of, post_items, post_offer, replace_token,
+  with_june_turns,
 }
 
 with scenarios
-with Keys, keys.KeyChecks = fake_keys()
 
 const body_size = 60_000
 
@@ -132,16 +130,21 @@ test "a new token outdates a request for a part, and changes no turn or closed t
 const old_data: [(Str, [u8])] = embed "../test/data_with_open_offer/"
 
 test "an offer in an older release's data is open until its proposer's token is replaced" {
-  scenarios.run(main.main, autostart: false, settings: ["TIME_ZONE=Asia/Kolkata"], () => {
-    for (name, contents) in old_data { scenarios.write_file("data/{name}", contents) }
-    start([])
-    [offer] = listed(manager(), "open") else panic("the data has one open offer")
-    di = replace_token("di")
-    expect status_of(offer) == "open"
-    _ = replace_token("cy")
-    expect status_of(offer) == "outdated"
-    expect is_refused(di.post("{offer}/accept", ""), 409, "outdated")
-  })
+  scenarios.run(
+    main.main,
+    autostart: false,
+    settings: [scenes.manager_setting, "TIME_ZONE=Asia/Kolkata"],
+    () => {
+      for (name, contents) in old_data { scenarios.write_file("data/{name}", contents) }
+      start([])
+      [offer] = listed(manager(), "open") else panic("the data has one open offer")
+      di = replace_token("di")
+      expect status_of(offer) == "open"
+      _ = replace_token("cy")
+      expect status_of(offer) == "outdated"
+      expect is_refused(di.post("{offer}/accept", ""), 409, "outdated")
+    },
+  )
 }
 
 test "a thief's offers don't use up the quota of the next token" {

@@ -1,12 +1,10 @@
-import keys
 import server/scenarios { Reply, TestClient, start, wait }
 import ./scenes {
-  add_offer, add_turn, fake_keys, is_refused, manager, moment, post_offer, post_turns, set_clock,
-  turn_between, with_canal,
+  add_offer, add_turn, is_refused, manager, moment, post_offer, post_turns, set_clock, turn_between,
+  with_canal,
 }
 
 with scenarios
-with Keys, keys.KeyChecks = fake_keys()
 
 // A turn from 06:00 to 08:00 on this day of March.
 fn morning(holder: Str, day: Int, flow: Int) -> Text {

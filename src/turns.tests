@@ -1,11 +1,7 @@
-import keys
 import server/scenarios { day, wait }
-import ./scenes {
-  add_offer, add_turn, fake_keys, is_refused, manager, post_turns, turn, with_canal,
-}
+import ./scenes { add_offer, add_turn, is_refused, manager, post_turns, turn, with_canal }
 
 with scenarios
-with Keys, keys.KeyChecks = fake_keys()
 
 test "a turn is drawn through its holder's gate" {
   with_canal(farmers => {
