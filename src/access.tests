@@ -1,0 +1,36 @@
+import server/scenarios { read_file_bytes, start_command }
+import ./main
+import ./scenes { signed_in }
+
+with scenarios
+
+// Returns whether the server starts with this token. If it does, the manager has to be able to sign
+// in. If not, it has to name the setting, and neither show the token nor open the data.
+fn starts_with_token(token: Str) -> Bool {
+  var has_started = false
+  given: List<Text> = ["MANAGER_TOKEN={token}", "TIME_ZONE=UTC", "PORT={scenarios.port}"]
+  scenarios.run(main.main, autostart: false, settings: given, () => {
+    server = start_command("")
+    exit_code = server.wait_for_exit(1s)
+    has_started = exit_code is none
+    expect (read_file_bytes("data/state.0") is not none) == has_started
+    if has_started {
+      segment = `{"id":"main","capacity":100}`
+      expect signed_in("manager", token).post("/segments", segment).status() == 201
+    } else {
+      said = server.stdout() + server.stderr()
+      expect exit_code == 2 and said.contains("MANAGER_TOKEN") and not said.contains("0123456789")
+    }
+  })
+
+  has_started
+}
+
+test "the server won't start with a space or a line's end around the manager's token" {
+  (before, after) = each(("", "\n"), ("", "\r"), ("", " "), (" ", ""))
+  expect not starts_with_token("{before}manager-token-0123456789{after}")
+}
+
+test "the manager's token can have spaces within it" {
+  expect starts_with_token("four words of a passphrase")
+}
