@@ -1,3 +1,4 @@
+import sim
 import server/scenarios { read_file_bytes, start_command }
 import ./main
 import ./scenes { signed_in }
@@ -33,4 +34,30 @@ test "the server won't start with a space or a line's end around the manager's t
 
 test "the manager's token can have spaces within it" {
   expect starts_with_token("four words of a passphrase")
+}
+
+type Place = start | middle | end
+
+fn token_with(char: Char, place: Place) -> Text {
+  match place {
+    :start => "{char}manager-token-0123456789"
+    :middle => "manager{char}token-0123456789"
+    :end => "manager-token-0123456789{char}"
+  }
+}
+
+// No variable can hold a NUL.
+test "of ASCII, the manager's token can have all but control characters and spaces at its ends" {
+  set_time_limit(120s)
+  (code, place) = (each(1..128), each(Place.all))
+  char = Char(u8(code))
+  expect starts_with_token(token_with(char, place))
+    == (char is '!'..='~' or (char == ' ' and place is :middle))
+}
+
+test "whatever the manager's token has in it, the server only starts if they can sign in" (
+  any_char: Char,
+) {
+  char = sim.one_of([any_char, Char(u8(128 + Sim.below(128))), '\u{2028}', '\u{202e}', '\u{feff}'])
+  _ = starts_with_token(token_with(char, sim.one_of(Place.all)))
 }
