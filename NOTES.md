@@ -4,6 +4,7 @@
 
 - **Should a gate be corrected even if that overloads a segment?** It isn't. The ticket lists no such refusal, but rule 1 outranks it, and a correction may not take anyone's water to make room. So it gets 409 `overload`, and the gate stays wrong until the manager raises a capacity or removes a turn, or the turns in the way are traded or have ended. Two farmers who were entered on each other's full branches may have to go by way of a segment above both. The alternative is to save the correction and report the overload, which gives up rule 1.
 - **Does a new token start a new quota of offers?** It does. The ticket names only the limit of 16 requests, but it says that a replaced token's requests never count against the new one, and that the farmer can offer again. Otherwise a thief's 200 offers would stop that for a day. So a farmer whose token is replaced can make more than 200 in 24 hours.
+- **Does anyone give `MANAGER_TOKEN` as a file?** It's only read from the environment, exactly as it's written. The runtime can also load one from /run/secrets or `STET_KEYS`, or as a set of keys, but it then hides the text, which couldn't be checked. A server that's given just the file refuses to start, and says that the setting is required.
 
 ## Rules that must always hold
 

@@ -13,13 +13,26 @@ pub const manager_role = 1
 
 pub fn is_manager(role: Int) -> Bool { role >= manager_role }
 
+// The token is read as a secret first, since nothing can look inside a key.
 pub fn manager_key() -> keys.Key {
-  key = Keys.get("MANAGER_TOKEN") else fail settings.invalid("MANAGER_TOKEN", "is required")
-  if not keys.has_min_size(key, 16) {
-    fail settings.invalid("MANAGER_TOKEN", "must have at least 16 bytes")
+  secret = settings.secret("MANAGER_TOKEN") else fail bad_manager_token("is required")
+  token = secret.expose().exact_bytes()
+  if token.size < 16 { fail bad_manager_token("must have at least 16 bytes") }
+  if token.size > 2_048 { fail bad_manager_token("must have at most 2,048 bytes") }
+  if not fits_a_header(token) {
+    fail bad_manager_token("must be text with no control character, and no space at either end")
   }
 
-  key
+  Keys.from_bytes(token)
+}
+
+fn bad_manager_token(reason: LogLine) -> settings.Invalid {
+  settings.invalid("MANAGER_TOKEN", reason)
+}
+
+fn fits_a_header(token: [u8]) -> Bool {
+  text = token.utf8() else return false
+  text == text.trim() and not text.chars.any(char => char is '\0'..='\u{1f}' | '\u{7f}'..='\u{9f}')
 }
 
 // The manager's id is "MANAGER_TOKEN". No farmer can have that, since their ids are in lower case.

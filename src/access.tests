@@ -61,3 +61,8 @@ test "whatever the manager's token has in it, the server only starts if they can
   char = sim.one_of([any_char, Char(u8(128 + Sim.below(128))), '\u{2028}', '\u{202e}', '\u{feff}'])
   _ = starts_with_token(token_with(char, sim.one_of(Place.all)))
 }
+
+test "the manager's token has 16 to 2,048 bytes" {
+  size = each(0, 15, 16, 2_048, 2_049)
+  expect starts_with_token("0123456789".repeat(205)[..size]) == (size is 16 | 2_048)
+}
