@@ -9,7 +9,7 @@ import ./access
 import ./bottleneck { Period }
 import ./canal { SegmentNumber, Slug }
 import ./loads
-import ./no_input { NoInput }
+import ./no_input
 import ./paging { Page, PageWanted }
 import ./state { Farmer, FarmerName, State, database }
 
@@ -90,7 +90,8 @@ fn correct_gate(edit state: State, id: Str, gate: SegmentNumber, now: Moment) {
 
 // For a token that's lost or stolen. The old one stops working at once, and the offers that it
 // made are outdated. None of those is rewritten, so this works even when memory is full.
-fn replace_token(manager: Staff<Text>, request: Request, id: Slug, _: NoInput) -> Response {
+fn replace_token(manager: Staff<Text>, request: Request, id: Slug) -> Response {
+  no_input.refuse_any(manager, request)
   database.write(request, manager, (state, tx) => {
     access.check_is_manager(tx)
     var farmer = error.found(state.farmers.get(id))

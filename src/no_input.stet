@@ -2,27 +2,26 @@
 import error
 import json { Json }
 import server/http { Request }
+import server/saved_state { Author }
+import ./state { database }
 
-// A handler that has one of these runs only if its request has no query parameter, and no body but
-// an empty JSON object.
-pub type NoInput {}
+pub fn refuse_any(caller: any Author, request: Request) {
+  if not has_parameter(request) and is_empty(request.any_sent().body()) { return }
+
+  // A change checks the token first, so one that was replaced while the body arrived gets 401.
+  database.change(caller, (_, _) => {
+    fail error.bad_request("this request takes no query parameter and no body")
+  })
+}
+
+fn has_parameter(request: Request) -> Bool {
+  request.target().cut('?') is (_, some(query)) and not query.trim_chars("&").is_empty()
+}
 
 data NoFields is Json {}
 
-pub NoInput is http.Input {
-  source = :body
-  fn read(request: Request, _name: Str) -> NoInput {
-    if request.target().cut('?') is (_, some(query)) and not query.trim_chars("&").is_empty() {
-      fail error.bad_request("this request takes no query parameters")
-    }
-
-    body = request.any_sent().body()
-    if not body.is_empty() {
-      _ = json.decode_strict<NoFields>(body) catch _ {
-        fail error.bad_request("this request takes no body")
-      }
-    }
-
-    NoInput {}
-  }
+fn is_empty(body: [u8]) -> Bool {
+  if body.is_empty() { return true }
+  _ = json.decode_strict<NoFields>(body) catch _ { return false }
+  true
 }

@@ -39,6 +39,16 @@ test "a thief's unfinished requests don't lock a farmer out once their token is 
   })
 }
 
+test "an acceptance that's finished after its token is replaced gets 401, whatever its body" {
+  with_june_turns((farmers, turns) => {
+    trade = add_offer(farmers.bo, "cy", [turns.b], [])
+    begin_request("thief", farmers.cy, "POST {trade}/accept")
+    _ = replace_token("cy")
+    expect finish_request("thief", each(`{}`, `{"flow": 5}`)).status() == 401
+    expect status_of(trade) == "open"
+  })
+}
+
 fn is_for_farmers(method: Str, path: Str) -> Bool {
   path.starts_with("/trades") or (method == "GET" and path != "/healthz")
 }

@@ -10,7 +10,7 @@ import server/verbs { Verbs }
 import ./access
 import ./canal { Flow, Slug }
 import ./exchange { Offer, Status }
-import ./no_input { NoInput }
+import ./no_input
 import ./paging { Page, PageSize }
 import ./state { State, Terms, Trade, Turn, database }
 
@@ -154,7 +154,8 @@ fn offer(caller: SignedIn<Text>, request: Request, offered: Offer) -> Response {
   })
 }
 
-fn accept(caller: SignedIn<Text>, request: Request, id: Str, _: NoInput) -> Response {
+fn accept(caller: SignedIn<Text>, request: Request, id: Str) -> Response {
+  no_input.refuse_any(caller, request)
   database.write(request, caller, (state, tx) => {
     local = settings.Given<Zone>.get()
     exchange.accept(edit state, edit tx, id, local)
@@ -164,7 +165,8 @@ fn accept(caller: SignedIn<Text>, request: Request, id: Str, _: NoInput) -> Resp
 
 // An offer that couldn't be taken back could still be accepted. So if there's no room for the
 // request's idempotency key, this does without it. A repeat then hears that the offer is withdrawn.
-fn withdraw(caller: SignedIn<Text>, request: Request, id: Str, _: NoInput) -> Response {
+fn withdraw(caller: SignedIn<Text>, request: Request, id: Str) -> Response {
+  no_input.refuse_any(caller, request)
   database.write(request, caller, (state, tx) => {
     http.json_of(200, take_back(edit state, tx, id))
   }) catch error.Error { status: 507, .. } {

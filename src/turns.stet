@@ -7,7 +7,7 @@ import server/verbs { Verbs }
 import ./access
 import ./bottleneck
 import ./canal { Flow, Slug }
-import ./no_input { NoInput }
+import ./no_input
 import ./paging { Page, PageSize }
 import ./state { State, Turn, database }
 
@@ -116,7 +116,8 @@ fn bad_field(field: Str, take reason: error.Sentence) -> error.Error {
 
 // This is for mistakes in the starting schedule. What farmers have agreed isn't the manager's to
 // undo.
-fn remove(manager: Staff<Text>, request: Request, id: Str, _: NoInput) -> Response {
+fn remove(manager: Staff<Text>, request: Request, id: Str) -> Response {
+  no_input.refuse_any(manager, request)
   database.write(request, manager, (state, tx) => {
     access.check_is_manager(tx)
     turn = error.found(state.turns.get(id))
