@@ -64,6 +64,11 @@ pub State is saved_state.Stored {
     )
     proved require kept_pieces
 
+    // The next rule checks a few moments, and this proves it of them all.
+    if not tx.skips_proof {
+      proved require moves_agreed_water(before, after)
+    }
+
     kept_water = tx.keeps_rule(
       "a cut moves just the agreed water, and makes or loses none",
       cuts_add_up(before, after),
@@ -83,7 +88,6 @@ pub State is saved_state.Stored {
 
     // No route needs that guard. Only the tests that break a rule on purpose skip this proof.
     if not tx.skips_proof {
-      proved require moves_agreed_water(before, after)
       proved require if loads.is_connected(before) { loads.is_connected(after) }
       proof loads.other_moments_are_safe(before, after)
       proved require if loads.is_sound(before, tx.now) { loads.is_sound(after, tx.now) }
@@ -374,13 +378,19 @@ pub fn is_agreed_piece(terms: Terms, piece: Turn) -> Bool {
 // moment when a piece can start.
 fn cuts_add_up(before: State, after: State) -> Bool {
   after.trades.all_changes(before.trades, (_, _, now) => match now {
-    some(Trade { terms, outcome: some(:accepted(_)), .. }) => terms.parts.all((id, part) => {
-      [terms.turns[id].starts, part.starts, part.ends].all(at => {
-        gains_as_agreed(before, after, terms, terms.proposer, at)
-          and gains_as_agreed(before, after, terms, terms.partner, at)
-      })
-    })
+    some(Trade { terms, outcome: some(:accepted(_)), .. }) => parts_add_up(before, after, terms)
     else => true
+  })
+}
+
+fn parts_add_up(before: State, after: State, terms: Terms) -> Bool {
+  claim if loads.moves_agreed_water(before, after, terms) { result }
+
+  terms.parts.all((id, part) => {
+    [terms.turns[id].starts, part.starts, part.ends].all(at => {
+      gains_as_agreed(before, after, terms, terms.proposer, at)
+        and gains_as_agreed(before, after, terms, terms.partner, at)
+    })
   })
 }
 
