@@ -2,7 +2,6 @@
 
 ## Open questions about the spec
 
-- **Should a gate be corrected even if that overloads a segment?** It isn't. The ticket lists no such refusal, but rule 1 outranks it, and a correction may not take anyone's water to make room. So it gets 409 `overload`, and the gate stays wrong until the manager raises a capacity or removes a turn, or the turns in the way are traded or have ended. Two farmers who were entered on each other's full branches may have to go by way of a segment above both. The alternative is to save the correction and report the overload, which gives up rule 1.
 - **Does a new token start a new quota of offers?** It does. The ticket names only the limit of 16 requests, but it says that a replaced token's requests never count against the new one, and that the farmer can offer again. Otherwise a thief's 200 offers would stop that for a day. So a farmer whose token is replaced can make more than 200 in 24 hours.
 - **Does anyone give `MANAGER_TOKEN` as a file?** It's only read from the environment, exactly as it's written. The runtime can also load one from /run/secrets or `STET_KEYS`, or as a set of keys, but it then hides the text, which couldn't be checked. A server that's given just the file refuses to start, and says that the setting is required.
 
@@ -27,6 +26,7 @@
 
 - A farmer has one gate, which draws through the segment that it's on and all those above it. Segments and farmers are never removed.
 - A corrected gate applies at once, with nobody's consent and no wait for a midnight. Every turn that the farmer holds shows it, even one that's under way or over, and so does every item in a trade that names them as its holder.
+- A correction that would overload a segment is refused. Two farmers on each other's full branches can be put right by raising one branch's capacity, correcting both gates, and lowering it again. The farmer who belongs on that branch goes first.
 - A correction is checked for overload from now on, including what's left of turns that are under way. It isn't compared with the past, so turns that are over may show more than a segment could have carried. Setting the gate that a farmer already has is never refused for an overload.
 - A correction isn't a trade. Open offers stay open with the same deadline, even if they no longer fit, and are judged by the new gate when they're accepted. A turn that could be removed still can be.
 - A turn runs from its start up to but not including its end, so one may start as another ends. One farmer's turns may overlap, and their flows add up.

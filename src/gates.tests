@@ -163,3 +163,17 @@ test "a correction has to fit the rest of a turn that's under way, and any to co
     expect place_of(distant) == "di on east"
   })
 }
+
+test "two farmers on each other's full branches are put right by raising a capacity for a while" {
+  with_june_turns((_, turns) => {
+    _ = add_turn_between("ann", june("14:00"), june("18:00"), 30)
+    dis = add_turn_between("di", june("14:00"), june("18:00"), 30)
+    expect is_refused(set_gate("bo", "east"), 409, "overload")
+    expect is_refused(set_gate("di", "west"), 409, "overload")
+
+    expect set_capacity("west", 60).status() == 200
+    expect set_gate("di", "west").status() == 200 and set_gate("bo", "east").status() == 200
+    expect set_capacity("west", 30).status() == 200
+    expect place_of(turns.b) == "bo on east" and place_of(dis) == "di on west"
+  })
+}
