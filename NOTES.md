@@ -47,6 +47,7 @@
 - If the clocks skip midnight, the deadline is when they jump, and if they repeat it, it's the first time.
 - A new capacity applies from now on, and isn't compared with turns that are over. One that can't carry what's already scheduled is refused, even if the segment is damaged, and trades are still checked against the old one.
 - Replacing a farmer's token outdates every open offer that they proposed, whether it was stolen or only lost. They can offer the same terms again. Offers made to them stay open, and no turn changes, nor any trade that was accepted or withdrawn. An offer from a release before this rule stays open until its proposer's token is next replaced.
+- Idempotency keys belong to the farmer, and outlast a token. So to make an outdated offer again, send a new key.
 - The manager can't offer, accept or withdraw. They issue the farmers' tokens, though, so they're trusted not to use one.
 - The quotas are 1,000 segments, 100,000 farmers, 50,000 turns that haven't ended, and 200 offers with one token in 24 hours. Going over one gets 409. Pieces count as turns, and an acceptance that would make too many leaves its offer open.
 - Once the server's memory is full, new offers get 507, and so may other writes. Withdrawing an offer and replacing a token still work. Such a withdrawal's idempotency key isn't kept, so a repeat gets 409 `withdrawn`.
@@ -57,5 +58,7 @@
 - Cutting has no limit for each farmer, and no shortest piece. One trade can add 600 turns, so two farmers who cut theirs into slivers can use up the quota of turns, which everyone shares, in 84 trades. The manager can't remove pieces, so nobody can then enter or cut a turn until some have ended, or untraded ones are removed. Whole turns still trade.
 - A turn that has been traded or has started can't be removed, so one that ends in 2072 by mistake holds its capacity until 2072.
 - Every trade is kept in memory for good, and so is every turn that wasn't removed or cut. A farmer who makes the largest offers that the quota allows adds 10 MB a day with whole turns, which fills a server of 1 GB in about 75 days, or about twice that much with parts. Nobody can then offer until it's given more memory.
+- A full server gives 503 to a request that needs more than about a hundredth of its memory. So a page of 1,000 farmers or turns may need a smaller `?limit=`. On one of only 32 MB, withdrawing an offer of 200 parts may take a second try.
+- A read that was begun before its token was replaced is still answered, however long its body takes to arrive. So a thief can see the farmer's trades up to 16 more times. Such a write saves nothing.
 - Refused requests aren't limited, and an acceptance is timed when its turn to be saved comes, not when it arrives. With 50,000 turns on a line of 1,000 segments, one farmer who keeps sending refused offers delays it by 0.4 s. Twenty delay it by up to 30 s, which could take it past midnight. With 5,000 turns on 30 segments, twenty delay it by under 0.1 s.
 - An expiry isn't saved, so an offer opens again if the server's clock is set back to before its deadline.

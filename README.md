@@ -107,12 +107,13 @@ Bo then sees how much of it would fit at Ann's gate, and gives her back half the
 **Checked on every change,** which is discarded if it fails: the quotas, and that the caller's token hasn't been replaced. The rules that are proved for every route are checked too, as a second line of defence.
 
 **Only tested:**
-- Signing in, which decides who the caller is and whether they're the manager.
+- Signing in, which decides who the caller is and whether they're the manager, and that the server only starts if the manager can sign in.
+- That a replaced token's requests and offers don't count against the new one's limits.
 - Reading a request, and passing it to the proved functions. That includes refusing an acceptance that states terms of its own.
 - That the manager's valid changes go through, and are saved as they were sent. That includes finding the segment that a `gate` or an `upstream` names.
 - What the replies say, including the bottleneck and the gates that they show, and that the list of trades shows nothing of other farmers'.
-- Splitting the room into pages, and when a request for it is refused.
-- That an offer can be withdrawn when memory is full, and that what's confirmed survives a crash.
+- Splitting the trades and the room into pages, and when a request for room is refused.
+- That an offer can be found and withdrawn, and a token replaced, when memory is full, and that what's confirmed survives a crash.
 
 The tests also race trades and corrections against each other, crash the server as it saves, and run it at its limits. They compare it with a plain model, through cuts, removals, corrected gates, restarts, changes of time zone and days when the clocks change.
 
