@@ -1,57 +1,61 @@
 # Notes
 
-## Open questions about the spec
-
-- **Does a new token start a new quota of offers?** It does. The ticket names only the limit of 16 requests, but it says that a replaced token's requests never count against the new one, and that the farmer can offer again. Otherwise a thief's 200 offers would stop that for a day. So a farmer whose token is replaced can make more than 200 in 24 hours.
-- **Does anyone give `MANAGER_TOKEN` as a file?** It's only read from the environment, exactly as it's written. The runtime can also load one from /run/secrets or `STET_KEYS`, or as a set of keys, but it then hides the text, which couldn't be checked. A server that's given just the file refuses to start, and says that the setting is required.
-
 ## Rules that must always hold
 
 1. No segment is ever scheduled to carry more than its capacity, even when two trades are accepted at once, or a gate is corrected. A refusal names the bottleneck.
-2. My turn goes to someone else only if we both agreed to the same terms. If we agreed on a part, only that part leaves me, and the rest stays mine. I can find and withdraw my offers even when the server's memory is full.
+2. My turn goes to someone else only if we both agreed to the same terms, so an acceptance that states terms of its own moves no water. If we agreed on a part, only that part leaves me, and the rest stays mine.
 3. Nothing changes hands at or after the local midnight before the earliest turn in the trade. For a part, that goes by the whole turn's start.
 4. Each turn has exactly one holder, and a trade moves all of its turns and parts or none. An id always means the same times and flow, so a turn that's cut is gone, and each piece has a new id.
-5. Only I can offer, accept or withdraw in my name, and only the manager can enter the canal and its schedule.
+5. Only I can offer, accept or withdraw in my name. Only the manager can enter the canal and its schedule, or change my gate.
 6. What the service has confirmed is still there after a crash.
 7. An offer holds just the turns and parts that I listed, and a trade that's fair, in time and within the capacities and quotas goes through.
 8. Only its two farmers and the manager can read a trade. The others only see the schedule, and so which turns have changed hands or been cut.
 9. Cutting never makes or loses water. At every moment the pieces' flows add up to the turn's.
 10. A gift of a part fits the canal exactly when its flow is within the room shown throughout its period.
-11. Only the manager can change my gate.
-12. Correcting a gate takes no water from anyone. Every turn keeps its id, holder, times and flow.
-13. Once my token is replaced, nothing that was done with the old one can trade my turns or use up my share of requests.
-14. An acceptance that states terms of its own moves no water.
+11. Correcting a gate takes no water from anyone. Every turn keeps its id, holder, times and flow.
+12. Once my token is replaced, nothing that was done with the old one can trade my turns or use up my share of requests.
+13. Even when the server's memory is full, I can find and withdraw my offers, and my token can be replaced.
 
 ## Other rules
 
-- A farmer has one gate, which draws through the segment that it's on and all those above it. Segments and farmers are never removed.
-- A corrected gate applies at once, with nobody's consent and no wait for a midnight. Every turn that the farmer holds shows it, even one that's under way or over, and so does every item in a trade that names them as its holder.
-- A correction that would overload a segment is refused. Two farmers on each other's full branches can be put right by raising one branch's capacity, correcting both gates, and lowering it again. The farmer who belongs on that branch goes first.
-- A correction is checked for overload from now on, including what's left of turns that are under way. It isn't compared with the past, so turns that are over may show more than a segment could have carried. Setting the gate that a farmer already has is never refused for an overload.
-- A correction isn't a trade. Open offers stay open with the same deadline, even if they no longer fit, and are judged by the new gate when they're accepted. A turn that could be removed still can be.
+### The canal
+
+- A corrected gate or a new capacity applies at once, with nobody's consent and no wait for a midnight. It's checked for overload from now on, which includes what's left of turns that are under way. A capacity that can't carry the schedule is refused even if the segment is damaged.
+- A correction isn't a trade. Open offers stay open with the same deadline, even if they no longer fit, and a turn that could be removed still can be. The new gate shows on every turn that the farmer holds, even one that's under way or over, and on every item in a trade that names them as its holder.
+- Two farmers on each other's full branches can be put right by raising one branch's capacity, correcting both gates, and lowering it again. The farmer who belongs on that branch goes first.
+- A farmer's name has 1 to 200 characters, and can't be blank.
+
+### Turns
+
 - A turn runs from its start up to but not including its end, so one may start as another ends. One farmer's turns may overlap, and their flows add up.
-- A turn can only be entered before it starts.
-- The midnight before a turn that starts at exactly 00:00 is that same instant, so all the turns of one local day share a deadline.
-- The manager can remove a turn that hasn't started and has never been traded, even after its midnight, and can enter it for another farmer without consent. Every piece of a cut turn counts as traded, even one that stayed with its holder.
-- An offer lists a turn only once, whole or in part. A part that is all of its turn is the whole turn, which keeps its id. A null in a part is the same as leaving that field out.
-- A turn is cut only on acceptance. Its holder keeps up to three pieces, none of them empty: the time before the part, the flow that's left during it, and the time after it. Other open offers that list the turn are then outdated, even those for different hours.
-- Pieces are ordinary turns, each with its own midnight. They can be traded and cut again, and are never joined.
-- A trade may be one-sided, as a gift or a request, and needs both farmers' consent all the same.
-- An offer is its proposer's consent, and stands until it's withdrawn, expires or is outdated. To change the terms, withdraw it and make another.
-- An offer reserves neither its turns nor any capacity. It's checked for overload when it's made, and again when it's accepted. If it's refused then, it stays open.
-- An outdated offer stays so, even if the turn comes back to its old holder.
-- Overload is judged with just the parts moved.
+- When a turn is cut, its holder keeps the time before the part, the flow that's left during it, and the time after it. No piece is empty.
+- Pieces are ordinary turns, each with its own midnight. They can be traded and cut again, and are never joined. Every piece counts as traded, even one that stayed with its holder.
 - The room that's shown for a turn takes the rest of the schedule as it stands. Open offers and the quotas play no part in it. Each page is worked out when it's asked for, and starts where the last one ended.
-- The bottleneck is the segment that's furthest over its capacity at the first moment of overload. In a tie it's the one that was entered first.
+
+### Trades
+
+- A trade may be one-sided, as a gift or a request, and needs both farmers' consent all the same.
+- An offer lists a turn only once, whole or in part. A part that is all of its turn is the whole turn, which keeps its id. A null in a part is the same as leaving that field out.
+- An offer is its proposer's consent. To change the terms, withdraw it and make another. One that has expired or is outdated can still be withdrawn.
+- An offer cuts nothing, and reserves neither its turns nor any capacity. It's checked for overload when it's made, and again when it's accepted, by the gates and capacities of that time. If it's refused then, it stays open.
+- A cut outdates the other offers that list the turn, even those for different hours. An outdated offer never opens again, even if the turn comes back to its old holder.
+
+### Deadlines
+
+- The midnight before a turn that starts at exactly 00:00 is that same instant, so all the turns of one local day share a deadline. If the clocks skip midnight, the deadline is when they jump, and if they repeat it, it's the first time.
 - If a change of `TIME_ZONE` or of its clock rules moves midnight, an open offer closes at the earlier of that midnight and the one that it was made with. A trade that was accepted or withdrawn shows the one that it was made with.
-- If the clocks skip midnight, the deadline is when they jump, and if they repeat it, it's the first time.
-- A new capacity applies from now on, and isn't compared with turns that are over. One that can't carry what's already scheduled is refused, even if the segment is damaged, and trades are still checked against the old one.
-- Replacing a farmer's token outdates every open offer that they proposed, whether it was stolen or only lost. They can offer the same terms again. Offers made to them stay open, and no turn changes, nor any trade that was accepted or withdrawn. An offer from a release before this rule stays open until its proposer's token is next replaced.
+
+### Tokens
+
+- Replacing a farmer's token leaves the offers that were made to them open. It changes no turn, nor any trade that was accepted or withdrawn.
 - Idempotency keys belong to the farmer, and outlast a token. So to make an outdated offer again, send a new key.
-- The manager can't offer, accept or withdraw. They issue the farmers' tokens, though, so they're trusted not to use one.
-- The quotas are 1,000 segments, 100,000 farmers, 50,000 turns that haven't ended, and 200 offers with one token in 24 hours. Going over one gets 409. Pieces count as turns, and an acceptance that would make too many leaves its offer open.
-- Once the server's memory is full, new offers get 507, and so may other writes. Withdrawing an offer and replacing a token still work. Such a withdrawal's idempotency key isn't kept, so a repeat gets 409 `withdrawn`.
+
+### Quotas
+
+- The quotas are 1,000 segments, 100,000 farmers, 50,000 turns that haven't ended, and 200 offers by one farmer in 24 hours. Going over one gets 409. Pieces count as turns, and an acceptance that would make too many leaves its offer open.
+- A new token starts a new quota of offers, or a thief's offers could stop the farmer from offering for a day.
 - A request may add 1,000 turns, or offer 100 each way. A flow or a capacity is at most 1,000,000,000 L/s. A token with over 16 requests under way gets 429.
+- Once the server's memory is full, new offers get 507, and so may other writes. A withdrawal's idempotency key isn't kept then, so a repeat gets 409 `withdrawn`.
 
 ## Known limits
 
@@ -60,5 +64,4 @@
 - Every trade is kept in memory for good, and so is every turn that wasn't removed or cut. A farmer who makes the largest offers that the quota allows adds 10 MB a day with whole turns, which fills a server of 1 GB in about 75 days, or about twice that much with parts. Nobody can then offer until it's given more memory.
 - A full server gives 503 to a request that needs more than about a hundredth of its memory. So a page of 1,000 farmers or turns may need a smaller `?limit=`. On one of only 32 MB, withdrawing an offer of 200 parts may take a second try.
 - A read that was begun before its token was replaced is still answered, however long its body takes to arrive. So a thief can see the farmer's trades up to 16 more times. Such a write saves nothing.
-- Refused requests aren't limited, and an acceptance is timed when its turn to be saved comes, not when it arrives. With 50,000 turns on a line of 1,000 segments, one farmer who keeps sending refused offers delays it by 0.4 s. Twenty delay it by up to 30 s, which could take it past midnight. With 5,000 turns on 30 segments, twenty delay it by under 0.1 s.
-- An expiry isn't saved, so an offer opens again if the server's clock is set back to before its deadline.
+- Refused requests aren't limited, so they can hold up an acceptance. With 50,000 turns on a line of 1,000 segments, one farmer who keeps sending refused offers delays it by 0.4 s. Twenty delay it by up to 30 s, which could take it past midnight. With 5,000 turns on 30 segments, twenty delay it by under 0.1 s.

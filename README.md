@@ -8,7 +8,7 @@ An HTTP service where farmers trade timed irrigation turns on a branching canal.
     export MANAGER_TOKEN=$(head -c 24 /dev/urandom | base64) TIME_ZONE=Asia/Kolkata
     tmp/main &
 
-Both variables are required. The token has to be 16 to 2,048 bytes of UTF-8, with no control character and no space at either end, or the server won't start. It listens on `HOST` (127.0.0.1) and `PORT` (8080), and keeps its data in the folder `DATA` (data). To serve other machines, put it behind TLS and list its names in `HOSTS`.
+Both variables are required. The token is read only from the environment, and has to be 16 to 2,048 bytes of UTF-8, with no control character and no space at either end, or the server won't start. It listens on `HOST` (127.0.0.1) and `PORT` (8080), and keeps its data in the folder `DATA` (data). To serve other machines, put it behind TLS and list its names in `HOSTS`.
 
 Here Ann gives Bo a turn, once the manager has widened his branch:
 
