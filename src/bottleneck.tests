@@ -1,14 +1,15 @@
 import server/scenarios { wait }
-import ./scenes { add_turn, manager, post_turns, set_capacity, turn, with_canal }
+import ./scenes { add_turn, manager, post_turns, set_capacity, turn_json, with_canal }
+import ./moments { march, moment }
 
 with scenarios
 
 test "a schedule that overloads a segment is refused, with the bottleneck named" {
   with_canal(_ => {
-    _ = add_turn("ann", "2027-03-05T06:00", "2027-03-05T12:00", 60)
+    _ = add_turn("ann", march("06:00", day: 5), march("12:00", day: 5), 60)
     reply = post_turns([
-      turn("bo", "2027-03-05T08:00", "2027-03-05T10:00", 30),
-      turn("cy", "2027-03-05T09:00", "2027-03-05T11:00", 11),
+      turn_json("bo", march("08:00", day: 5), march("10:00", day: 5), 30),
+      turn_json("cy", march("09:00", day: 5), march("11:00", day: 5), 11),
     ])
     expect reply.status() == 409 and reply.text_at("error") == "overload"
     expect reply.text_at("message") == "a segment would carry 101 L/s, and its capacity is 100 L/s"
@@ -20,18 +21,20 @@ test "a schedule that overloads a segment is refused, with the bottleneck named"
 
 test "a long turn counts against one that falls inside it, and not against one that touches it" {
   with_canal(_ => {
-    _ = add_turn("cy", "2027-03-05T06:00", "2029-03-05T06:00", 30)
-    inside = post_turns([turn("bo", "2028-01-01T06:00", "2028-01-01T07:00", 31)])
+    (starts, ends) = (march("06:00", day: 5), moment("2029-03-05T06:00:00+05:30"))
+    _ = add_turn("cy", starts, ends, 30)
+    new_year = moment("2028-01-01T06:00:00+05:30")
+    inside = post_turns([turn_json("bo", new_year, new_year + 1h, 31)])
     expect inside.text_at("bottleneck.segment") == "west"
-    _ = add_turn("bo", "2027-03-05T05:00", "2027-03-05T06:00", 60)
-    _ = add_turn("bo", "2029-03-05T06:00", "2029-03-05T07:00", 60)
+    _ = add_turn("bo", starts - 1h, starts, 60)
+    _ = add_turn("bo", ends, ends + 1h, 60)
   })
 }
 
 test "a capacity can't go below what's still to be carried" {
   with_canal(_ => {
-    _ = add_turn("cy", "2027-03-01T15:00", "2027-03-01T16:00", 30)
-    _ = add_turn("bo", "2027-03-01T15:00", "2027-03-01T20:00", 20)
+    _ = add_turn("cy", march("15:00"), march("16:00"), 30)
+    _ = add_turn("bo", march("15:00"), march("20:00"), 20)
     expect set_capacity("west", 49).int_at("bottleneck.load") == 50
     expect set_capacity("west", 50).body == `{"id":"west","upstream":"main","capacity":50}`
 
@@ -40,6 +43,6 @@ test "a capacity can't go below what's still to be carried" {
     expect set_capacity("west", 20).status() == 200
     expect set_capacity("tail", 0).status() == 200
     expect set_capacity("nowhere", 1).status() == 404
-    _ = add_turn("ann", "2027-03-01T17:00", "2027-03-01T18:00", 60)
+    _ = add_turn("ann", march("17:00"), march("18:00"), 60)
   })
 }

@@ -1,4 +1,4 @@
-fn hour(number: Int) -> Moment { Moment.epoch() + 1h * number }
+import ./moments { hour }
 
 fn draw(gate: SegmentNumber, starts: Int, ends: Int, flow: Flow) -> Draw {
   Draw { gate, starts: hour(starts), ends: hour(ends), flow }

@@ -1,6 +1,5 @@
 import ./canal { Flow }
-
-fn hour(number: Int) -> Moment { Moment.epoch() + 1h * number }
+import ./moments { hour }
 
 // Cuts a part for Bo from Ann's turn "a", which runs from 6 to 12 at a flow of 40.
 fn cut_for_bo(starts: Int, ends: Int, flow: Flow) -> List<Turn> {

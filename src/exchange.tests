@@ -4,9 +4,10 @@ import json
 import sim
 import server/scenarios { Reply, TestClient, kill, power_loss, start }
 import ./scenes {
-  is_refused, manager, moment, part_of, post_items, post_turns, replace_token, set_capacity,
-  set_clock, set_gate, turn_between, with_canal,
+  is_refused, manager, part_of, post_items, post_turns, replace_token, set_capacity, set_clock,
+  set_gate, turn_json, with_canal,
 }
+import ./moments { moment }
 
 with scenarios
 
@@ -203,7 +204,7 @@ fn Model.try_entering(edit self) {
   }
 
   reply = post_turns(next.turns[@turns.size..].map(turn => {
-    turn_between(turn.holder.name, turn.starts, turn.ends, turn.flow)
+    turn_json(turn.holder.name, turn.starts, turn.ends, turn.flow)
   }))
 
   if not next.agrees(reply) { return }

@@ -1,9 +1,10 @@
 // Tests of correcting a farmer's gate.
 import server/scenarios { anonymous, power_loss, start }
 import ./scenes {
-  accept_offer, add_offer, add_turn_between, is_refused, june, manager, part_of, periods,
-  post_items, post_offer, set_capacity, set_clock, set_gate, with_june_turns,
+  accept_offer, add_offer, add_turn, is_refused, manager, part_of, periods, post_items, post_offer,
+  set_capacity, set_clock, set_gate, with_june_turns,
 }
+import ./moments { june }
 
 with scenarios
 
@@ -154,7 +155,7 @@ test "a correction that would overload a segment is refused, with the bottleneck
 
 test "a correction has to fit the rest of a turn that's under way, and any to come, but not the past" {
   with_june_turns((_, turns) => {
-    distant = add_turn_between("di", june("06:00") + 24h * 36_500, june("07:00") + 24h * 36_500, 31)
+    distant = add_turn("di", june("06:00") + 24h * 36_500, june("07:00") + 24h * 36_500, 31)
     set_clock(june("12:00") - 1s)
     expect set_gate("ann", "west").int_at("bottleneck.load") == 40
     set_clock(june("12:00"))
@@ -166,8 +167,8 @@ test "a correction has to fit the rest of a turn that's under way, and any to co
 
 test "two farmers on each other's full branches are put right by raising a capacity for a while" {
   with_june_turns((_, turns) => {
-    _ = add_turn_between("ann", june("14:00"), june("18:00"), 30)
-    dis = add_turn_between("di", june("14:00"), june("18:00"), 30)
+    _ = add_turn("ann", june("14:00"), june("18:00"), 30)
+    dis = add_turn("di", june("14:00"), june("18:00"), 30)
     expect is_refused(set_gate("bo", "east"), 409, "overload")
     expect is_refused(set_gate("di", "west"), 409, "overload")
 

@@ -5,18 +5,13 @@ import server/request_search
 import server/scenarios { Reply, TestClient, anonymous, power_loss, run_command, start }
 import server/two_worlds
 import ./scenes {
-  accept_offer, add_farmer, add_offer, add_turn, add_turn_between, june, manager, moment, part_of,
-  periods, post_items, post_offer, post_segment, set_capacity, set_gate, signed_in, with_canal,
+  accept_offer, add_farmer, add_morning, add_offer, add_turn, holder_of, manager, part_of, periods,
+  post_items, post_offer, post_segment, set_capacity, set_gate, signed_in, with_canal,
   with_june_turns, with_server,
 }
+import ./moments { june, moment }
 
 with scenarios
-
-fn morning(holder: Str, flow: Int) -> Text {
-  add_turn(holder, "2027-03-05T06:00", "2027-03-05T08:00", flow)
-}
-
-fn holder_of(turn: Str) -> Text { manager().get("/turns/{turn}").text_at("holder") }
 
 // Runs the two requests together, in many different orders.
 fn at_once(first: concurrent fn() -> Reply, second: concurrent fn() -> Reply) -> (Reply, Reply) {
@@ -27,8 +22,8 @@ test "of two trades that only fit one at a time, one is accepted and the other n
   with_canal(farmers => {
     // They have no turn and no gate in common, and only meet in the main line.
     eve = add_farmer("eve", "spring")
-    (dis, eves) = (morning("di", 45), morning("eve", 55))
-    _ = morning("cy", 1)
+    (dis, eves) = (add_morning("di", 45), add_morning("eve", 55))
+    _ = add_morning("cy", 1)
     to_east = add_offer(farmers.di, "ann", [dis], [])
     to_west = add_offer(eve, "bo", [eves], [])
     (east, west) = at_once(
@@ -50,7 +45,7 @@ test "of two trades that only fit one at a time, one is accepted and the other n
 
 test "when two farmers accept the same turn at once, one gets it" {
   with_canal(farmers => {
-    anns = morning("ann", 10)
+    anns = add_morning("ann", 10)
     (to_bo, to_cy) =
       (add_offer(farmers.ann, "bo", [anns], []), add_offer(farmers.ann, "cy", [anns], []))
     (bos, cys) = at_once(
@@ -86,7 +81,7 @@ test "when two farmers accept parts of the same turn at once, it's cut only once
 
 test "of two parts that each fill the room, and are accepted at once, one names the bottleneck" {
   with_june_turns((farmers, turns) => {
-    dis = add_turn_between("di", june("06:00"), june("12:00"), 20)
+    dis = add_turn("di", june("06:00"), june("12:00"), 20)
     to_bo = post_items(farmers.ann, "bo", [part_of(turns.a, flow: 10)])
     to_cy = post_items(farmers.di, "cy", [part_of(dis, starts: june("10:00"), flow: 10)])
     (bos, cys) =
@@ -101,7 +96,7 @@ test "of two parts that each fill the room, and are accepted at once, one names 
 
 test "an offer that's accepted and withdrawn at once ends one way" {
   with_canal(farmers => {
-    anns = morning("ann", 10)
+    anns = add_morning("ann", 10)
     trade = add_offer(farmers.ann, "bo", [anns], [])
     (accepted, withdrawn) = at_once(
       () => farmers.bo.post("{trade}/accept", ""),
@@ -115,7 +110,7 @@ test "an offer that's accepted and withdrawn at once ends one way" {
 
 test "a trade and a lower capacity that don't both fit aren't both saved" {
   with_canal(farmers => {
-    trade = add_offer(farmers.ann, "cy", [morning("ann", 30)], [])
+    trade = add_offer(farmers.ann, "cy", [add_morning("ann", 30)], [])
     (accepted, narrowed) =
       at_once(() => farmers.cy.post("{trade}/accept", ""), () => set_capacity("tail", 29))
     expect (accepted.status(), narrowed.status()) is (200, 409) | (409, 200)
@@ -138,7 +133,7 @@ test "a trade and a correction that don't both fit aren't both saved" {
 
 test "of two corrections that only fit one at a time, one is saved" {
   with_june_turns((_, turns) => {
-    bos = add_turn_between("bo", june("10:00"), june("11:00"), 10)
+    bos = add_turn("bo", june("10:00"), june("11:00"), 10)
     (bo, cy) = at_once(() => set_gate("bo", "east"), () => set_gate("cy", "east"))
     outcome = (bo.status(), cy.status(), gate_of(bos), gate_of(turns.c))
     expect outcome is (200, 409, "east", "west") | (409, 200, "west", "east")
@@ -171,7 +166,7 @@ test "whatever fails, a correction takes no water, and a confirmed one is kept" 
 
 test "whatever fails, a swap is saved whole or not at all, and a confirmed one is kept" {
   with_canal(farmers => {
-    (anns, bos) = (morning("ann", 40), morning("bo", 20))
+    (anns, bos) = (add_morning("ann", 40), add_morning("bo", 20))
     trade = add_offer(farmers.ann, "bo", [anns], [bos])
     bo = farmers.bo.with_header("idempotency-key", "accept-once")
     reply = simulate(() => bo.post("{trade}/accept", ""))
@@ -225,13 +220,13 @@ fn set_up_customer(name: Str) -> Customer {
   neighbour = "{name}-neighbour"
   (first, second) = (add_farmer(name, name), add_farmer(neighbour, name))
   expect set_gate(name, name).status() == 200
-  (given, received, spare) = (morning(name, 1), morning(neighbour, 1), morning(name, 1))
+  (given, received, spare) = (add_morning(name, 1), add_morning(neighbour, 1), add_morning(name, 1))
   expect second.post("{add_offer(first, neighbour, [given], [received])}/accept", "").status()
     == 200
   expect first.post("{add_offer(first, neighbour, [spare], [])}/withdraw", "").status() == 200
   _ = add_offer(first, neighbour, [spare], [given])
   expect first.get("/turns/{spare}/room?to={neighbour}").status() == 200
-  _ = add_offer(second, name, [given, morning(neighbour, 1)], [received, spare])
+  _ = add_offer(second, name, [given, add_morning(neighbour, 1)], [received, spare])
   seven = moment("2027-03-05T07:00:00+05:30")
   expect post_items(
     first,
@@ -242,7 +237,7 @@ fn set_up_customer(name: Str) -> Customer {
 
   leaver = add_farmer("{name}-leaver", name)
   _ = add_offer(first, "{name}-leaver", [spare], [])
-  _ = add_offer(leaver, name, [morning("{name}-leaver", 1)], [])
+  _ = add_offer(leaver, name, [add_morning("{name}-leaver", 1)], [])
   Customer {
     people: [first, second],
     staff: [manager()],
@@ -274,7 +269,7 @@ test "other farmers can't tell that an offer was made, or withdrawn" {
     expect post_segment("main", none, 100).status() == 201
     (ann, _) = (add_farmer("ann", "main"), add_farmer("bo", "main"))
     cy = add_farmer("cy", "main")
-    (anns, bos, cys) = (morning("ann", 10), morning("bo", 10), morning("cy", 10))
+    (anns, bos, cys) = (add_morning("ann", 10), add_morning("bo", 10), add_morning("cy", 10))
     _ = add_offer(cy, "ann", [cys], [])
     _ = worlds.secretly(owner: ann, outsiders: [cy, anonymous()], () => {
       expect ann.post("{add_offer(ann, "bo", [anns], [])}/withdraw", "").status() == 200

@@ -1,8 +1,8 @@
-import time
+import ./moments { moment }
 
-fn is_midnight_before(zone_name: Str, moment: Str, midnight: Str) -> Bool {
+fn is_midnight_before(zone_name: Str, at: Str, midnight: Str) -> Bool {
   local = tzdata.load(zone_name) else panic("no such zone")
-  preceding(time.parse(moment) else panic("not a time"), local) == time.parse(midnight)
+  preceding(moment(at), local) == moment(midnight)
 }
 
 test "the day is the local one, and not UTC's" {
@@ -43,7 +43,7 @@ test "a midnight that's skipped is the jump, and one that's repeated is the firs
 }
 
 test "the last time that can be written has a midnight before it in every zone" {
-  last = time.parse("9999-12-31T23:59:59Z") else panic("not a time")
+  last = moment("9999-12-31T23:59:59Z")
   for name in tzdata.names() {
     midnight = preceding(last, tzdata.load(name) else panic("it's listed"))
     expect last - 48h < midnight <= last

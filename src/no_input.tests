@@ -3,9 +3,9 @@ import json
 import sim
 import server/scenarios { BodyType, TestClient, anonymous, served_routes, stored_rows }
 import ./scenes {
-  Farmers, JuneTurns, add_offer, june, manager, post_offer, signed_in, turn_between,
-  with_june_turns,
+  Farmers, JuneTurns, add_offer, manager, post_offer, signed_in, turn_json, with_june_turns,
 }
+import ./moments { june }
 
 with scenarios
 
@@ -43,7 +43,7 @@ data Write { by: TestClient, method: Text, path: Text, body: Text }
 
 // Returns one for each route that the server has and that writes, so a new route can't be left out.
 fn every_write(farmers: Farmers, turns: JuneTurns) -> List<Write> {
-  new_turn = turn_between("di", june("20:00"), june("21:00"), 1)
+  new_turn = turn_json("di", june("20:00"), june("21:00"), 1)
   served_routes().filter(((method, _)) => method != "GET").map(((method, pattern)) => {
     (by, id, body): (TestClient, Text, Text) = match "{method} {pattern}" {
       "POST /segments" => (manager(), "", `{"id":"spring","capacity":1}`)

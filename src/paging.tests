@@ -3,9 +3,9 @@
 import sim
 import server/scenarios { TestClient }
 import ./scenes {
-  add_farmer, june, manager, part_of, post_items, post_segment, post_turns, turn_between,
-  with_server,
+  add_farmer, manager, part_of, post_items, post_segment, post_turns, turn_json, with_server,
 }
+import ./moments { june }
 
 with scenarios
 
@@ -20,7 +20,7 @@ fn add_trader(id: Str) -> Trader {
   expect post_segment(id, none, 100).status() == 201
   (client, first) = (add_farmer(id, id), june("06:00"))
   added = post_turns(List.filled_by(100, slot => {
-    turn_between(id, first + 1h * slot, first + 1h * (slot + 1), 2)
+    turn_json(id, first + 1h * slot, first + 1h * (slot + 1), 2)
   }))
 
   parts = List.filled_by(100, slot => part_of(added.text_at("turns.{slot}.id"), flow: 1))

@@ -2,9 +2,10 @@
 import json
 import server/scenarios { Reply, TestClient, power_loss, start }
 import ./scenes {
-  accept_offer, add_turn_between, is_refused, june, manager, part_of, period_at, periods,
-  post_items, post_turns, turn_between, with_june_turns,
+  accept_offer, add_turn, is_refused, manager, part_of, period_at, periods, post_items, post_turns,
+  turn_json, with_june_turns,
 }
+import ./moments { june }
 
 with scenarios
 
@@ -84,7 +85,7 @@ test "a cut outdates offers of the turn's other hours, and a piece can be cut ag
 
 test "a part's deadline goes by the whole turn's start, and a piece's by its own" {
   with_june_turns((farmers, _) => {
-    night = add_turn_between("ann", june("22:00"), june("04:00", day: 2), 20)
+    night = add_turn("ann", june("22:00"), june("04:00", day: 2), 20)
     offer = post_items(farmers.ann, "bo", [part_of(night, starts: june("01:00", day: 2))])
     expect offer.text_at("deadline") == "2035-05-31T18:30:00Z"
     expect accept_offer(farmers.bo, offer).status() == 200
@@ -148,7 +149,7 @@ test "pieces count toward the quota of turns" {
   with_june_turns((farmers, turns) => {
     others = List.filled_by(49_995, slot => {
       starts = june("00:00", day: 2) + 1m * slot
-      turn_between("di", starts, starts + 1m, 1)
+      turn_json("di", starts, starts + 1m, 1)
     })
 
     for batch in others.chunks(1_000) { expect post_turns(batch).status() == 201 }

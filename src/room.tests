@@ -1,8 +1,9 @@
 import server/scenarios { anonymous }
 import ./scenes {
-  accept_offer, add_turn_between, is_refused, june, manager, part_of, periods, post_items,
-  set_clock, with_june_turns,
+  accept_offer, add_turn, is_refused, manager, part_of, periods, post_items, set_clock,
+  with_june_turns,
 }
+import ./moments { june }
 
 with scenarios
 
@@ -15,7 +16,7 @@ test "the room follows the rest of the schedule, and not the open offers" {
     expect manager().get("/turns/{turns.a}/room?to=di").body
       == `{"items":[{"starts":"2035-06-01T00:30:00Z","ends":"2035-06-01T06:30:00Z","flow":40}],"next":null}`
 
-    _ = add_turn_between("cy", june("08:00"), june("09:30"), 10)
+    _ = add_turn("cy", june("08:00"), june("09:30"), 10)
     expect periods(farmers.di.get(to_bo)) == [
       "06:00-08:00 at 30", "08:00-09:00 at 20", "09:00-09:30 at 0", "09:30-11:00 at 10",
       "11:00-12:00 at 30",
@@ -30,7 +31,7 @@ test "the room's pages cover the turn exactly, even if the schedule changes betw
     expect periods(first) == ["06:00-09:00 at 30", "09:00-11:00 at 10"]
 
     expect manager().delete("/turns/{turns.c}").status() == 204
-    _ = add_turn_between("cy", june("11:30"), june("13:00"), 5)
+    _ = add_turn("cy", june("11:30"), june("13:00"), 5)
     second = farmers.bo.get("{path}&cursor={first.text_at("next")}")
     expect periods(second) == ["11:00-11:30 at 30", "11:30-12:00 at 25"]
     expect second.json_at("next") == "null"
@@ -67,7 +68,7 @@ test "the room needs a turn, then another farmer, and then a midnight that's sti
 
 test "a piece's room can be seen until its own midnight" {
   with_june_turns((farmers, _) => {
-    night = add_turn_between("ann", june("22:00"), june("04:00", day: 2), 20)
+    night = add_turn("ann", june("22:00"), june("04:00", day: 2), 20)
     offer = post_items(farmers.ann, "bo", [part_of(night, starts: june("01:00", day: 2))])
     expect accept_offer(farmers.bo, offer).status() == 200
 

@@ -1,8 +1,8 @@
 // Helpers for the tests that run the real server on a simulated network, disk and clock.
 import json { Json }
-import time
 import server/scenarios { Reply, TestClient, as_user, checkpoint, move_clock }
 import ./main
+import ./moments { june, march, moment }
 
 const manager_token: Str = "the-manager's-token-in-tests"
 pub const manager_setting: Text = "MANAGER_TOKEN={manager_token}"
@@ -67,17 +67,7 @@ pub fn with_canal(scene: fn(Farmers)) {
   })
 }
 
-// Returns a turn as JSON. Its times are local ones, such as 2027-03-05T06:00.
-pub fn turn(holder: Str, starts: Str, ends: Str, flow: Int) -> Text {
-  json.object()
-    .put("holder", holder)
-    .put("starts", "{starts}:00+05:30")
-    .put("ends", "{ends}:00+05:30")
-    .put("flow", flow)
-    .finish()
-}
-
-pub fn turn_between(holder: Str, starts: Moment, ends: Moment, flow: Int) -> Text {
+pub fn turn_json(holder: Str, starts: Moment, ends: Moment, flow: Int) -> Text {
   json.object()
     .put("holder", holder)
     .put("starts", "{starts}")
@@ -91,9 +81,16 @@ pub fn post_turns(turns: [Text]) -> Reply {
 }
 
 // Returns the new turn's id.
-pub fn add_turn(holder: Str, starts: Str, ends: Str, flow: Int) -> Text {
-  post_turns([turn(holder, starts, ends, flow)]).text_at("turns.0.id")
+pub fn add_turn(holder: Str, starts: Moment, ends: Moment, flow: Int) -> Text {
+  post_turns([turn_json(holder, starts, ends, flow)]).text_at("turns.0.id")
 }
+
+// Adds a turn from 06:00 to 08:00 on a day of March 2027, and returns its id.
+pub fn add_morning(holder: Str, flow: Int, day: Int = 5) -> Text {
+  add_turn(holder, march("06:00", day), march("08:00", day), flow)
+}
+
+pub fn holder_of(turn: Str) -> Text { manager().get("/turns/{turn}").text_at("holder") }
 
 pub fn post_offer(
   proposer: TestClient,
@@ -136,18 +133,7 @@ pub fn is_refused(reply: Reply, status: Int, code: Str) -> Bool {
   reply.status() == status and reply.text_at("error") == code
 }
 
-pub fn moment(text: Str) -> Moment { time.parse(text) else panic("not a time") }
-
 pub fn set_clock(now: Moment) { move_clock(now - Moment.from_ms(checkpoint().at)) }
-
-// A local time, such as 06:00, on a day of June 2035.
-pub fn june(time_of_day: Str, day: Int = 1) -> Moment {
-  moment("2035-06-{day.zero_pad(2)}T{time_of_day}:00+05:30")
-}
-
-pub fn add_turn_between(holder: Str, starts: Moment, ends: Moment, flow: Int) -> Text {
-  post_turns([turn_between(holder, starts, ends, flow)]).text_at("turns.0.id")
-}
 
 pub data JuneTurns { a: Text, b: Text, c: Text }
 
@@ -169,9 +155,9 @@ pub fn with_june_turns(scene: fn(Farmers, JuneTurns)) {
     }
 
     scene(farmers, JuneTurns {
-      a: add_turn_between("ann", june("06:00"), june("12:00"), 40),
-      b: add_turn_between("bo", june("14:00"), june("18:00"), 30),
-      c: add_turn_between("cy", june("09:00"), june("11:00"), 20),
+      a: add_turn("ann", june("06:00"), june("12:00"), 40),
+      b: add_turn("bo", june("14:00"), june("18:00"), 30),
+      c: add_turn("cy", june("09:00"), june("11:00"), 20),
     })
   })
 }

@@ -1,6 +1,7 @@
 // These tests break each rule on purpose. The routes never do, so nothing else would notice if a
 // rule were weakened or removed.
 import tzdata
+import ./moments { hour }
 
 with settings.Given = settings.give(Zone.new_utc())
 
@@ -84,8 +85,6 @@ test "a request that was under way when its token was replaced saves nothing" {
   state.check_token("ann", "hash of ann")
   expect state.check_token("ann", "hash of her old token") fails error.Error { status: 401, .. }
 }
-
-fn hour(number: Int) -> Moment { Moment.epoch() + 1h * number }
 
 // A turn of one hour.
 fn turn_at(starts: Int, holder: Str, flow: Flow) -> Turn {

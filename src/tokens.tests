@@ -3,8 +3,8 @@ import sim
 import server/scenarios { Reply, TestClient, power_loss, served_routes, start, write }
 import ./main
 import ./scenes {
-  accept_offer, add_offer, is_refused, manager, part_of, post_items, post_offer, replace_token,
-  with_june_turns,
+  accept_offer, add_offer, holder_of, is_refused, manager, part_of, post_items, post_offer,
+  replace_token, with_june_turns,
 }
 
 with scenarios
@@ -87,7 +87,6 @@ test "a token gets 429 just when it has 16 requests of its own open" (_seed: u64
 }
 
 fn status_of(trade: Str) -> Text { manager().get(trade).text_at("status") }
-fn holder_of(turn: Str) -> Text { manager().get("/turns/{turn}").text_at("holder") }
 
 // Returns the paths of the caller's trades that have this status.
 fn listed(caller: TestClient, status: Str) -> List<Text> {

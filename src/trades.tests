@@ -1,19 +1,15 @@
 import server/scenarios { Reply, TestClient, start, wait }
 import ./scenes {
-  add_offer, add_turn, is_refused, manager, moment, post_offer, post_turns, set_clock, turn_between,
-  with_canal,
+  add_morning, add_offer, holder_of, is_refused, manager, post_offer, post_turns, set_clock,
+  turn_json, with_canal,
 }
+import ./moments { moment }
 
 with scenarios
 
-// A turn from 06:00 to 08:00 on this day of March.
-fn morning(holder: Str, day: Int, flow: Int) -> Text {
-  add_turn(holder, "2027-03-{day.zero_pad(2)}T06:00", "2027-03-{day.zero_pad(2)}T08:00", flow)
-}
-
 test "an offer shows its terms, and closes at the midnight before its earliest turn" {
   with_canal(farmers => {
-    (anns, bos) = (morning("ann", 9, 40), morning("bo", 5, 20))
+    (anns, bos) = (add_morning("ann", 40, day: 9), add_morning("bo", 20, day: 5))
     trade = add_offer(farmers.ann, "bo", [anns], [bos])
     seen = farmers.bo.get(trade)
     expect seen.text_at("status") == "open" and seen.text_at("deadline") == "2027-03-04T18:30:00Z"
@@ -33,7 +29,8 @@ test "an offer shows its terms, and closes at the midnight before its earliest t
 
 test "an offer has to be between two farmers, about turns that they hold" {
   with_canal(farmers => {
-    (anns, bos, cys) = (morning("ann", 5, 10), morning("bo", 6, 10), morning("cy", 7, 10))
+    (anns, bos, cys) =
+      (add_morning("ann", 10), add_morning("bo", 10, day: 6), add_morning("cy", 10, day: 7))
     for (reply, status, field) in [
       (post_offer(farmers.ann, "ann", [anns], []), 400, "partner"),
       (post_offer(farmers.ann, "nobody", [anns], []), 400, "partner"),
@@ -54,8 +51,8 @@ test "an offer has to be between two farmers, about turns that they hold" {
 
 test "only its two farmers and the manager see a trade" {
   with_canal(farmers => {
-    first = add_offer(farmers.ann, "bo", [morning("ann", 2, 10)], [])
-    second = add_offer(farmers.cy, "bo", [], [morning("bo", 6, 10)])
+    first = add_offer(farmers.ann, "bo", [add_morning("ann", 10, day: 2)], [])
+    second = add_offer(farmers.cy, "bo", [], [add_morning("bo", 10, day: 6)])
     expect farmers.cy.get(first).status() == 404 and manager().get(first).status() == 200
     for (client, count) in [(farmers.ann, 1), (farmers.bo, 2), (farmers.di, 0), (manager(), 2)] {
       expect client.get("/trades").int_at("items.size") == count
@@ -69,11 +66,10 @@ test "only its two farmers and the manager see a trade" {
 }
 
 fn accepts(farmer: TestClient, trade: Str) -> Reply { farmer.post("{trade}/accept", "") }
-fn holder_of(turn: Str) -> Text { manager().get("/turns/{turn}").text_at("holder") }
 
 test "an accepted trade moves each turn to its new holder's gate" {
   with_canal(farmers => {
-    (anns, cys) = (morning("ann", 5, 30), morning("cy", 6, 20))
+    (anns, cys) = (add_morning("ann", 30), add_morning("cy", 20, day: 6))
     trade = add_offer(farmers.ann, "cy", [anns], [cys])
     expect accepts(farmers.ann, trade).status() == 403
     expect accepts(manager(), trade).status() == 403
@@ -89,7 +85,7 @@ test "an accepted trade moves each turn to its new holder's gate" {
 
 test "an offer that the new branch can't carry is refused" {
   with_canal(farmers => {
-    reply = post_offer(farmers.ann, "cy", [morning("ann", 5, 31)], [])
+    reply = post_offer(farmers.ann, "cy", [add_morning("ann", 31)], [])
     expect reply.json_at("bottleneck")
       == `{"segment":"tail","at":"2027-03-05T00:30:00Z","load":31,"capacity":30}`
     expect manager().get("/trades").int_at("items.size") == 0
@@ -98,16 +94,16 @@ test "an offer that the new branch can't carry is refused" {
 
 test "a turn that leaves a full segment makes room for one that comes in the same trade" {
   with_canal(farmers => {
-    (anns, dis) = (morning("ann", 5, 60), morning("di", 5, 60))
+    (anns, dis) = (add_morning("ann", 60), add_morning("di", 60))
     expect accepts(farmers.di, add_offer(farmers.ann, "di", [anns], [dis])).status() == 200
   })
 }
 
 test "a trade that no longer fits is refused, and can be accepted once there's room" {
   with_canal(farmers => {
-    cys = morning("cy", 9, 10)
-    trade = add_offer(farmers.cy, "di", [cys], [morning("di", 6, 30)])
-    in_the_way = morning("bo", 6, 31)
+    cys = add_morning("cy", 10, day: 9)
+    trade = add_offer(farmers.cy, "di", [cys], [add_morning("di", 30, day: 6)])
+    in_the_way = add_morning("bo", 31, day: 6)
     expect accepts(farmers.di, trade).text_at("bottleneck.segment") == "west"
     expect holder_of(cys) == "cy" and farmers.di.get(trade).text_at("status") == "open"
 
@@ -118,7 +114,7 @@ test "a trade that no longer fits is refused, and can be accepted once there's r
 
 test "an offer ends for good once one of its turns is traded, even if the turn comes back" {
   with_canal(farmers => {
-    anns = morning("ann", 5, 10)
+    anns = add_morning("ann", 10)
     to_bo = add_offer(farmers.ann, "bo", [anns], [])
     expect accepts(farmers.cy, add_offer(farmers.ann, "cy", [anns], [])).status() == 200
     expect is_refused(accepts(farmers.bo, to_bo), 409, "outdated")
@@ -129,8 +125,8 @@ test "an offer ends for good once one of its turns is traded, even if the turn c
 
 test "a trade can be accepted in the last second before midnight, and not after" {
   with_canal(farmers => {
-    (early, late) = (morning("bo", 3, 10), morning("ann", 20, 10))
-    in_time = add_offer(farmers.ann, "bo", [morning("ann", 3, 10)], [])
+    (early, late) = (add_morning("bo", 10, day: 3), add_morning("ann", 10, day: 20))
+    in_time = add_offer(farmers.ann, "bo", [add_morning("ann", 10, day: 3)], [])
     too_late = add_offer(farmers.ann, "bo", [late], [early])
 
     set_clock(moment("2027-03-03T00:00:00+05:30") - 1s)
@@ -145,7 +141,7 @@ fn withdraws(farmer: TestClient, trade: Str) -> Reply { farmer.post("{trade}/wit
 
 test "only its proposer can withdraw an offer, and only until it's accepted" {
   with_canal(farmers => {
-    anns = morning("ann", 5, 10)
+    anns = add_morning("ann", 10)
     first = add_offer(farmers.ann, "bo", [anns], [])
     for (client, status) in [(farmers.bo, 403), (manager(), 403), (farmers.cy, 404)] {
       expect withdraws(client, first).status() == status
@@ -176,7 +172,7 @@ fn expect_to_close_at(deadline: Moment, bo: TestClient, in_time: Str, too_late: 
 
 // Ann offers Bo a new turn of an hour.
 fn offer_turn_at(ann: TestClient, starts: Moment) -> Text {
-  id = post_turns([turn_between("ann", starts, starts + 1h, 10)]).text_at("turns.0.id")
+  id = post_turns([turn_json("ann", starts, starts + 1h, 10)]).text_at("turns.0.id")
   add_offer(ann, "bo", [id], [])
 }
 
@@ -217,7 +213,7 @@ test "a restart in another time zone can bring an open offer's deadline forward,
 test "once a wrong time zone is put right, nothing changes hands after the real midnight" {
   with_canal(farmers => {
     start(["TIME_ZONE=UTC"])
-    anns = morning("ann", 5, 10)
+    anns = add_morning("ann", 10)
     trade = add_offer(farmers.ann, "bo", [anns], [])
 
     start(["TIME_ZONE=Asia/Kolkata"])

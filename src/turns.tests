@@ -1,11 +1,14 @@
 import server/scenarios { day, wait }
-import ./scenes { add_offer, add_turn, is_refused, manager, post_turns, turn, with_canal }
+import ./scenes {
+  add_morning, add_offer, add_turn, is_refused, manager, post_turns, turn_json, with_canal,
+}
+import ./moments { march }
 
 with scenarios
 
 test "a turn is drawn through its holder's gate" {
   with_canal(farmers => {
-    id = add_turn("ann", "2027-03-05T06:00", "2027-03-05T08:00", 40)
+    id = add_morning("ann", 40)
     expect farmers.bo.get("/turns/{id}").body
       == json.object()
         .put("id", id)
@@ -21,9 +24,9 @@ test "a turn is drawn through its holder's gate" {
 
 test "the schedule lists turns as they end, and leaves out those that are over unless asked" {
   with_canal(farmers => {
-    last = add_turn("ann", "2027-03-07T06:00", "2027-03-07T08:00", 40)
-    first = add_turn("ann", "2027-03-02T06:00", "2027-03-02T08:00", 40)
-    middle = add_turn("bo", "2027-03-06T06:00", "2027-03-06T08:00", 40)
+    last = add_morning("ann", 40, day: 7)
+    first = add_morning("ann", 40, day: 2)
+    middle = add_morning("bo", 40, day: 6)
     page = farmers.cy.get("/turns?limit=2")
     expect page.text_at("items.0.id") == first and page.text_at("items.1.id") == middle
 
@@ -39,12 +42,12 @@ test "the schedule lists turns as they end, and leaves out those that are over u
 
 test "one bad turn stops its whole batch" {
   with_canal(_ => {
-    good = turn("ann", "2027-03-05T06:00", "2027-03-05T08:00", 40)
+    good = turn_json("ann", march("06:00", day: 5), march("08:00", day: 5), 40)
     for (bad, field) in [
-      (turn("nobody", "2027-03-06T06:00", "2027-03-06T08:00", 40), "turns[1].holder"),
-      (turn("ann", "2027-03-01T06:00", "2027-03-06T08:00", 40), "turns[1].starts"),
-      (turn("ann", "2027-03-06T06:00", "2027-03-06T06:00", 40), "turns[1]"),
-      (turn("ann", "2027-03-06T06:00", "2027-03-06T08:00", 0), "turns[1].flow"),
+      (turn_json("nobody", march("06:00", day: 6), march("08:00", day: 6), 40), "turns[1].holder"),
+      (turn_json("ann", march("06:00"), march("08:00", day: 6), 40), "turns[1].starts"),
+      (turn_json("ann", march("06:00", day: 6), march("06:00", day: 6), 40), "turns[1]"),
+      (turn_json("ann", march("06:00", day: 6), march("08:00", day: 6), 0), "turns[1].flow"),
     ] {
       reply = post_turns([good, bad])
       expect reply.status() == 400 and reply.text_at("field") == field
@@ -57,31 +60,31 @@ test "one bad turn stops its whole batch" {
 
 test "a farmer can't give themselves a turn" {
   with_canal(farmers => {
-    mine = turn("ann", "2027-03-05T06:00", "2027-03-05T08:00", 40)
+    mine = turn_json("ann", march("06:00", day: 5), march("08:00", day: 5), 40)
     expect farmers.ann.post("/turns", "\{\"turns\":[{mine}]}").status() == 403
   })
 }
 
 test "the manager can remove a turn, which ends the offers that it's in" {
   with_canal(farmers => {
-    mistake = add_turn("ann", "2027-03-05T06:00", "2027-03-05T08:00", 60)
+    mistake = add_morning("ann", 60)
     trade = add_offer(farmers.ann, "bo", [mistake], [])
     expect farmers.ann.delete("/turns/{mistake}").status() == 403
     expect manager().delete("/turns/{mistake}").status() == 204
     expect manager().delete("/turns/{mistake}").status() == 404
     expect is_refused(farmers.bo.post("{trade}/accept", ""), 409, "outdated")
-    _ = add_turn("ann", "2027-03-05T06:00", "2027-03-05T08:00", 60)
+    _ = add_morning("ann", 60)
   })
 }
 
 test "the manager can't remove a turn that has been traded or has started" {
   with_canal(farmers => {
-    traded = add_turn("ann", "2027-03-05T06:00", "2027-03-05T08:00", 10)
+    traded = add_morning("ann", 10)
     expect farmers.bo.post("{add_offer(farmers.ann, "bo", [traded], [])}/accept", "").status()
       == 200
     expect is_refused(manager().delete("/turns/{traded}"), 409, "traded")
 
-    started = add_turn("ann", "2027-03-02T06:00", "2027-03-02T20:00", 10)
+    started = add_turn("ann", march("06:00", day: 2), march("20:00", day: 2), 10)
     wait(day)
     expect is_refused(manager().delete("/turns/{started}"), 409, "started")
   })
