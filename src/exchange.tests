@@ -4,8 +4,8 @@ import json
 import sim
 import server/scenarios { Reply, TestClient, kill, power_loss, start }
 import ./scenes {
-  is_refused, manager, part_of, post_items, post_turns, replace_token, set_capacity, set_clock,
-  set_gate, turn_json, with_canal,
+  accept_offer, get_trade, is_refused, manager, part_of, post_offer, post_turns, replace_token,
+  set_capacity, set_clock, set_gate, turn_json, with_canal, withdraw_offer,
 }
 import ./moments { moment }
 
@@ -56,7 +56,7 @@ fn ModelTurn.all_of_it(self) -> ModelItem {
 }
 
 data ModelTrade {
-  path: Text,
+  id: Text,
   proposer: Who,
   partner: Who,
   items: List<ModelItem>,
@@ -265,7 +265,7 @@ fn Model.try_offering(edit self, clients: [TestClient]) {
     starts.push(turn.starts)
   }
 
-  reply = post_items(
+  reply = post_offer(
     clients[first],
     partner.name,
     give.map(item => @listed(item)),
@@ -278,7 +278,7 @@ fn Model.try_offering(edit self, clients: [TestClient]) {
 
   deadline = @midnight_before(first_start)
   trade = ModelTrade {
-    path: "",
+    id: "",
     proposer,
     partner,
     items: give + receive,
@@ -292,7 +292,7 @@ fn Model.try_offering(edit self, clients: [TestClient]) {
     expect moment(reply.text_at("deadline")) == deadline
     @compare_items(reply, "give", give)
     @compare_items(reply, "receive", receive)
-    @trades.push(ModelTrade { ..trade, path: "/trades/{reply.text_at("id")}" })
+    @trades.push(ModelTrade { ..trade, id: reply.text_at("id") })
   }
 }
 
@@ -311,11 +311,11 @@ fn Model.pick_part(self, turn: ModelTurn) -> ModelItem {
   item
 }
 
-// Returns the item as JSON. What's the turn's own may be left out.
+// Returns the item as an offer lists it. What's the turn's own may be left out.
 fn Model.listed(self, item: ModelItem) -> Text {
   turn = @turn(item.id)
   if Sim.below(3) == 0 { return part_of(item.id, item.starts, item.ends, item.flow) }
-  if item == turn.all_of_it() { return json.quote(item.id) }
+  if item == turn.all_of_it() { return item.id }
   part_of(
     item.id,
     if item.starts != turn.starts { item.starts } else { none },
@@ -356,7 +356,7 @@ fn Model.try_closing(edit self, clients: [TestClient]) {
   trade = @trades[index]
   (proposer, partner) = (clients[Int(trade.proposer)], clients[Int(trade.partner)])
   if Sim.below(5) == 0 {
-    reply = proposer.post("{trade.path}/withdraw", "")
+    reply = withdraw_offer(proposer, trade.id)
     if trade.outcome is some(outcome) {
       expect is_refused(reply, 409, outcome)
     } else {
@@ -367,7 +367,7 @@ fn Model.try_closing(edit self, clients: [TestClient]) {
     return
   }
 
-  reply = partner.post("{trade.path}/accept", "")
+  reply = accept_offer(partner, trade.id)
   if @status(trade) != "open" {
     expect is_refused(reply, 409, @status(trade))
   } else if @traded(trade).agrees(reply) {
@@ -476,7 +476,7 @@ fn Model.compare_everything(self) {
 
   expect manager().get("/trades").int_at("items.size") == @trades.size
   for trade in @trades {
-    shown = manager().get(trade.path)
+    shown = get_trade(manager(), trade.id)
     expect shown.text_at("status") == @status(trade)
     expect moment(shown.text_at("deadline")) == @deadline(trade)
     for (side, holder) in [("give", trade.proposer), ("receive", trade.partner)] {

@@ -1,7 +1,7 @@
 // Tests of correcting a farmer's gate.
 import server/scenarios { anonymous, power_loss, start }
 import ./scenes {
-  accept_offer, add_offer, add_turn, is_refused, manager, part_of, periods, post_items, post_offer,
+  accept_offer, add_offer, add_turn, get_trade, is_refused, manager, part_of, periods, post_offer,
   set_capacity, set_clock, set_gate, with_june_turns,
 }
 import ./moments { june }
@@ -53,26 +53,26 @@ test "the room goes by the corrected gate" {
 
 test "an offer that didn't fit the wrong gate fits the corrected one" {
   with_june_turns((farmers, turns) => {
-    expect is_refused(post_offer(farmers.ann, "bo", [turns.a], []), 409, "overload")
+    expect is_refused(post_offer(farmers.ann, "bo", [turns.a]), 409, "overload")
     expect set_gate("bo", "east").status() == 200
-    offer = post_offer(farmers.ann, "bo", [turns.a], [])
-    expect offer.status() == 201 and accept_offer(farmers.bo, offer).status() == 200
+    trade = add_offer(farmers.ann, "bo", [turns.a])
+    expect accept_offer(farmers.bo, trade).status() == 200
     expect place_of(turns.a) == "bo on east"
   })
 }
 
 test "an open offer outlasts a correction, and a trade's items show their holder's new gate" {
   with_june_turns((farmers, turns) => {
-    trade = add_offer(farmers.bo, "cy", [turns.b], [])
+    trade = add_offer(farmers.bo, "cy", [turns.b])
     expect set_gate("cy", "main").status() == 200
-    waiting = farmers.cy.get(trade)
+    waiting = get_trade(farmers.cy, trade)
     expect waiting.text_at("status") == "open"
     expect waiting.text_at("deadline") == "2035-05-31T18:30:00Z"
-    expect farmers.cy.post("{trade}/accept", "").status() == 200
+    expect accept_offer(farmers.cy, trade).status() == 200
     expect place_of(turns.b) == "cy on main"
 
     expect set_gate("bo", "east").status() == 200
-    closed = farmers.bo.get(trade)
+    closed = get_trade(farmers.bo, trade)
     expect closed.text_at("status") == "accepted"
     expect closed.text_at("give.0.holder") == "bo" and closed.text_at("give.0.gate") == "east"
     expect place_of(turns.b) == "cy on main"
@@ -81,13 +81,13 @@ test "an open offer outlasts a correction, and a trade's items show their holder
 
 test "an open offer that no longer fits stays open, and is refused when it's accepted" {
   with_june_turns((farmers, turns) => {
-    offer = post_items(farmers.ann, "di", [part_of(turns.a, flow: 11)])
+    trade = add_offer(farmers.ann, "di", [part_of(turns.a, flow: 11)])
     expect set_gate("di", "west").status() == 200
-    expect accept_offer(farmers.di, offer).json_at("bottleneck")
+    expect accept_offer(farmers.di, trade).json_at("bottleneck")
       == `{"segment":"west","at":"2035-06-01T03:30:00Z","load":31,"capacity":30}`
 
     expect set_gate("di", "east").status() == 200
-    expect accept_offer(farmers.di, offer).status() == 200
+    expect accept_offer(farmers.di, trade).status() == 200
   })
 }
 

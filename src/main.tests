@@ -5,9 +5,9 @@ import server/request_search
 import server/scenarios { Reply, TestClient, anonymous, power_loss, run_command, start }
 import server/two_worlds
 import ./scenes {
-  accept_offer, add_farmer, add_morning, add_offer, add_turn, holder_of, manager, part_of, periods,
-  post_items, post_offer, post_segment, set_capacity, set_gate, signed_in, with_canal,
-  with_june_turns, with_server,
+  accept_offer, add_farmer, add_morning, add_offer, add_turn, get_trade, holder_of, manager,
+  part_of, periods, post_offer, post_segment, set_capacity, set_gate, signed_in, with_canal,
+  with_june_turns, with_server, withdraw_offer,
 }
 import ./moments { june, moment }
 
@@ -24,12 +24,10 @@ test "of two trades that only fit one at a time, one is accepted and the other n
     eve = add_farmer("eve", "spring")
     (dis, eves) = (add_morning("di", 45), add_morning("eve", 55))
     _ = add_morning("cy", 1)
-    to_east = add_offer(farmers.di, "ann", [dis], [])
-    to_west = add_offer(eve, "bo", [eves], [])
-    (east, west) = at_once(
-      () => farmers.ann.post("{to_east}/accept", ""),
-      () => farmers.bo.post("{to_west}/accept", ""),
-    )
+    to_east = add_offer(farmers.di, "ann", [dis])
+    to_west = add_offer(eve, "bo", [eves])
+    (east, west) =
+      at_once(() => accept_offer(farmers.ann, to_east), () => accept_offer(farmers.bo, to_west))
 
     (won, lost, holders) = if east.status() == 200 {
       (east, west, "ann eve")
@@ -46,12 +44,9 @@ test "of two trades that only fit one at a time, one is accepted and the other n
 test "when two farmers accept the same turn at once, one gets it" {
   with_canal(farmers => {
     anns = add_morning("ann", 10)
-    (to_bo, to_cy) =
-      (add_offer(farmers.ann, "bo", [anns], []), add_offer(farmers.ann, "cy", [anns], []))
-    (bos, cys) = at_once(
-      () => farmers.bo.post("{to_bo}/accept", ""),
-      () => farmers.cy.post("{to_cy}/accept", ""),
-    )
+    (to_bo, to_cy) = (add_offer(farmers.ann, "bo", [anns]), add_offer(farmers.ann, "cy", [anns]))
+    (bos, cys) =
+      at_once(() => accept_offer(farmers.bo, to_bo), () => accept_offer(farmers.cy, to_cy))
 
     outcome = (bos.status(), cys.status(), holder_of(anns))
     expect outcome is (200, 409, "bo") | (409, 200, "cy")
@@ -62,8 +57,8 @@ fn periods_of(holder: Str) -> List<Text> { periods(manager().get("/turns?holder=
 
 test "when two farmers accept parts of the same turn at once, it's cut only once" {
   with_june_turns((farmers, turns) => {
-    to_di = post_items(farmers.ann, "di", [part_of(turns.a, ends: june("07:00"))])
-    to_bo = post_items(farmers.ann, "bo", [part_of(turns.a, starts: june("11:00"), flow: 30)])
+    to_di = add_offer(farmers.ann, "di", [part_of(turns.a, ends: june("07:00"))])
+    to_bo = add_offer(farmers.ann, "bo", [part_of(turns.a, starts: june("11:00"), flow: 30)])
     (dis, bos) =
       at_once(() => accept_offer(farmers.di, to_di), () => accept_offer(farmers.bo, to_bo))
 
@@ -82,8 +77,8 @@ test "when two farmers accept parts of the same turn at once, it's cut only once
 test "of two parts that each fill the room, and are accepted at once, one names the bottleneck" {
   with_june_turns((farmers, turns) => {
     dis = add_turn("di", june("06:00"), june("12:00"), 20)
-    to_bo = post_items(farmers.ann, "bo", [part_of(turns.a, flow: 10)])
-    to_cy = post_items(farmers.di, "cy", [part_of(dis, starts: june("10:00"), flow: 10)])
+    to_bo = add_offer(farmers.ann, "bo", [part_of(turns.a, flow: 10)])
+    to_cy = add_offer(farmers.di, "cy", [part_of(dis, starts: june("10:00"), flow: 10)])
     (bos, cys) =
       at_once(() => accept_offer(farmers.bo, to_bo), () => accept_offer(farmers.cy, to_cy))
 
@@ -97,11 +92,9 @@ test "of two parts that each fill the room, and are accepted at once, one names 
 test "an offer that's accepted and withdrawn at once ends one way" {
   with_canal(farmers => {
     anns = add_morning("ann", 10)
-    trade = add_offer(farmers.ann, "bo", [anns], [])
-    (accepted, withdrawn) = at_once(
-      () => farmers.bo.post("{trade}/accept", ""),
-      () => farmers.ann.post("{trade}/withdraw", ""),
-    )
+    trade = add_offer(farmers.ann, "bo", [anns])
+    (accepted, withdrawn) =
+      at_once(() => accept_offer(farmers.bo, trade), () => withdraw_offer(farmers.ann, trade))
 
     outcome = (accepted.status(), withdrawn.status(), holder_of(anns))
     expect outcome is (200, 409, "bo") | (409, 200, "ann")
@@ -110,9 +103,9 @@ test "an offer that's accepted and withdrawn at once ends one way" {
 
 test "a trade and a lower capacity that don't both fit aren't both saved" {
   with_canal(farmers => {
-    trade = add_offer(farmers.ann, "cy", [add_morning("ann", 30)], [])
+    trade = add_offer(farmers.ann, "cy", [add_morning("ann", 30)])
     (accepted, narrowed) =
-      at_once(() => farmers.cy.post("{trade}/accept", ""), () => set_capacity("tail", 29))
+      at_once(() => accept_offer(farmers.cy, trade), () => set_capacity("tail", 29))
     expect (accepted.status(), narrowed.status()) is (200, 409) | (409, 200)
   })
 }
@@ -121,9 +114,9 @@ fn gate_of(turn: Str) -> Text { manager().get("/turns/{turn}").text_at("gate") }
 
 test "a trade and a correction that don't both fit aren't both saved" {
   with_june_turns((farmers, turns) => {
-    offer = post_offer(farmers.ann, "di", [turns.a], [])
+    trade = add_offer(farmers.ann, "di", [turns.a])
     (accepted, corrected) =
-      at_once(() => accept_offer(farmers.di, offer), () => set_gate("di", "west"))
+      at_once(() => accept_offer(farmers.di, trade), () => set_gate("di", "west"))
 
     outcome = (accepted.status(), corrected.status(), holder_of(turns.a))
     expect outcome is (200, 409, "di") | (409, 200, "ann")
@@ -169,14 +162,14 @@ test "whatever fails, a swap is saved whole or not at all, and a confirmed one i
     (anns, bos) = (add_morning("ann", 40), add_morning("bo", 20))
     trade = add_offer(farmers.ann, "bo", [anns], [bos])
     bo = farmers.bo.with_header("idempotency-key", "accept-once")
-    reply = simulate(() => bo.post("{trade}/accept", ""))
+    reply = simulate(() => accept_offer(bo, trade))
 
-    outcome = (farmers.ann.get(trade).text_at("status"), holder_of(anns), holder_of(bos))
+    outcome = (get_trade(farmers.ann, trade).text_at("status"), holder_of(anns), holder_of(bos))
     expect outcome is ("accepted", "bo", "ann") | ("open", "ann", "bo")
     if reply.end is :status(200) { expect outcome.0 == "accepted" }
 
     // Someone who got no reply can't tell what happened, so they try again.
-    expect bo.post("{trade}/accept", "").status() == 200
+    expect accept_offer(bo, trade).status() == 200
     power_loss()
     start([])
     expect holder_of(anns) == "bo" and holder_of(bos) == "ann"
@@ -185,20 +178,20 @@ test "whatever fails, a swap is saved whole or not at all, and a confirmed one i
 
 test "whatever fails, a turn is cut once or not at all, and a confirmed cut is kept" {
   with_june_turns((farmers, turns) => {
-    offer = post_items(farmers.ann, "bo", [part_of(turns.a, june("08:00"), june("10:00"), 10)])
+    trade = add_offer(farmers.ann, "bo", [part_of(turns.a, june("08:00"), june("10:00"), 10)])
     bo = farmers.bo.with_header("idempotency-key", "accept-once")
-    reply = simulate(() => accept_offer(bo, offer))
+    reply = simulate(() => accept_offer(bo, trade))
 
     uncut: List<Text> = ["06:00-12:00 at 40", "14:00-18:00 at 30"]
     cut: List<Text> = [
       "06:00-08:00 at 40", "08:00-10:00 at 30", "10:00-12:00 at 40", "08:00-10:00 at 10",
       "14:00-18:00 at 30",
     ]
-    is_accepted = farmers.ann.get("/trades/{offer.text_at("id")}").text_at("status") == "accepted"
+    is_accepted = get_trade(farmers.ann, trade).text_at("status") == "accepted"
     expect periods_of("ann") + periods_of("bo") == if is_accepted { cut } else { uncut }
     if reply.end is :status(200) { expect is_accepted }
 
-    expect accept_offer(bo, offer).status() == 200
+    expect accept_offer(bo, trade).status() == 200
     power_loss()
     start([])
     expect periods_of("ann") + periods_of("bo") == cut
@@ -221,23 +214,17 @@ fn set_up_customer(name: Str) -> Customer {
   (first, second) = (add_farmer(name, name), add_farmer(neighbour, name))
   expect set_gate(name, name).status() == 200
   (given, received, spare) = (add_morning(name, 1), add_morning(neighbour, 1), add_morning(name, 1))
-  expect second.post("{add_offer(first, neighbour, [given], [received])}/accept", "").status()
-    == 200
-  expect first.post("{add_offer(first, neighbour, [spare], [])}/withdraw", "").status() == 200
+  expect accept_offer(second, add_offer(first, neighbour, [given], [received])).status() == 200
+  expect withdraw_offer(first, add_offer(first, neighbour, [spare])).status() == 200
   _ = add_offer(first, neighbour, [spare], [given])
   expect first.get("/turns/{spare}/room?to={neighbour}").status() == 200
   _ = add_offer(second, name, [given, add_morning(neighbour, 1)], [received, spare])
   seven = moment("2027-03-05T07:00:00+05:30")
-  expect post_items(
-    first,
-    neighbour,
-    [part_of(spare, ends: seven)],
-    [part_of(given, starts: seven)],
-  ).status() == 201
+  _ = add_offer(first, neighbour, [part_of(spare, ends: seven)], [part_of(given, starts: seven)])
 
   leaver = add_farmer("{name}-leaver", name)
-  _ = add_offer(first, "{name}-leaver", [spare], [])
-  _ = add_offer(leaver, name, [add_morning("{name}-leaver", 1)], [])
+  _ = add_offer(first, "{name}-leaver", [spare])
+  _ = add_offer(leaver, name, [add_morning("{name}-leaver", 1)])
   Customer {
     people: [first, second],
     staff: [manager()],
@@ -270,9 +257,9 @@ test "other farmers can't tell that an offer was made, or withdrawn" {
     (ann, _) = (add_farmer("ann", "main"), add_farmer("bo", "main"))
     cy = add_farmer("cy", "main")
     (anns, bos, cys) = (add_morning("ann", 10), add_morning("bo", 10), add_morning("cy", 10))
-    _ = add_offer(cy, "ann", [cys], [])
+    _ = add_offer(cy, "ann", [cys])
     _ = worlds.secretly(owner: ann, outsiders: [cy, anonymous()], () => {
-      expect ann.post("{add_offer(ann, "bo", [anns], [])}/withdraw", "").status() == 200
+      expect withdraw_offer(ann, add_offer(ann, "bo", [anns])).status() == 200
       post_offer(ann, "bo", [anns], [bos])
     })
 

@@ -3,7 +3,7 @@ import json
 import sim
 import server/scenarios { BodyType, TestClient, anonymous, served_routes, stored_rows }
 import ./scenes {
-  Farmers, JuneTurns, add_offer, manager, post_offer, signed_in, turn_json, with_june_turns,
+  Farmers, JuneTurns, add_offer, get_trade, manager, signed_in, turn_json, with_june_turns,
 }
 import ./moments { june }
 
@@ -11,20 +11,20 @@ with scenarios
 
 test "an acceptance or a withdrawal that states terms of its own is refused" {
   with_june_turns((farmers, turns) => {
-    trade = add_offer(farmers.bo, "cy", [turns.b], [])
+    trade = add_offer(farmers.bo, "cy", [turns.b])
     counter_offer = "\{\"give\": [\{\"turn\": \"{turns.b}\", \"flow\": 5}]}"
     for body in [counter_offer, `{"accept": false}`, "only 5"] {
-      expect farmers.cy.post("{trade}/accept", body).status() == 400
+      expect farmers.cy.post("/trades/{trade}/accept", body).status() == 400
       for stranger in [anonymous(), signed_in("cy", "not-the-token-of-anyone")] {
-        expect stranger.post("{trade}/accept", body).status() == 401
+        expect stranger.post("/trades/{trade}/accept", body).status() == 401
       }
     }
 
-    expect farmers.cy.post("{trade}/accept?flow=5", "").status() == 400
-    expect farmers.bo.post("{trade}/withdraw", `{"flow": 5}`).status() == 400
-    expect farmers.bo.get(trade).text_at("status") == "open"
+    expect farmers.cy.post("/trades/{trade}/accept?flow=5", "").status() == 400
+    expect farmers.bo.post("/trades/{trade}/withdraw", `{"flow": 5}`).status() == 400
+    expect get_trade(farmers.bo, trade).text_at("status") == "open"
     expect farmers.bo.get("/turns/{turns.b}").text_at("holder") == "bo"
-    expect farmers.cy.post("{trade}/accept", `{}`).status() == 200
+    expect farmers.cy.post("/trades/{trade}/accept", `{}`).status() == 200
   })
 }
 
@@ -54,10 +54,8 @@ fn every_write(farmers: Farmers, turns: JuneTurns) -> List<Write> {
       "POST /turns" => (manager(), "", "\{\"turns\":[{new_turn}]}")
       "DELETE /turns/:id" => (manager(), turns.a, "")
       "POST /trades" => (farmers.cy, "", "\{\"partner\":\"di\",\"give\":[\"{turns.c}\"]}")
-      "POST /trades/:id/accept" =>
-        (farmers.cy, post_offer(farmers.bo, "cy", [turns.b], []).text_at("id"), "")
-      "POST /trades/:id/withdraw" =>
-        (farmers.cy, post_offer(farmers.cy, "di", [turns.c], []).text_at("id"), "")
+      "POST /trades/:id/accept" => (farmers.cy, add_offer(farmers.bo, "cy", [turns.b]), "")
+      "POST /trades/:id/withdraw" => (farmers.cy, add_offer(farmers.cy, "di", [turns.c]), "")
       else => panic("a new route needs a request here")
     }
 

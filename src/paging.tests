@@ -3,7 +3,8 @@
 import sim
 import server/scenarios { TestClient }
 import ./scenes {
-  add_farmer, manager, part_of, post_items, post_segment, post_turns, turn_json, with_server,
+  add_farmer, add_offer, ids_in, manager, part_of, post_segment, post_turns, turn_json, with_server,
+  withdraw_offer,
 }
 import ./moments { june }
 
@@ -29,8 +30,7 @@ fn add_trader(id: Str) -> Trader {
 
 // Returns the new trade's id.
 fn Trader.offer(self, partner: Trader, each_way: Int) -> Text {
-  post_items(@client, partner.client.name, @parts[..each_way], partner.parts[..each_way])
-    .text_at("id")
+  add_offer(@client, partner.client.name, @parts[..each_way], partner.parts[..each_way])
 }
 
 // Follows a list to its end, and returns the ids on each page.
@@ -39,7 +39,7 @@ fn pages(caller: TestClient, path: Str) -> List<List<Text>> {
   loop {
     page = caller.get("{path}&cursor={cursor}")
     expect page.body.size <= max_reply_bytes
-    found.push(List.filled_by(page.int_at("items.size"), index => page.text_at("items.{index}.id")))
+    found.push(ids_in(page))
     if page.json_at("next") == "null" { return found }
     cursor = page.text_at("next")
   }
@@ -57,7 +57,7 @@ test "trades of any size come in small pages, each once and the newest first" (_
       if Sim.below(4) > 0 {
         open.push(id)
       } else {
-        expect ann.client.post("/trades/{id}/withdraw", "").status() == 200
+        expect withdraw_offer(ann.client, id).status() == 200
       }
     }
 
@@ -73,9 +73,7 @@ test "a page of 100 trades of two turns comes whole, even with the longest ids" 
   with_server(() => {
     (ann, bo) = (add_trader("a".repeat(64)), add_trader("b".repeat(64)))
     ids = List.filled_by(100, _ => ann.offer(bo, 1))
-    for id in ids[..50] {
-      expect ann.client.post("/trades/{id}/withdraw", "").status() == 200
-    }
+    for id in ids[..50] { expect withdraw_offer(ann.client, id).status() == 200 }
 
     for caller in [ann.client, manager()] { expect pages(caller, "/trades?") == [ids.reversed()] }
   })

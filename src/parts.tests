@@ -1,9 +1,8 @@
 // Trades of part of a turn, on the real server.
-import json
-import server/scenarios { Reply, TestClient, power_loss, start }
+import server/scenarios { Reply, power_loss, start }
 import ./scenes {
-  accept_offer, add_turn, is_refused, manager, part_of, period_at, periods, post_items, post_turns,
-  turn_json, with_june_turns,
+  accept_offer, add_offer, add_turn, get_trade, is_refused, manager, part_of, period_at, periods,
+  post_offer, post_turns, turn_json, with_june_turns,
 }
 import ./moments { june }
 
@@ -11,19 +10,17 @@ with scenarios
 
 fn turns_of(holder: Str) -> Reply { manager().get("/turns?holder={holder}") }
 
-fn offer_mid_morning(ann: TestClient, id: Str, flow: Int) -> Reply {
-  post_items(ann, "bo", [part_of(id, june("08:00"), june("10:00"), flow)])
-}
+fn mid_morning(turn: Str, flow: Int) -> Text { part_of(turn, june("08:00"), june("10:00"), flow) }
 
 test "an offer is judged with just its part moved, and cuts nothing" {
   with_june_turns((farmers, turns) => {
     schedule = manager().get("/turns").body
-    too_much = offer_mid_morning(farmers.ann, turns.a, 11)
+    too_much = post_offer(farmers.ann, "bo", [mid_morning(turns.a, 11)])
     expect is_refused(too_much, 409, "overload")
     expect too_much.json_at("bottleneck")
       == `{"segment":"west","at":"2035-06-01T03:30:00Z","load":31,"capacity":30}`
 
-    offer = offer_mid_morning(farmers.ann, turns.a, 10)
+    offer = post_offer(farmers.ann, "bo", [mid_morning(turns.a, 10)])
     expect offer.status() == 201 and offer.text_at("give.0.id") == turns.a
     expect period_at(offer, "give.0") == "08:00-10:00 at 10"
     expect offer.json_at("give.0.part_of")
@@ -34,8 +31,8 @@ test "an offer is judged with just its part moved, and cuts nothing" {
 
 test "accepting a part replaces the turn with pieces, which count as traded and outlast a crash" {
   with_june_turns((farmers, turns) => {
-    offer = offer_mid_morning(farmers.ann, turns.a, 10)
-    expect accept_offer(farmers.bo, offer).status() == 200
+    offer = post_offer(farmers.ann, "bo", [mid_morning(turns.a, 10)])
+    expect accept_offer(farmers.bo, offer.text_at("id")).status() == 200
     power_loss()
     start([])
 
@@ -50,7 +47,7 @@ test "accepting a part replaces the turn with pieces, which count as traded and 
       expect is_refused(removal, 409, "traded")
     }
 
-    trade = farmers.ann.get("/trades/{offer.text_at("id")}")
+    trade = get_trade(farmers.ann, offer.text_at("id"))
     expect trade.text_at("status") == "accepted" and trade.json_at("give") == offer.json_at("give")
   })
 }
@@ -58,8 +55,8 @@ test "accepting a part replaces the turn with pieces, which count as traded and 
 test "one part can be swapped for another" {
   with_june_turns((farmers, turns) => {
     give = part_of(turns.a, ends: june("08:00"), flow: 30)
-    offer = post_items(farmers.ann, "bo", [give], [part_of(turns.b, starts: june("16:00"))])
-    expect accept_offer(farmers.bo, offer).status() == 200
+    trade = add_offer(farmers.ann, "bo", [give], [part_of(turns.b, starts: june("16:00"))])
+    expect accept_offer(farmers.bo, trade).status() == 200
     expect periods(turns_of("ann"))
       == ["06:00-08:00 at 10", "08:00-12:00 at 40", "16:00-18:00 at 30"]
     expect periods(turns_of("bo")) == ["06:00-08:00 at 30", "14:00-16:00 at 30"]
@@ -68,14 +65,14 @@ test "one part can be swapped for another" {
 
 test "a cut outdates offers of the turn's other hours, and a piece can be cut again" {
   with_june_turns((farmers, turns) => {
-    to_di = post_items(farmers.ann, "di", [part_of(turns.a, ends: june("07:00"))])
-    to_bo = post_items(farmers.ann, "bo", [part_of(turns.a, starts: june("11:00"), flow: 30)])
+    to_di = add_offer(farmers.ann, "di", [part_of(turns.a, ends: june("07:00"))])
+    to_bo = add_offer(farmers.ann, "bo", [part_of(turns.a, starts: june("11:00"), flow: 30)])
     expect accept_offer(farmers.di, to_di).status() == 200
     expect is_refused(accept_offer(farmers.bo, to_bo), 409, "outdated")
 
     expect periods(turns_of("ann")) == ["07:00-12:00 at 40"]
     rest = turns_of("ann").text_at("items.0.id")
-    again = post_items(farmers.ann, "bo", [part_of(rest, starts: june("11:00"), flow: 30)])
+    again = add_offer(farmers.ann, "bo", [part_of(rest, starts: june("11:00"), flow: 30)])
     expect accept_offer(farmers.bo, again).status() == 200
     anns = turns_of("ann")
     expect periods(anns) == ["07:00-11:00 at 40", "11:00-12:00 at 10"]
@@ -86,13 +83,12 @@ test "a cut outdates offers of the turn's other hours, and a piece can be cut ag
 test "a part's deadline goes by the whole turn's start, and a piece's by its own" {
   with_june_turns((farmers, _) => {
     night = add_turn("ann", june("22:00"), june("04:00", day: 2), 20)
-    offer = post_items(farmers.ann, "bo", [part_of(night, starts: june("01:00", day: 2))])
+    offer = post_offer(farmers.ann, "bo", [part_of(night, starts: june("01:00", day: 2))])
     expect offer.text_at("deadline") == "2035-05-31T18:30:00Z"
-    expect accept_offer(farmers.bo, offer).status() == 200
+    expect accept_offer(farmers.bo, offer.text_at("id")).status() == 200
 
     piece = turns_of("bo").text_at("items.1.id")
-    expect post_items(farmers.bo, "cy", [json.quote(piece)]).text_at("deadline")
-      == "2035-06-01T18:30:00Z"
+    expect post_offer(farmers.bo, "cy", [piece]).text_at("deadline") == "2035-06-01T18:30:00Z"
   })
 }
 
@@ -109,19 +105,20 @@ test "a part has to be within its turn, which is listed only once" {
       ([part_of("unknown", flow: 1)], "give[0]"),
       ([early.replace("ends", "end")], "give[0].end"),
       ([`{"flow":1}`], "give[0].turn"),
-      (["7"], "give[0]"),
       ([early, late], "give[1]"),
-      ([json.quote(turns.a), late], "give[1]"),
+      ([turns.a, late], "give[1]"),
     ]
 
     for (give, field) in bad_gifts {
-      reply = post_items(farmers.ann, "di", give)
+      reply = post_offer(farmers.ann, "di", give)
       expect reply.status() == 400 and reply.text_at("field") == field
     }
 
-    too_long = post_items(farmers.ann, "bo", [], [part_of(turns.b, ends: june("18:01"))])
+    number = farmers.ann.post("/trades", `{"partner":"di","give":[7],"receive":[]}`)
+    expect number.status() == 400 and number.text_at("field") == "give[0]"
+    too_long = post_offer(farmers.ann, "bo", [], [part_of(turns.b, ends: june("18:01"))])
     expect too_long.status() == 400 and too_long.text_at("field") == "receive[0]"
-    not_hers = post_items(farmers.ann, "di", [part_of(turns.b, flow: 1)])
+    not_hers = post_offer(farmers.ann, "di", [part_of(turns.b, flow: 1)])
     expect is_refused(not_hers, 409, "not_held")
     expect manager().get("/trades").int_at("items.size") == 0
   })
@@ -136,9 +133,9 @@ test "a part that is all of its turn is the whole turn" {
       "\{\"turn\":\"{turns.a}\",\"starts\":null,\"ends\":null,\"flow\":null}",
     )
 
-    offer = post_items(farmers.ann, "di", [all_of_it])
+    offer = post_offer(farmers.ann, "di", [all_of_it])
     expect offer.status() == 201 and offer.json_at("give.0.part_of") == "null"
-    expect accept_offer(farmers.di, offer).status() == 200
+    expect accept_offer(farmers.di, offer.text_at("id")).status() == 200
     shown = manager().get("/turns/{turns.a}")
     expect shown.text_at("holder") == "di" and shown.json_at("cut_from") == "null"
   })
@@ -153,13 +150,13 @@ test "pieces count toward the quota of turns" {
     })
 
     for batch in others.chunks(1_000) { expect post_turns(batch).status() == 201 }
-    offer = offer_mid_morning(farmers.ann, turns.a, 10)
-    refusal = accept_offer(farmers.bo, offer)
+    trade = add_offer(farmers.ann, "bo", [mid_morning(turns.a, 10)])
+    refusal = accept_offer(farmers.bo, trade)
     expect refusal.status() == 409 and refusal.contains("too many turns")
     expect periods(turns_of("ann")) == ["06:00-12:00 at 40"]
-    expect farmers.bo.get("/trades/{offer.text_at("id")}").text_at("status") == "open"
+    expect get_trade(farmers.bo, trade).text_at("status") == "open"
 
     expect manager().delete("/turns/{turns.b}").status() == 204
-    expect accept_offer(farmers.bo, offer).status() == 200
+    expect accept_offer(farmers.bo, trade).status() == 200
   })
 }

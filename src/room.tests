@@ -1,6 +1,6 @@
 import server/scenarios { anonymous }
 import ./scenes {
-  accept_offer, add_turn, is_refused, manager, part_of, periods, post_items, set_clock,
+  accept_offer, add_offer, add_turn, is_refused, manager, part_of, periods, post_offer, set_clock,
   with_june_turns,
 }
 import ./moments { june }
@@ -9,7 +9,7 @@ with scenarios
 
 test "the room follows the rest of the schedule, and not the open offers" {
   with_june_turns((farmers, turns) => {
-    expect post_items(farmers.ann, "bo", [part_of(turns.a, flow: 10)]).status() == 201
+    expect post_offer(farmers.ann, "bo", [part_of(turns.a, flow: 10)]).status() == 201
     to_bo = "/turns/{turns.a}/room?to=bo"
     expect periods(farmers.ann.get(to_bo))
       == ["06:00-09:00 at 30", "09:00-11:00 at 10", "11:00-12:00 at 30"]
@@ -69,8 +69,8 @@ test "the room needs a turn, then another farmer, and then a midnight that's sti
 test "a piece's room can be seen until its own midnight" {
   with_june_turns((farmers, _) => {
     night = add_turn("ann", june("22:00"), june("04:00", day: 2), 20)
-    offer = post_items(farmers.ann, "bo", [part_of(night, starts: june("01:00", day: 2))])
-    expect accept_offer(farmers.bo, offer).status() == 200
+    trade = add_offer(farmers.ann, "bo", [part_of(night, starts: june("01:00", day: 2))])
+    expect accept_offer(farmers.bo, trade).status() == 200
 
     set_clock(june("12:00"))
     pieces = manager().get("/turns?ends_after=2035-06-01T16:30:00Z")

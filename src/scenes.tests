@@ -92,20 +92,33 @@ pub fn add_morning(holder: Str, flow: Int, day: Int = 5) -> Text {
 
 pub fn holder_of(turn: Str) -> Text { manager().get("/turns/{turn}").text_at("holder") }
 
-pub fn post_offer(
-  proposer: TestClient,
-  partner: Str,
-  give: List<Text>,
-  receive: List<Text>,
-) -> Reply {
-  post_items(proposer, partner, give.map(id => json.quote(id)), receive.map(id => json.quote(id)))
-}
-
-// Each item is JSON, so it can be a part.
-pub fn post_items(proposer: TestClient, partner: Str, give: [Text], receive: [Text] = []) -> Reply {
-  sides = "\"give\":[{give.join(",")}],\"receive\":[{receive.join(",")}]"
+// Each item is a turn's id, or a part from `part_of`.
+pub fn post_offer(proposer: TestClient, partner: Str, give: [Text], receive: [Text] = []) -> Reply {
+  sides = "\"give\":{items_json(give)},\"receive\":{items_json(receive)}"
   proposer.post("/trades", "\{\"partner\":{json.quote(partner)},{sides}}")
 }
+
+fn items_json(items: [Text]) -> Text {
+  "[{items.map(item => if item.starts_with("\{") { item } else { json.quote(item) }).join(",")}]"
+}
+
+pub fn add_offer(proposer: TestClient, partner: Str, give: [Text], receive: [Text] = []) -> Text {
+  reply = post_offer(proposer, partner, give, receive)
+  expect reply.status() == 201
+  reply.text_at("id")
+}
+
+pub fn accept_offer(caller: TestClient, trade: Str) -> Reply {
+  caller.post("/trades/{trade}/accept", "")
+}
+
+pub fn withdraw_offer(caller: TestClient, trade: Str) -> Reply {
+  caller.post("/trades/{trade}/withdraw", "")
+}
+
+pub fn get_trade(caller: TestClient, trade: Str) -> Reply { caller.get("/trades/{trade}") }
+
+pub fn status_of(trade: Str) -> Text { get_trade(manager(), trade).text_at("status") }
 
 // Returns a part as JSON.
 pub fn part_of(id: Str, starts: Moment? = none, ends: Moment? = none, flow: Int? = none) -> Text {
@@ -118,16 +131,6 @@ pub fn part_of(id: Str, starts: Moment? = none, ends: Moment? = none, flow: Int?
 }
 
 data PartListed is Json { turn: Text, starts: Text?, ends: Text?, flow: Int? }
-
-// Returns the new trade's path.
-pub fn add_offer(
-  proposer: TestClient,
-  partner: Str,
-  give: List<Text>,
-  receive: List<Text>,
-) -> Text {
-  "/trades/{post_offer(proposer, partner, give, receive).text_at("id")}"
-}
 
 pub fn is_refused(reply: Reply, status: Int, code: Str) -> Bool {
   reply.status() == status and reply.text_at("error") == code
@@ -173,6 +176,6 @@ pub fn periods(list: Reply) -> List<Text> {
   List.filled_by(list.int_at("items.size"), index => period_at(list, "items.{index}"))
 }
 
-pub fn accept_offer(partner: TestClient, offer: Reply) -> Reply {
-  partner.post("/trades/{offer.text_at("id")}/accept", "")
+pub fn ids_in(list: Reply) -> List<Text> {
+  List.filled_by(list.int_at("items.size"), index => list.text_at("items.{index}.id"))
 }

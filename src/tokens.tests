@@ -3,8 +3,8 @@ import sim
 import server/scenarios { Reply, TestClient, power_loss, served_routes, start, write }
 import ./main
 import ./scenes {
-  accept_offer, add_offer, holder_of, is_refused, manager, part_of, post_items, post_offer,
-  replace_token, with_june_turns,
+  accept_offer, add_offer, holder_of, ids_in, is_refused, manager, part_of, post_offer,
+  replace_token, status_of, with_june_turns, withdraw_offer,
 }
 
 with scenarios
@@ -25,13 +25,13 @@ fn finish_request(connection: Str, body: Str) -> Reply {
 
 test "a thief's unfinished requests don't lock a farmer out once their token is replaced" {
   with_june_turns((farmers, turns) => {
-    (thief, offer) = (farmers.cy, post_offer(farmers.bo, "cy", [turns.b], []))
+    (thief, trade) = (farmers.cy, add_offer(farmers.bo, "cy", [turns.b]))
     for number in 0..16 { begin_request("thief-{number}", thief, "POST /trades") }
     expect is_refused(thief.get("/trades"), 429, "too_many")
 
     cy = replace_token("cy")
     expect cy.get("/trades").status() == 200
-    expect accept_offer(cy, offer).status() == 200
+    expect accept_offer(cy, trade).status() == 200
 
     body = "\{\"partner\":\"ann\",\"receive\":[{part_of(turns.a, flow: 5)}]}"
     expect finish_request("thief-0", body).status() == 401
@@ -41,8 +41,8 @@ test "a thief's unfinished requests don't lock a farmer out once their token is 
 
 test "an acceptance that's finished after its token is replaced gets 401, whatever its body" {
   with_june_turns((farmers, turns) => {
-    trade = add_offer(farmers.bo, "cy", [turns.b], [])
-    begin_request("thief", farmers.cy, "POST {trade}/accept")
+    trade = add_offer(farmers.bo, "cy", [turns.b])
+    begin_request("thief", farmers.cy, "POST /trades/{trade}/accept")
     _ = replace_token("cy")
     expect finish_request("thief", each(`{}`, `{"flow": 5}`)).status() == 401
     expect status_of(trade) == "open"
@@ -86,18 +86,14 @@ test "a token gets 429 just when it has 16 requests of its own open" (_seed: u64
   })
 }
 
-fn status_of(trade: Str) -> Text { manager().get(trade).text_at("status") }
-
-// Returns the paths of the caller's trades that have this status.
 fn listed(caller: TestClient, status: Str) -> List<Text> {
-  page = caller.get("/trades?status={status}")
-  List.filled_by(page.int_at("items.size"), index => "/trades/{page.text_at("items.{index}.id")}")
+  ids_in(caller.get("/trades?status={status}"))
 }
 
 test "a new token outdates its farmer's offers for good, and not those made to them" {
   with_june_turns((farmers, turns) => {
-    stolen = add_offer(farmers.cy, "di", [turns.c], [])
-    to_cy = add_offer(farmers.bo, "cy", [turns.b], [])
+    stolen = add_offer(farmers.cy, "di", [turns.c])
+    to_cy = add_offer(farmers.bo, "cy", [turns.b])
     cy = replace_token("cy")
     for has_crashed in [false, true] {
       if has_crashed {
@@ -105,26 +101,26 @@ test "a new token outdates its farmer's offers for good, and not those made to t
         start([])
       }
 
-      expect is_refused(farmers.di.post("{stolen}/accept", ""), 409, "outdated")
+      expect is_refused(accept_offer(farmers.di, stolen), 409, "outdated")
       expect status_of(stolen) == "outdated" and holder_of(turns.c) == "cy"
       expect listed(cy, "outdated") == [stolen] and listed(cy, "open") == [to_cy]
     }
 
-    expect cy.post("{to_cy}/accept", "").status() == 200
-    again = post_offer(cy, "di", [turns.c], [])
-    expect again.status() == 201 and status_of(stolen) == "outdated"
+    expect accept_offer(cy, to_cy).status() == 200
+    again = add_offer(cy, "di", [turns.c])
+    expect status_of(stolen) == "outdated"
     expect accept_offer(farmers.di, again).status() == 200
   })
 }
 
 test "a new token outdates a request for a part, and changes no turn or closed trade" {
   with_june_turns((farmers, turns) => {
-    accepted = add_offer(farmers.cy, "di", [turns.c], [])
-    expect farmers.di.post("{accepted}/accept", "").status() == 200
+    accepted = add_offer(farmers.cy, "di", [turns.c])
+    expect accept_offer(farmers.di, accepted).status() == 200
     withdrawn = add_offer(farmers.cy, "bo", [], [turns.b])
-    expect farmers.cy.post("{withdrawn}/withdraw", "").status() == 200
-    asked = post_items(farmers.cy, "ann", [], [part_of(turns.a, flow: 5)])
-    paths: List<Text> = [accepted, withdrawn, "/turns"]
+    expect withdraw_offer(farmers.cy, withdrawn).status() == 200
+    asked = add_offer(farmers.cy, "ann", [], [part_of(turns.a, flow: 5)])
+    paths: List<Text> = ["/trades/{accepted}", "/trades/{withdrawn}", "/turns"]
     before = paths.map(path => manager().get(path).body)
 
     _ = replace_token("cy")
@@ -151,7 +147,7 @@ test "an offer in an older release's data is open until its proposer's token is 
       expect status_of(offer) == "open"
       _ = replace_token("cy")
       expect status_of(offer) == "outdated"
-      expect is_refused(di.post("{offer}/accept", ""), 409, "outdated")
+      expect is_refused(accept_offer(di, offer), 409, "outdated")
     },
   )
 }
@@ -161,8 +157,8 @@ test "a thief's offers don't use up the quota of the next token" {
   with_june_turns((farmers, turns) => {
     var cy = farmers.cy
     for _ in 0..2 {
-      for _ in 0..200 { expect post_offer(cy, "di", [turns.c], []).status() == 201 }
-      expect post_offer(cy, "di", [turns.c], []).contains("too many offers")
+      for _ in 0..200 { expect post_offer(cy, "di", [turns.c]).status() == 201 }
+      expect post_offer(cy, "di", [turns.c]).contains("too many offers")
       cy = replace_token("cy")
     }
   })

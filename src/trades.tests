@@ -1,7 +1,7 @@
 import server/scenarios { Reply, TestClient, start, wait }
 import ./scenes {
-  add_morning, add_offer, holder_of, is_refused, manager, post_offer, post_turns, set_clock,
-  turn_json, with_canal,
+  accept_offer, add_morning, add_offer, add_turn, get_trade, holder_of, is_refused, manager,
+  post_offer, set_clock, with_canal, withdraw_offer,
 }
 import ./moments { moment }
 
@@ -11,7 +11,7 @@ test "an offer shows its terms, and closes at the midnight before its earliest t
   with_canal(farmers => {
     (anns, bos) = (add_morning("ann", 40, day: 9), add_morning("bo", 20, day: 5))
     trade = add_offer(farmers.ann, "bo", [anns], [bos])
-    seen = farmers.bo.get(trade)
+    seen = get_trade(farmers.bo, trade)
     expect seen.text_at("status") == "open" and seen.text_at("deadline") == "2027-03-04T18:30:00Z"
     expect seen.text_at("proposer") == "ann" and seen.text_at("partner") == "bo"
     for (side, id) in [("give", anns), ("receive", bos)] {
@@ -22,7 +22,7 @@ test "an offer shows its terms, and closes at the midnight before its earliest t
     expect farmers.bo.get("/turns/{anns}").text_at("holder") == "ann"
 
     wait(82h)
-    expect farmers.bo.get(trade).text_at("status") == "expired"
+    expect get_trade(farmers.bo, trade).text_at("status") == "expired"
     expect is_refused(post_offer(farmers.ann, "bo", [anns], [bos]), 409, "expired")
   })
 }
@@ -32,12 +32,12 @@ test "an offer has to be between two farmers, about turns that they hold" {
     (anns, bos, cys) =
       (add_morning("ann", 10), add_morning("bo", 10, day: 6), add_morning("cy", 10, day: 7))
     for (reply, status, field) in [
-      (post_offer(farmers.ann, "ann", [anns], []), 400, "partner"),
-      (post_offer(farmers.ann, "nobody", [anns], []), 400, "partner"),
-      (post_offer(farmers.ann, "bo", ["unknown"], []), 400, "give[0]"),
-      (post_offer(farmers.ann, "bo", [anns, anns], []), 400, "give[1]"),
+      (post_offer(farmers.ann, "ann", [anns]), 400, "partner"),
+      (post_offer(farmers.ann, "nobody", [anns]), 400, "partner"),
+      (post_offer(farmers.ann, "bo", ["unknown"]), 400, "give[0]"),
+      (post_offer(farmers.ann, "bo", [anns, anns]), 400, "give[1]"),
       (post_offer(farmers.ann, "bo", [anns], [anns]), 400, "receive[0]"),
-      (post_offer(farmers.ann, "bo", [bos], []), 409, "give[0]"),
+      (post_offer(farmers.ann, "bo", [bos]), 409, "give[0]"),
       (post_offer(farmers.ann, "bo", [anns], [cys]), 409, "receive[0]"),
     ] {
       expect reply.status() == status and reply.text_at("field") == field
@@ -51,41 +51,40 @@ test "an offer has to be between two farmers, about turns that they hold" {
 
 test "only its two farmers and the manager see a trade" {
   with_canal(farmers => {
-    first = add_offer(farmers.ann, "bo", [add_morning("ann", 10, day: 2)], [])
+    first = add_offer(farmers.ann, "bo", [add_morning("ann", 10, day: 2)])
     second = add_offer(farmers.cy, "bo", [], [add_morning("bo", 10, day: 6)])
-    expect farmers.cy.get(first).status() == 404 and manager().get(first).status() == 200
+    expect get_trade(farmers.cy, first).status() == 404
+      and get_trade(manager(), first).status() == 200
     for (client, count) in [(farmers.ann, 1), (farmers.bo, 2), (farmers.di, 0), (manager(), 2)] {
       expect client.get("/trades").int_at("items.size") == count
     }
 
     wait(12h)
-    expect "/trades/{farmers.bo.get("/trades").text_at("items.0.id")}" == second
+    expect farmers.bo.get("/trades").text_at("items.0.id") == second
     expired = farmers.bo.get("/trades?status=expired")
-    expect expired.int_at("items.size") == 1 and "/trades/{expired.text_at("items.0.id")}" == first
+    expect expired.int_at("items.size") == 1 and expired.text_at("items.0.id") == first
   })
 }
-
-fn accepts(farmer: TestClient, trade: Str) -> Reply { farmer.post("{trade}/accept", "") }
 
 test "an accepted trade moves each turn to its new holder's gate" {
   with_canal(farmers => {
     (anns, cys) = (add_morning("ann", 30), add_morning("cy", 20, day: 6))
     trade = add_offer(farmers.ann, "cy", [anns], [cys])
-    expect accepts(farmers.ann, trade).status() == 403
-    expect accepts(manager(), trade).status() == 403
-    expect accepts(farmers.bo, trade).status() == 404
+    expect accept_offer(farmers.ann, trade).status() == 403
+    expect accept_offer(manager(), trade).status() == 403
+    expect accept_offer(farmers.bo, trade).status() == 404
     expect holder_of(anns) == "ann"
 
-    expect accepts(farmers.cy, trade).text_at("status") == "accepted"
+    expect accept_offer(farmers.cy, trade).text_at("status") == "accepted"
     expect holder_of(anns) == "cy" and holder_of(cys) == "ann"
     expect farmers.bo.get("/turns/{anns}").text_at("gate") == "tail"
-    expect is_refused(accepts(farmers.cy, trade), 409, "accepted")
+    expect is_refused(accept_offer(farmers.cy, trade), 409, "accepted")
   })
 }
 
 test "an offer that the new branch can't carry is refused" {
   with_canal(farmers => {
-    reply = post_offer(farmers.ann, "cy", [add_morning("ann", 31)], [])
+    reply = post_offer(farmers.ann, "cy", [add_morning("ann", 31)])
     expect reply.json_at("bottleneck")
       == `{"segment":"tail","at":"2027-03-05T00:30:00Z","load":31,"capacity":30}`
     expect manager().get("/trades").int_at("items.size") == 0
@@ -95,7 +94,7 @@ test "an offer that the new branch can't carry is refused" {
 test "a turn that leaves a full segment makes room for one that comes in the same trade" {
   with_canal(farmers => {
     (anns, dis) = (add_morning("ann", 60), add_morning("di", 60))
-    expect accepts(farmers.di, add_offer(farmers.ann, "di", [anns], [dis])).status() == 200
+    expect accept_offer(farmers.di, add_offer(farmers.ann, "di", [anns], [dis])).status() == 200
   })
 }
 
@@ -104,58 +103,56 @@ test "a trade that no longer fits is refused, and can be accepted once there's r
     cys = add_morning("cy", 10, day: 9)
     trade = add_offer(farmers.cy, "di", [cys], [add_morning("di", 30, day: 6)])
     in_the_way = add_morning("bo", 31, day: 6)
-    expect accepts(farmers.di, trade).text_at("bottleneck.segment") == "west"
-    expect holder_of(cys) == "cy" and farmers.di.get(trade).text_at("status") == "open"
+    expect accept_offer(farmers.di, trade).text_at("bottleneck.segment") == "west"
+    expect holder_of(cys) == "cy" and get_trade(farmers.di, trade).text_at("status") == "open"
 
-    expect accepts(farmers.ann, add_offer(farmers.bo, "ann", [in_the_way], [])).status() == 200
-    expect accepts(farmers.di, trade).status() == 200
+    expect accept_offer(farmers.ann, add_offer(farmers.bo, "ann", [in_the_way])).status() == 200
+    expect accept_offer(farmers.di, trade).status() == 200
   })
 }
 
 test "an offer ends for good once one of its turns is traded, even if the turn comes back" {
   with_canal(farmers => {
     anns = add_morning("ann", 10)
-    to_bo = add_offer(farmers.ann, "bo", [anns], [])
-    expect accepts(farmers.cy, add_offer(farmers.ann, "cy", [anns], [])).status() == 200
-    expect is_refused(accepts(farmers.bo, to_bo), 409, "outdated")
-    expect accepts(farmers.ann, add_offer(farmers.cy, "ann", [anns], [])).status() == 200
-    expect is_refused(accepts(farmers.bo, to_bo), 409, "outdated")
+    to_bo = add_offer(farmers.ann, "bo", [anns])
+    expect accept_offer(farmers.cy, add_offer(farmers.ann, "cy", [anns])).status() == 200
+    expect is_refused(accept_offer(farmers.bo, to_bo), 409, "outdated")
+    expect accept_offer(farmers.ann, add_offer(farmers.cy, "ann", [anns])).status() == 200
+    expect is_refused(accept_offer(farmers.bo, to_bo), 409, "outdated")
   })
 }
 
 test "a trade can be accepted in the last second before midnight, and not after" {
   with_canal(farmers => {
     (early, late) = (add_morning("bo", 10, day: 3), add_morning("ann", 10, day: 20))
-    in_time = add_offer(farmers.ann, "bo", [add_morning("ann", 10, day: 3)], [])
+    in_time = add_offer(farmers.ann, "bo", [add_morning("ann", 10, day: 3)])
     too_late = add_offer(farmers.ann, "bo", [late], [early])
 
     set_clock(moment("2027-03-03T00:00:00+05:30") - 1s)
-    expect accepts(farmers.bo, in_time).status() == 200
+    expect accept_offer(farmers.bo, in_time).status() == 200
     wait(1s)
-    expect is_refused(accepts(farmers.bo, too_late), 409, "expired")
+    expect is_refused(accept_offer(farmers.bo, too_late), 409, "expired")
     expect holder_of(late) == "ann" and holder_of(early) == "bo"
   })
 }
 
-fn withdraws(farmer: TestClient, trade: Str) -> Reply { farmer.post("{trade}/withdraw", "") }
-
 test "only its proposer can withdraw an offer, and only until it's accepted" {
   with_canal(farmers => {
     anns = add_morning("ann", 10)
-    first = add_offer(farmers.ann, "bo", [anns], [])
+    first = add_offer(farmers.ann, "bo", [anns])
     for (client, status) in [(farmers.bo, 403), (manager(), 403), (farmers.cy, 404)] {
-      expect withdraws(client, first).status() == status
+      expect withdraw_offer(client, first).status() == status
     }
 
-    withdrawn = withdraws(farmers.ann, first)
+    withdrawn = withdraw_offer(farmers.ann, first)
     expect withdrawn.text_at("status") == "withdrawn"
     expect withdrawn.text_at("closed_at").starts_with("2027-03-01T09:00")
-    expect is_refused(accepts(farmers.bo, first), 409, "withdrawn")
-    expect is_refused(withdraws(farmers.ann, first), 409, "withdrawn")
+    expect is_refused(accept_offer(farmers.bo, first), 409, "withdrawn")
+    expect is_refused(withdraw_offer(farmers.ann, first), 409, "withdrawn")
 
-    second = add_offer(farmers.ann, "bo", [anns], [])
-    expect accepts(farmers.bo, second).status() == 200
-    expect is_refused(withdraws(farmers.ann, second), 409, "accepted")
+    second = add_offer(farmers.ann, "bo", [anns])
+    expect accept_offer(farmers.bo, second).status() == 200
+    expect is_refused(withdraw_offer(farmers.ann, second), 409, "accepted")
     expect holder_of(anns) == "bo"
   })
 }
@@ -163,17 +160,16 @@ test "only its proposer can withdraw an offer, and only until it's accepted" {
 // Expects that one of Ann's offers to Bo can be accepted in the last second before `deadline`, and
 // that the other can't once it has come.
 fn expect_to_close_at(deadline: Moment, bo: TestClient, in_time: Str, too_late: Str) {
-  expect moment(bo.get(too_late).text_at("deadline")) == deadline
+  expect moment(get_trade(bo, too_late).text_at("deadline")) == deadline
   set_clock(deadline - 1s)
-  expect accepts(bo, in_time).status() == 200
+  expect accept_offer(bo, in_time).status() == 200
   set_clock(deadline)
-  expect is_refused(accepts(bo, too_late), 409, "expired")
+  expect is_refused(accept_offer(bo, too_late), 409, "expired")
 }
 
 // Ann offers Bo a new turn of an hour.
 fn offer_turn_at(ann: TestClient, starts: Moment) -> Text {
-  id = post_turns([turn_json("ann", starts, starts + 1h, 10)]).text_at("turns.0.id")
-  add_offer(ann, "bo", [id], [])
+  add_offer(ann, "bo", [add_turn("ann", starts, starts + 1h, 10)])
 }
 
 test "a trade closes at midnight on a day when the clocks change" {
@@ -204,7 +200,7 @@ test "a restart in another time zone can bring an open offer's deadline forward,
     noon = moment("2027-03-05T12:00:00+05:30")
     (in_time, too_late) = (offer_turn_at(farmers.ann, noon), offer_turn_at(farmers.ann, noon))
     start(["TIME_ZONE={zone}"])
-    later_offer = farmers.bo.get(offer_turn_at(farmers.ann, noon))
+    later_offer = get_trade(farmers.bo, offer_turn_at(farmers.ann, noon))
     expect moment(later_offer.text_at("deadline")) == moment(midnight)
     expect_to_close_at(moment(deadline), farmers.bo, in_time, too_late)
   })
@@ -214,12 +210,12 @@ test "once a wrong time zone is put right, nothing changes hands after the real 
   with_canal(farmers => {
     start(["TIME_ZONE=UTC"])
     anns = add_morning("ann", 10)
-    trade = add_offer(farmers.ann, "bo", [anns], [])
+    trade = add_offer(farmers.ann, "bo", [anns])
 
     start(["TIME_ZONE=Asia/Kolkata"])
     set_clock(moment("2027-03-05T05:00:00+05:30"))
-    expect is_refused(post_offer(farmers.ann, "bo", [anns], []), 409, "expired")
-    expect is_refused(accepts(farmers.bo, trade), 409, "expired")
+    expect is_refused(post_offer(farmers.ann, "bo", [anns]), 409, "expired")
+    expect is_refused(accept_offer(farmers.bo, trade), 409, "expired")
     expect holder_of(anns) == "ann"
   })
 }

@@ -1,6 +1,7 @@
 import server/scenarios { day, wait }
 import ./scenes {
-  add_morning, add_offer, add_turn, is_refused, manager, post_turns, turn_json, with_canal,
+  accept_offer, add_morning, add_offer, add_turn, is_refused, manager, post_turns, turn_json,
+  with_canal,
 }
 import ./moments { march }
 
@@ -68,11 +69,11 @@ test "a farmer can't give themselves a turn" {
 test "the manager can remove a turn, which ends the offers that it's in" {
   with_canal(farmers => {
     mistake = add_morning("ann", 60)
-    trade = add_offer(farmers.ann, "bo", [mistake], [])
+    trade = add_offer(farmers.ann, "bo", [mistake])
     expect farmers.ann.delete("/turns/{mistake}").status() == 403
     expect manager().delete("/turns/{mistake}").status() == 204
     expect manager().delete("/turns/{mistake}").status() == 404
-    expect is_refused(farmers.bo.post("{trade}/accept", ""), 409, "outdated")
+    expect is_refused(accept_offer(farmers.bo, trade), 409, "outdated")
     _ = add_morning("ann", 60)
   })
 }
@@ -80,8 +81,7 @@ test "the manager can remove a turn, which ends the offers that it's in" {
 test "the manager can't remove a turn that has been traded or has started" {
   with_canal(farmers => {
     traded = add_morning("ann", 10)
-    expect farmers.bo.post("{add_offer(farmers.ann, "bo", [traded], [])}/accept", "").status()
-      == 200
+    expect accept_offer(farmers.bo, add_offer(farmers.ann, "bo", [traded])).status() == 200
     expect is_refused(manager().delete("/turns/{traded}"), 409, "traded")
 
     started = add_turn("ann", march("06:00", day: 2), march("20:00", day: 2), 10)
