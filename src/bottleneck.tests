@@ -1,11 +1,11 @@
 import server/scenarios { wait }
-import ./scenes { add_turn, manager, post_turns, set_capacity, turn_json, with_canal }
+import ./scenes { add_turn, manager, post_turns, set_capacity, turn_json, with_five_segments_2027 }
 import ./moments { march, moment }
 
 with scenarios
 
 test "a schedule that overloads a segment is refused, with the bottleneck named" {
-  with_canal(_ => {
+  with_five_segments_2027(_ => {
     _ = add_turn("ann", march("06:00", day: 5), march("12:00", day: 5), 60)
     reply = post_turns([
       turn_json("bo", march("08:00", day: 5), march("10:00", day: 5), 30),
@@ -20,7 +20,7 @@ test "a schedule that overloads a segment is refused, with the bottleneck named"
 }
 
 test "a long turn counts against one that falls inside it, and not against one that touches it" {
-  with_canal(_ => {
+  with_five_segments_2027(_ => {
     (starts, ends) = (march("06:00", day: 5), moment("2029-03-05T06:00:00+05:30"))
     _ = add_turn("cy", starts, ends, 30)
     new_year = moment("2028-01-01T06:00:00+05:30")
@@ -32,7 +32,7 @@ test "a long turn counts against one that falls inside it, and not against one t
 }
 
 test "a capacity can't go below what's still to be carried" {
-  with_canal(_ => {
+  with_five_segments_2027(_ => {
     _ = add_turn("cy", march("15:00"), march("16:00"), 30)
     _ = add_turn("bo", march("15:00"), march("20:00"), 20)
     expect set_capacity("west", 49).int_at("bottleneck.load") == 50

@@ -5,13 +5,13 @@ import sim
 import server/scenarios { Reply, TestClient, kill, power_loss, start }
 import ./scenes {
   accept_offer, get_trade, is_refused, manager, part_of, post_offer, post_turns, replace_token,
-  set_capacity, set_clock, set_gate, turn_json, with_canal, withdraw_offer,
+  set_capacity, set_clock, set_gate, turn_json, with_five_segments_2027, withdraw_offer,
 }
 import ./moments { moment }
 
 with scenarios
 
-// The segments from the source to each gate, on the canal of `with_canal`.
+// The segments from the source to each gate, on the canal of `with_five_segments_2027`.
 table Gate | route: Str {
   main     | "main"
   east     | "main east"
@@ -489,7 +489,7 @@ fn Model.compare_everything(self) {
 
 test "the server agrees with a plain model of the spec" (_seed: u64) {
   set_time_limit(120s)
-  with_canal(farmers => {
+  with_five_segments_2027(farmers => {
     var clients = [farmers.ann, farmers.bo, farmers.cy, farmers.di]
     var model = Model {
       now: sim.one_of([march_change, november_change]) - 48h,

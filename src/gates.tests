@@ -2,7 +2,7 @@
 import server/scenarios { anonymous, power_loss, start }
 import ./scenes {
   accept_offer, add_offer, add_turn, get_trade, is_refused, manager, part_of, periods, post_offer,
-  set_capacity, set_clock, set_gate, with_june_turns,
+  set_capacity, set_clock, set_gate, with_three_segments_2035,
 }
 import ./moments { june }
 
@@ -19,7 +19,7 @@ fn farmers_and_schedule() -> (Text, Text) {
 }
 
 test "a farmer's turns follow their corrected gate, and nothing else changes, even after a crash" {
-  with_june_turns((farmers, turns) => {
+  with_three_segments_2035((farmers, turns) => {
     old_turn = farmers.cy.get("/turns/{turns.c}").body
     reply = set_gate("cy", "east")
     expect reply.status() == 200 and reply.body == `{"id":"cy","name":"Farmer cy","gate":"east"}`
@@ -38,7 +38,7 @@ test "a farmer's turns follow their corrected gate, and nothing else changes, ev
 }
 
 test "the room goes by the corrected gate" {
-  with_june_turns((farmers, turns) => {
+  with_three_segments_2035((farmers, turns) => {
     room = "/turns/{turns.a}/room"
     for to in ["bo", "cy"] {
       expect periods(farmers.ann.get("{room}?to={to}"))
@@ -52,7 +52,7 @@ test "the room goes by the corrected gate" {
 }
 
 test "an offer that didn't fit the wrong gate fits the corrected one" {
-  with_june_turns((farmers, turns) => {
+  with_three_segments_2035((farmers, turns) => {
     expect is_refused(post_offer(farmers.ann, "bo", [turns.a]), 409, "overload")
     expect set_gate("bo", "east").status() == 200
     trade = add_offer(farmers.ann, "bo", [turns.a])
@@ -62,7 +62,7 @@ test "an offer that didn't fit the wrong gate fits the corrected one" {
 }
 
 test "an open offer outlasts a correction, and a trade's items show their holder's new gate" {
-  with_june_turns((farmers, turns) => {
+  with_three_segments_2035((farmers, turns) => {
     trade = add_offer(farmers.bo, "cy", [turns.b])
     expect set_gate("cy", "main").status() == 200
     waiting = get_trade(farmers.cy, trade)
@@ -80,7 +80,7 @@ test "an open offer outlasts a correction, and a trade's items show their holder
 }
 
 test "an open offer that no longer fits stays open, and is refused when it's accepted" {
-  with_june_turns((farmers, turns) => {
+  with_three_segments_2035((farmers, turns) => {
     trade = add_offer(farmers.ann, "di", [part_of(turns.a, flow: 11)])
     expect set_gate("di", "west").status() == 200
     expect accept_offer(farmers.di, trade).json_at("bottleneck")
@@ -92,7 +92,7 @@ test "an open offer that no longer fits stays open, and is refused when it's acc
 }
 
 test "only the manager corrects a gate, of a farmer, to a segment, and sets nothing else" {
-  with_june_turns((farmers, _) => {
+  with_three_segments_2035((farmers, _) => {
     before = farmers_and_schedule()
     for (caller, status) in [(farmers.cy, 403), (farmers.ann, 403), (anonymous(), 401)] {
       expect caller.patch("/farmers/cy", `{"gate":"east"}`).status() == status
@@ -116,7 +116,7 @@ test "only the manager corrects a gate, of a farmer, to a segment, and sets noth
 }
 
 test "a correction can be repeated and undone, and isn't a trade" {
-  with_june_turns((_, turns) => {
+  with_three_segments_2035((_, turns) => {
     before = farmers_and_schedule()
     for gate in ["west", "east", "west"] {
       reply = set_gate("cy", gate)
@@ -129,7 +129,7 @@ test "a correction can be repeated and undone, and isn't a trade" {
 }
 
 test "a turn that's under way or over shows the corrected gate" {
-  with_june_turns((_, turns) => {
+  with_three_segments_2035((_, turns) => {
     set_clock(june("10:00"))
     expect set_gate("cy", "main").status() == 200 and place_of(turns.c) == "cy on main"
     set_clock(june("10:00", day: 2))
@@ -138,7 +138,7 @@ test "a turn that's under way or over shows the corrected gate" {
 }
 
 test "a correction that would overload a segment is refused, with the bottleneck named" {
-  with_june_turns((_, turns) => {
+  with_three_segments_2035((_, turns) => {
     before = farmers_and_schedule()
     reply = set_gate("ann", "west")
     expect is_refused(reply, 409, "overload")
@@ -154,7 +154,7 @@ test "a correction that would overload a segment is refused, with the bottleneck
 }
 
 test "a correction has to fit the rest of a turn that's under way, and any to come, but not the past" {
-  with_june_turns((_, turns) => {
+  with_three_segments_2035((_, turns) => {
     distant = add_turn("di", june("06:00") + 24h * 36_500, june("07:00") + 24h * 36_500, 31)
     set_clock(june("12:00") - 1s)
     expect set_gate("ann", "west").int_at("bottleneck.load") == 40
@@ -166,7 +166,7 @@ test "a correction has to fit the rest of a turn that's under way, and any to co
 }
 
 test "two farmers on each other's full branches are put right by raising a capacity for a while" {
-  with_june_turns((_, turns) => {
+  with_three_segments_2035((_, turns) => {
     _ = add_turn("ann", june("14:00"), june("18:00"), 30)
     dis = add_turn("di", june("14:00"), june("18:00"), 30)
     expect is_refused(set_gate("bo", "east"), 409, "overload")

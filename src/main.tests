@@ -6,8 +6,8 @@ import server/scenarios { Reply, TestClient, anonymous, power_loss, run_command,
 import server/two_worlds
 import ./scenes {
   accept_offer, add_farmer, add_morning, add_offer, add_turn, get_trade, holder_of, manager,
-  part_of, periods, post_offer, post_segment, set_capacity, set_gate, signed_in, with_canal,
-  with_june_turns, with_server, withdraw_offer,
+  part_of, periods, post_offer, post_segment, set_capacity, set_gate, signed_in,
+  with_five_segments_2027, with_server, with_three_segments_2035, withdraw_offer,
 }
 import ./moments { june, moment }
 
@@ -19,7 +19,7 @@ fn at_once(first: concurrent fn() -> Reply, second: concurrent fn() -> Reply) ->
 }
 
 test "of two trades that only fit one at a time, one is accepted and the other names the bottleneck" {
-  with_canal(farmers => {
+  with_five_segments_2027(farmers => {
     // They have no turn and no gate in common, and only meet in the main line.
     eve = add_farmer("eve", "spring")
     (dis, eves) = (add_morning("di", 45), add_morning("eve", 55))
@@ -42,7 +42,7 @@ test "of two trades that only fit one at a time, one is accepted and the other n
 }
 
 test "when two farmers accept the same turn at once, one gets it" {
-  with_canal(farmers => {
+  with_five_segments_2027(farmers => {
     anns = add_morning("ann", 10)
     (to_bo, to_cy) = (add_offer(farmers.ann, "bo", [anns]), add_offer(farmers.ann, "cy", [anns]))
     (bos, cys) =
@@ -56,7 +56,7 @@ test "when two farmers accept the same turn at once, one gets it" {
 fn periods_of(holder: Str) -> List<Text> { periods(manager().get("/turns?holder={holder}")) }
 
 test "when two farmers accept parts of the same turn at once, it's cut only once" {
-  with_june_turns((farmers, turns) => {
+  with_three_segments_2035((farmers, turns) => {
     to_di = add_offer(farmers.ann, "di", [part_of(turns.a, ends: june("07:00"))])
     to_bo = add_offer(farmers.ann, "bo", [part_of(turns.a, starts: june("11:00"), flow: 30)])
     (dis, bos) =
@@ -75,7 +75,7 @@ test "when two farmers accept parts of the same turn at once, it's cut only once
 }
 
 test "of two parts that each fill the room, and are accepted at once, one names the bottleneck" {
-  with_june_turns((farmers, turns) => {
+  with_three_segments_2035((farmers, turns) => {
     dis = add_turn("di", june("06:00"), june("12:00"), 20)
     to_bo = add_offer(farmers.ann, "bo", [part_of(turns.a, flow: 10)])
     to_cy = add_offer(farmers.di, "cy", [part_of(dis, starts: june("10:00"), flow: 10)])
@@ -90,7 +90,7 @@ test "of two parts that each fill the room, and are accepted at once, one names 
 }
 
 test "an offer that's accepted and withdrawn at once ends one way" {
-  with_canal(farmers => {
+  with_five_segments_2027(farmers => {
     anns = add_morning("ann", 10)
     trade = add_offer(farmers.ann, "bo", [anns])
     (accepted, withdrawn) =
@@ -102,7 +102,7 @@ test "an offer that's accepted and withdrawn at once ends one way" {
 }
 
 test "a trade and a lower capacity that don't both fit aren't both saved" {
-  with_canal(farmers => {
+  with_five_segments_2027(farmers => {
     trade = add_offer(farmers.ann, "cy", [add_morning("ann", 30)])
     (accepted, narrowed) =
       at_once(() => accept_offer(farmers.cy, trade), () => set_capacity("tail", 29))
@@ -113,7 +113,7 @@ test "a trade and a lower capacity that don't both fit aren't both saved" {
 fn gate_of(turn: Str) -> Text { manager().get("/turns/{turn}").text_at("gate") }
 
 test "a trade and a correction that don't both fit aren't both saved" {
-  with_june_turns((farmers, turns) => {
+  with_three_segments_2035((farmers, turns) => {
     trade = add_offer(farmers.ann, "di", [turns.a])
     (accepted, corrected) =
       at_once(() => accept_offer(farmers.di, trade), () => set_gate("di", "west"))
@@ -125,7 +125,7 @@ test "a trade and a correction that don't both fit aren't both saved" {
 }
 
 test "of two corrections that only fit one at a time, one is saved" {
-  with_june_turns((_, turns) => {
+  with_three_segments_2035((_, turns) => {
     bos = add_turn("bo", june("10:00"), june("11:00"), 10)
     (bo, cy) = at_once(() => set_gate("bo", "east"), () => set_gate("cy", "east"))
     outcome = (bo.status(), cy.status(), gate_of(bos), gate_of(turns.c))
@@ -134,7 +134,7 @@ test "of two corrections that only fit one at a time, one is saved" {
 }
 
 test "a correction and a new token at once are both kept" {
-  with_june_turns((farmers, turns) => {
+  with_three_segments_2035((farmers, turns) => {
     (corrected, replaced) =
       at_once(() => set_gate("cy", "east"), () => manager().post("/farmers/cy/token", ""))
 
@@ -145,7 +145,7 @@ test "a correction and a new token at once are both kept" {
 }
 
 test "whatever fails, a correction takes no water, and a confirmed one is kept" {
-  with_june_turns((_, turns) => {
+  with_three_segments_2035((_, turns) => {
     reply = simulate(() => set_gate("cy", "east"))
     expect periods_of("cy") == ["09:00-11:00 at 20"]
     if reply.end is :status(200) { expect gate_of(turns.c) == "east" }
@@ -158,7 +158,7 @@ test "whatever fails, a correction takes no water, and a confirmed one is kept" 
 }
 
 test "whatever fails, a swap is saved whole or not at all, and a confirmed one is kept" {
-  with_canal(farmers => {
+  with_five_segments_2027(farmers => {
     (anns, bos) = (add_morning("ann", 40), add_morning("bo", 20))
     trade = add_offer(farmers.ann, "bo", [anns], [bos])
     bo = farmers.bo.with_header("idempotency-key", "accept-once")
@@ -177,7 +177,7 @@ test "whatever fails, a swap is saved whole or not at all, and a confirmed one i
 }
 
 test "whatever fails, a turn is cut once or not at all, and a confirmed cut is kept" {
-  with_june_turns((farmers, turns) => {
+  with_three_segments_2035((farmers, turns) => {
     trade = add_offer(farmers.ann, "bo", [part_of(turns.a, june("08:00"), june("10:00"), 10)])
     bo = farmers.bo.with_header("idempotency-key", "accept-once")
     reply = simulate(() => accept_offer(bo, trade))

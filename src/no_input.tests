@@ -3,14 +3,14 @@ import json
 import sim
 import server/scenarios { BodyType, TestClient, anonymous, served_routes, stored_rows }
 import ./scenes {
-  Farmers, JuneTurns, add_offer, get_trade, manager, signed_in, turn_json, with_june_turns,
+  Farmers, JuneTurns, add_offer, get_trade, manager, signed_in, turn_json, with_three_segments_2035,
 }
 import ./moments { june }
 
 with scenarios
 
 test "an acceptance or a withdrawal that states terms of its own is refused" {
-  with_june_turns((farmers, turns) => {
+  with_three_segments_2035((farmers, turns) => {
     trade = add_offer(farmers.bo, "cy", [turns.b])
     counter_offer = "\{\"give\": [\{\"turn\": \"{turns.b}\", \"flow\": 5}]}"
     for body in [counter_offer, `{"accept": false}`, "only 5"] {
@@ -29,7 +29,7 @@ test "an acceptance or a withdrawal that states terms of its own is refused" {
 }
 
 test "a removal or a new token that comes with a body is refused" {
-  with_june_turns((farmers, turns) => {
+  with_three_segments_2035((farmers, turns) => {
     (turn, token) = ("/turns/{turns.a}", "/farmers/cy/token")
     expect manager().call("DELETE", turn, `{"flow": 5}`).status() == 400
     expect manager().post(token, `{"token": "chosen-by-the-manager"}`).status() == 400
@@ -77,7 +77,7 @@ test "no write ignores what it's sent, or saves anything when it refuses that" (
     "\{",
   ]
   word = text.percent_encode()
-  with_june_turns((farmers, turns) => {
+  with_three_segments_2035((farmers, turns) => {
     for Write { by, method, path, body } in every_write(farmers, turns) {
       before = stored_rows()
       if body.is_empty() {

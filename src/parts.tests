@@ -2,7 +2,7 @@
 import server/scenarios { Reply, power_loss, start }
 import ./scenes {
   accept_offer, add_offer, add_turn, get_trade, is_refused, manager, part_of, period_at, periods,
-  post_offer, post_turns, turn_json, with_june_turns,
+  post_offer, post_turns, turn_json, with_three_segments_2035,
 }
 import ./moments { june }
 
@@ -13,7 +13,7 @@ fn turns_of(holder: Str) -> Reply { manager().get("/turns?holder={holder}") }
 fn mid_morning(turn: Str, flow: Int) -> Text { part_of(turn, june("08:00"), june("10:00"), flow) }
 
 test "an offer is judged with just its part moved, and cuts nothing" {
-  with_june_turns((farmers, turns) => {
+  with_three_segments_2035((farmers, turns) => {
     schedule = manager().get("/turns").body
     too_much = post_offer(farmers.ann, "bo", [mid_morning(turns.a, 11)])
     expect is_refused(too_much, 409, "overload")
@@ -30,7 +30,7 @@ test "an offer is judged with just its part moved, and cuts nothing" {
 }
 
 test "accepting a part replaces the turn with pieces, which count as traded and outlast a crash" {
-  with_june_turns((farmers, turns) => {
+  with_three_segments_2035((farmers, turns) => {
     offer = post_offer(farmers.ann, "bo", [mid_morning(turns.a, 10)])
     expect accept_offer(farmers.bo, offer.text_at("id")).status() == 200
     power_loss()
@@ -53,7 +53,7 @@ test "accepting a part replaces the turn with pieces, which count as traded and 
 }
 
 test "one part can be swapped for another" {
-  with_june_turns((farmers, turns) => {
+  with_three_segments_2035((farmers, turns) => {
     give = part_of(turns.a, ends: june("08:00"), flow: 30)
     trade = add_offer(farmers.ann, "bo", [give], [part_of(turns.b, starts: june("16:00"))])
     expect accept_offer(farmers.bo, trade).status() == 200
@@ -64,7 +64,7 @@ test "one part can be swapped for another" {
 }
 
 test "a cut outdates offers of the turn's other hours, and a piece can be cut again" {
-  with_june_turns((farmers, turns) => {
+  with_three_segments_2035((farmers, turns) => {
     to_di = add_offer(farmers.ann, "di", [part_of(turns.a, ends: june("07:00"))])
     to_bo = add_offer(farmers.ann, "bo", [part_of(turns.a, starts: june("11:00"), flow: 30)])
     expect accept_offer(farmers.di, to_di).status() == 200
@@ -81,7 +81,7 @@ test "a cut outdates offers of the turn's other hours, and a piece can be cut ag
 }
 
 test "a part's deadline goes by the whole turn's start, and a piece's by its own" {
-  with_june_turns((farmers, _) => {
+  with_three_segments_2035((farmers, _) => {
     night = add_turn("ann", june("22:00"), june("04:00", day: 2), 20)
     offer = post_offer(farmers.ann, "bo", [part_of(night, starts: june("01:00", day: 2))])
     expect offer.text_at("deadline") == "2035-05-31T18:30:00Z"
@@ -93,7 +93,7 @@ test "a part's deadline goes by the whole turn's start, and a piece's by its own
 }
 
 test "a part has to be within its turn, which is listed only once" {
-  with_june_turns((farmers, turns) => {
+  with_three_segments_2035((farmers, turns) => {
     (early, late) = (part_of(turns.a, ends: june("07:00")), part_of(turns.a, starts: june("11:00")))
     bad_gifts: List<(List<Text>, Text)> = [
       ([part_of(turns.a, starts: june("05:00"))], "give[0]"),
@@ -125,7 +125,7 @@ test "a part has to be within its turn, which is listed only once" {
 }
 
 test "a part that is all of its turn is the whole turn" {
-  with_june_turns((farmers, turns) => {
+  with_three_segments_2035((farmers, turns) => {
     all_of_it = each(
       part_of(turns.a, flow: 40),
       part_of(turns.a),
@@ -143,7 +143,7 @@ test "a part that is all of its turn is the whole turn" {
 
 test "pieces count toward the quota of turns" {
   set_time_limit(120s)
-  with_june_turns((farmers, turns) => {
+  with_three_segments_2035((farmers, turns) => {
     others = List.filled_by(49_995, slot => {
       starts = june("00:00", day: 2) + 1m * slot
       turn_json("di", starts, starts + 1m, 1)

@@ -1,14 +1,14 @@
 import server/scenarios { anonymous }
 import ./scenes {
   accept_offer, add_offer, add_turn, is_refused, manager, part_of, periods, post_offer, set_clock,
-  with_june_turns,
+  with_three_segments_2035,
 }
 import ./moments { june }
 
 with scenarios
 
 test "the room follows the rest of the schedule, and not the open offers" {
-  with_june_turns((farmers, turns) => {
+  with_three_segments_2035((farmers, turns) => {
     expect post_offer(farmers.ann, "bo", [part_of(turns.a, flow: 10)]).status() == 201
     to_bo = "/turns/{turns.a}/room?to=bo"
     expect periods(farmers.ann.get(to_bo))
@@ -25,7 +25,7 @@ test "the room follows the rest of the schedule, and not the open offers" {
 }
 
 test "the room's pages cover the turn exactly, even if the schedule changes between them" {
-  with_june_turns((farmers, turns) => {
+  with_three_segments_2035((farmers, turns) => {
     path = "/turns/{turns.a}/room?to=bo&limit=2"
     first = farmers.bo.get(path)
     expect periods(first) == ["06:00-09:00 at 30", "09:00-11:00 at 10"]
@@ -50,7 +50,7 @@ test "the room's pages cover the turn exactly, even if the schedule changes betw
 }
 
 test "the room needs a turn, then another farmer, and then a midnight that's still to come" {
-  with_june_turns((farmers, turns) => {
+  with_three_segments_2035((farmers, turns) => {
     path = "/turns/{turns.a}/room"
     expect anonymous().get("{path}?to=bo").status() == 401
     set_clock(june("00:00") - 1s)
@@ -67,7 +67,7 @@ test "the room needs a turn, then another farmer, and then a midnight that's sti
 }
 
 test "a piece's room can be seen until its own midnight" {
-  with_june_turns((farmers, _) => {
+  with_three_segments_2035((farmers, _) => {
     night = add_turn("ann", june("22:00"), june("04:00", day: 2), 20)
     trade = add_offer(farmers.ann, "bo", [part_of(night, starts: june("01:00", day: 2))])
     expect accept_offer(farmers.bo, trade).status() == 200

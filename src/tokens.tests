@@ -4,7 +4,7 @@ import server/scenarios { Reply, TestClient, power_loss, served_routes, start, w
 import ./main
 import ./scenes {
   accept_offer, add_offer, holder_of, ids_in, is_refused, manager, part_of, post_offer,
-  replace_token, status_of, with_june_turns, withdraw_offer,
+  replace_token, status_of, with_three_segments_2035, withdraw_offer,
 }
 
 with scenarios
@@ -24,7 +24,7 @@ fn finish_request(connection: Str, body: Str) -> Reply {
 }
 
 test "a thief's unfinished requests don't lock a farmer out once their token is replaced" {
-  with_june_turns((farmers, turns) => {
+  with_three_segments_2035((farmers, turns) => {
     (thief, trade) = (farmers.cy, add_offer(farmers.bo, "cy", [turns.b]))
     for number in 0..16 { begin_request("thief-{number}", thief, "POST /trades") }
     expect is_refused(thief.get("/trades"), 429, "too_many")
@@ -40,7 +40,7 @@ test "a thief's unfinished requests don't lock a farmer out once their token is 
 }
 
 test "an acceptance that's finished after its token is replaced gets 401, whatever its body" {
-  with_june_turns((farmers, turns) => {
+  with_three_segments_2035((farmers, turns) => {
     trade = add_offer(farmers.bo, "cy", [turns.b])
     begin_request("thief", farmers.cy, "POST /trades/{trade}/accept")
     _ = replace_token("cy")
@@ -58,7 +58,7 @@ data Token { client: TestClient, open: List<Text> = [], is_replaced: Bool = fals
 
 test "a token gets 429 just when it has 16 requests of its own open" (_seed: u64) {
   set_time_limit(120s)
-  with_june_turns((farmers, _) => {
+  with_three_segments_2035((farmers, _) => {
     routes = served_routes().filter(((method, path)) => is_for_farmers(method, path))
     var tokens = [farmers.bo, farmers.cy].map(client => Token { client })
     for step in 0..8 {
@@ -91,7 +91,7 @@ fn listed(caller: TestClient, status: Str) -> List<Text> {
 }
 
 test "a new token outdates its farmer's offers for good, and not those made to them" {
-  with_june_turns((farmers, turns) => {
+  with_three_segments_2035((farmers, turns) => {
     stolen = add_offer(farmers.cy, "di", [turns.c])
     to_cy = add_offer(farmers.bo, "cy", [turns.b])
     cy = replace_token("cy")
@@ -114,7 +114,7 @@ test "a new token outdates its farmer's offers for good, and not those made to t
 }
 
 test "a new token outdates a request for a part, and changes no turn or closed trade" {
-  with_june_turns((farmers, turns) => {
+  with_three_segments_2035((farmers, turns) => {
     accepted = add_offer(farmers.cy, "di", [turns.c])
     expect accept_offer(farmers.di, accepted).status() == 200
     withdrawn = add_offer(farmers.cy, "bo", [], [turns.b])
@@ -130,8 +130,8 @@ test "a new token outdates a request for a part, and changes no turn or closed t
   })
 }
 
-// The last release before tokens were numbered wrote this. It has the canal of `with_june_turns`,
-// where Cy has offered Di all of C.
+// The last release before tokens were numbered wrote this. It has the canal of
+// `with_three_segments_2035`, where Cy has offered Di all of C.
 const old_data: [(Str, [u8])] = embed "../test/data_with_open_offer/"
 
 test "an offer in an older release's data is open until its proposer's token is replaced" {
@@ -154,7 +154,7 @@ test "an offer in an older release's data is open until its proposer's token is 
 
 test "a thief's offers don't use up the quota of the next token" {
   set_time_limit(120s)
-  with_june_turns((farmers, turns) => {
+  with_three_segments_2035((farmers, turns) => {
     var cy = farmers.cy
     for _ in 0..2 {
       for _ in 0..200 { expect post_offer(cy, "di", [turns.c]).status() == 201 }

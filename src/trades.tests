@@ -1,14 +1,14 @@
 import server/scenarios { Reply, TestClient, start, wait }
 import ./scenes {
   accept_offer, add_morning, add_offer, add_turn, get_trade, holder_of, is_refused, manager,
-  post_offer, set_clock, with_canal, withdraw_offer,
+  post_offer, set_clock, with_five_segments_2027, withdraw_offer,
 }
 import ./moments { moment }
 
 with scenarios
 
 test "an offer shows its terms, and closes at the midnight before its earliest turn" {
-  with_canal(farmers => {
+  with_five_segments_2027(farmers => {
     (anns, bos) = (add_morning("ann", 40, day: 9), add_morning("bo", 20, day: 5))
     trade = add_offer(farmers.ann, "bo", [anns], [bos])
     seen = get_trade(farmers.bo, trade)
@@ -28,7 +28,7 @@ test "an offer shows its terms, and closes at the midnight before its earliest t
 }
 
 test "an offer has to be between two farmers, about turns that they hold" {
-  with_canal(farmers => {
+  with_five_segments_2027(farmers => {
     (anns, bos, cys) =
       (add_morning("ann", 10), add_morning("bo", 10, day: 6), add_morning("cy", 10, day: 7))
     for (reply, status, field) in [
@@ -50,7 +50,7 @@ test "an offer has to be between two farmers, about turns that they hold" {
 }
 
 test "only its two farmers and the manager see a trade" {
-  with_canal(farmers => {
+  with_five_segments_2027(farmers => {
     first = add_offer(farmers.ann, "bo", [add_morning("ann", 10, day: 2)])
     second = add_offer(farmers.cy, "bo", [], [add_morning("bo", 10, day: 6)])
     expect get_trade(farmers.cy, first).status() == 404
@@ -67,7 +67,7 @@ test "only its two farmers and the manager see a trade" {
 }
 
 test "an accepted trade moves each turn to its new holder's gate" {
-  with_canal(farmers => {
+  with_five_segments_2027(farmers => {
     (anns, cys) = (add_morning("ann", 30), add_morning("cy", 20, day: 6))
     trade = add_offer(farmers.ann, "cy", [anns], [cys])
     expect accept_offer(farmers.ann, trade).status() == 403
@@ -83,7 +83,7 @@ test "an accepted trade moves each turn to its new holder's gate" {
 }
 
 test "an offer that the new branch can't carry is refused" {
-  with_canal(farmers => {
+  with_five_segments_2027(farmers => {
     reply = post_offer(farmers.ann, "cy", [add_morning("ann", 31)])
     expect reply.json_at("bottleneck")
       == `{"segment":"tail","at":"2027-03-05T00:30:00Z","load":31,"capacity":30}`
@@ -92,14 +92,14 @@ test "an offer that the new branch can't carry is refused" {
 }
 
 test "a turn that leaves a full segment makes room for one that comes in the same trade" {
-  with_canal(farmers => {
+  with_five_segments_2027(farmers => {
     (anns, dis) = (add_morning("ann", 60), add_morning("di", 60))
     expect accept_offer(farmers.di, add_offer(farmers.ann, "di", [anns], [dis])).status() == 200
   })
 }
 
 test "a trade that no longer fits is refused, and can be accepted once there's room" {
-  with_canal(farmers => {
+  with_five_segments_2027(farmers => {
     cys = add_morning("cy", 10, day: 9)
     trade = add_offer(farmers.cy, "di", [cys], [add_morning("di", 30, day: 6)])
     in_the_way = add_morning("bo", 31, day: 6)
@@ -112,7 +112,7 @@ test "a trade that no longer fits is refused, and can be accepted once there's r
 }
 
 test "an offer ends for good once one of its turns is traded, even if the turn comes back" {
-  with_canal(farmers => {
+  with_five_segments_2027(farmers => {
     anns = add_morning("ann", 10)
     to_bo = add_offer(farmers.ann, "bo", [anns])
     expect accept_offer(farmers.cy, add_offer(farmers.ann, "cy", [anns])).status() == 200
@@ -123,7 +123,7 @@ test "an offer ends for good once one of its turns is traded, even if the turn c
 }
 
 test "a trade can be accepted in the last second before midnight, and not after" {
-  with_canal(farmers => {
+  with_five_segments_2027(farmers => {
     (early, late) = (add_morning("bo", 10, day: 3), add_morning("ann", 10, day: 20))
     in_time = add_offer(farmers.ann, "bo", [add_morning("ann", 10, day: 3)])
     too_late = add_offer(farmers.ann, "bo", [late], [early])
@@ -137,7 +137,7 @@ test "a trade can be accepted in the last second before midnight, and not after"
 }
 
 test "only its proposer can withdraw an offer, and only until it's accepted" {
-  with_canal(farmers => {
+  with_five_segments_2027(farmers => {
     anns = add_morning("ann", 10)
     first = add_offer(farmers.ann, "bo", [anns])
     for (client, status) in [(farmers.bo, 403), (manager(), 403), (farmers.cy, 404)] {
@@ -181,7 +181,7 @@ test "a trade closes at midnight on a day when the clocks change" {
     ("America/Havana", "2028-11-05T00:30:00-05:00", "2028-11-05T00:00:00-04:00"),
   )
 
-  with_canal(farmers => {
+  with_five_segments_2027(farmers => {
     start(["TIME_ZONE={zone}"])
     in_time = offer_turn_at(farmers.ann, moment(starts))
     too_late = offer_turn_at(farmers.ann, moment(starts))
@@ -196,7 +196,7 @@ test "a restart in another time zone can bring an open offer's deadline forward,
     ("America/Lima", "2027-03-05T00:00:00-05:00", "2027-03-05T00:00:00+05:30"),
   )
 
-  with_canal(farmers => {
+  with_five_segments_2027(farmers => {
     noon = moment("2027-03-05T12:00:00+05:30")
     (in_time, too_late) = (offer_turn_at(farmers.ann, noon), offer_turn_at(farmers.ann, noon))
     start(["TIME_ZONE={zone}"])
@@ -207,7 +207,7 @@ test "a restart in another time zone can bring an open offer's deadline forward,
 }
 
 test "once a wrong time zone is put right, nothing changes hands after the real midnight" {
-  with_canal(farmers => {
+  with_five_segments_2027(farmers => {
     start(["TIME_ZONE=UTC"])
     anns = add_morning("ann", 10)
     trade = add_offer(farmers.ann, "bo", [anns])

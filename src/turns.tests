@@ -1,14 +1,14 @@
 import server/scenarios { day, wait }
 import ./scenes {
   accept_offer, add_morning, add_offer, add_turn, is_refused, manager, post_turns, turn_json,
-  with_canal,
+  with_five_segments_2027,
 }
 import ./moments { march }
 
 with scenarios
 
 test "a turn is drawn through its holder's gate" {
-  with_canal(farmers => {
+  with_five_segments_2027(farmers => {
     id = add_morning("ann", 40)
     expect farmers.bo.get("/turns/{id}").body
       == json.object()
@@ -24,7 +24,7 @@ test "a turn is drawn through its holder's gate" {
 }
 
 test "the schedule lists turns as they end, and leaves out those that are over unless asked" {
-  with_canal(farmers => {
+  with_five_segments_2027(farmers => {
     last = add_morning("ann", 40, day: 7)
     first = add_morning("ann", 40, day: 2)
     middle = add_morning("bo", 40, day: 6)
@@ -42,7 +42,7 @@ test "the schedule lists turns as they end, and leaves out those that are over u
 }
 
 test "one bad turn stops its whole batch" {
-  with_canal(_ => {
+  with_five_segments_2027(_ => {
     good = turn_json("ann", march("06:00", day: 5), march("08:00", day: 5), 40)
     for (bad, field) in [
       (turn_json("nobody", march("06:00", day: 6), march("08:00", day: 6), 40), "turns[1].holder"),
@@ -60,14 +60,14 @@ test "one bad turn stops its whole batch" {
 }
 
 test "a farmer can't give themselves a turn" {
-  with_canal(farmers => {
+  with_five_segments_2027(farmers => {
     mine = turn_json("ann", march("06:00", day: 5), march("08:00", day: 5), 40)
     expect farmers.ann.post("/turns", "\{\"turns\":[{mine}]}").status() == 403
   })
 }
 
 test "the manager can remove a turn, which ends the offers that it's in" {
-  with_canal(farmers => {
+  with_five_segments_2027(farmers => {
     mistake = add_morning("ann", 60)
     trade = add_offer(farmers.ann, "bo", [mistake])
     expect farmers.ann.delete("/turns/{mistake}").status() == 403
@@ -79,7 +79,7 @@ test "the manager can remove a turn, which ends the offers that it's in" {
 }
 
 test "the manager can't remove a turn that has been traded or has started" {
-  with_canal(farmers => {
+  with_five_segments_2027(farmers => {
     traded = add_morning("ann", 10)
     expect accept_offer(farmers.bo, add_offer(farmers.ann, "bo", [traded])).status() == 200
     expect is_refused(manager().delete("/turns/{traded}"), 409, "traded")
@@ -91,7 +91,7 @@ test "the manager can't remove a turn that has been traded or has started" {
 }
 
 test "a time that's past the year 9999 in UTC is refused" {
-  with_canal(_ => {
+  with_five_segments_2027(_ => {
     endless =
       `{"holder":"ann","starts":"2027-03-05T06:00:00Z","ends":"9999-12-31T23:59:59-12:00","flow":1}`
     expect post_turns([endless]).text_at("field") == "turns[0].ends"
