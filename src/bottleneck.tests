@@ -1,6 +1,6 @@
 import server/scenarios { wait }
-import ./scenes { add_turn, manager, post_turns, set_capacity, turn_json, with_five_segments_2027 }
 import ./moments { march, moment }
+import ./scenes { add_turn, manager, post_turns, set_capacity, turn_json, with_five_segments_2027 }
 
 with scenarios
 

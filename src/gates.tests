@@ -1,10 +1,10 @@
 // Tests of correcting a farmer's gate.
 import server/scenarios { anonymous, power_loss, start }
+import ./moments { june }
 import ./scenes {
   accept_offer, add_offer, add_turn, get_trade, is_refused, manager, part_of, periods, post_offer,
   set_capacity, set_clock, set_gate, with_three_segments_2035,
 }
-import ./moments { june }
 
 with scenarios
 

@@ -2,10 +2,10 @@
 import json
 import sim
 import server/scenarios { BodyType, TestClient, anonymous, served_routes, stored_rows }
+import ./moments { june }
 import ./scenes {
   Farmers, JuneTurns, add_offer, get_trade, manager, signed_in, turn_json, with_three_segments_2035,
 }
-import ./moments { june }
 
 with scenarios
 

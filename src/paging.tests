@@ -2,11 +2,11 @@
 // tests go by the size of the replies.
 import sim
 import server/scenarios { TestClient }
+import ./moments { june }
 import ./scenes {
   add_farmer, add_offer, ids_in, manager, part_of, post_segment, post_turns, turn_json, with_server,
   withdraw_offer,
 }
-import ./moments { june }
 
 with scenarios
 

@@ -1,10 +1,10 @@
 // Trades of part of a turn, on the real server.
 import server/scenarios { Reply, power_loss, start }
+import ./moments { june }
 import ./scenes {
   accept_offer, add_offer, add_turn, get_trade, is_refused, manager, part_of, period_at, periods,
-  post_offer, post_turns, turn_json, with_three_segments_2035,
+  periods_of, post_offer, post_turns, turn_json, with_three_segments_2035,
 }
-import ./moments { june }
 
 with scenarios
 
@@ -57,9 +57,8 @@ test "one part can be swapped for another" {
     give = part_of(turns.a, ends: june("08:00"), flow: 30)
     trade = add_offer(farmers.ann, "bo", [give], [part_of(turns.b, starts: june("16:00"))])
     expect accept_offer(farmers.bo, trade).status() == 200
-    expect periods(turns_of("ann"))
-      == ["06:00-08:00 at 10", "08:00-12:00 at 40", "16:00-18:00 at 30"]
-    expect periods(turns_of("bo")) == ["06:00-08:00 at 30", "14:00-16:00 at 30"]
+    expect periods_of("ann") == ["06:00-08:00 at 10", "08:00-12:00 at 40", "16:00-18:00 at 30"]
+    expect periods_of("bo") == ["06:00-08:00 at 30", "14:00-16:00 at 30"]
   })
 }
 
@@ -70,7 +69,7 @@ test "a cut outdates offers of the turn's other hours, and a piece can be cut ag
     expect accept_offer(farmers.di, to_di).status() == 200
     expect is_refused(accept_offer(farmers.bo, to_bo), 409, "outdated")
 
-    expect periods(turns_of("ann")) == ["07:00-12:00 at 40"]
+    expect periods_of("ann") == ["07:00-12:00 at 40"]
     rest = turns_of("ann").text_at("items.0.id")
     again = add_offer(farmers.ann, "bo", [part_of(rest, starts: june("11:00"), flow: 30)])
     expect accept_offer(farmers.bo, again).status() == 200
@@ -153,7 +152,7 @@ test "pieces count toward the quota of turns" {
     trade = add_offer(farmers.ann, "bo", [mid_morning(turns.a, 10)])
     refusal = accept_offer(farmers.bo, trade)
     expect refusal.status() == 409 and refusal.contains("too many turns")
-    expect periods(turns_of("ann")) == ["06:00-12:00 at 40"]
+    expect periods_of("ann") == ["06:00-12:00 at 40"]
     expect get_trade(farmers.bo, trade).text_at("status") == "open"
 
     expect manager().delete("/turns/{turns.b}").status() == 204

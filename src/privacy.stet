@@ -1,5 +1,5 @@
 // Proves that a farmer learns nothing by asking about other farmers' trades. Nothing calls this
-// code. The list of trades walks an index, which this can't follow, so main.tests covers that.
+// code. The list of trades walks an index, which this can't follow, so privacy.tests covers it.
 import error
 import zone { Zone }
 import server/saved_state { Tx }

@@ -1,9 +1,9 @@
 import server/scenarios { anonymous }
+import ./moments { june }
 import ./scenes {
   accept_offer, add_offer, add_turn, is_refused, manager, part_of, periods, post_offer, set_clock,
   with_three_segments_2035,
 }
-import ./moments { june }
 
 with scenarios
 

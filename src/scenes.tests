@@ -133,6 +133,8 @@ pub fn add_morning(holder: Str, flow: Int, day: Int = 5) -> Text {
 }
 
 pub fn holder_of(turn: Str) -> Text { manager().get("/turns/{turn}").text_at("holder") }
+pub fn gate_of(turn: Str) -> Text { manager().get("/turns/{turn}").text_at("gate") }
+pub fn periods_of(holder: Str) -> List<Text> { periods(manager().get("/turns?holder={holder}")) }
 
 // ## Trades
 

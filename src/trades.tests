@@ -1,9 +1,9 @@
 import server/scenarios { Reply, TestClient, start, wait }
+import ./moments { moment }
 import ./scenes {
   accept_offer, add_morning, add_offer, add_turn, get_trade, holder_of, is_refused, manager,
   post_offer, set_clock, with_five_segments_2027, withdraw_offer,
 }
-import ./moments { moment }
 
 with scenarios
 
@@ -46,23 +46,6 @@ test "an offer has to be between two farmers, about turns that they hold" {
     expect post_offer(farmers.ann, "bo", [], []).status() == 400
     expect post_offer(manager(), "bo", [], [bos]).status() == 403
     expect manager().get("/trades").int_at("items.size") == 0
-  })
-}
-
-test "only its two farmers and the manager see a trade" {
-  with_five_segments_2027(farmers => {
-    first = add_offer(farmers.ann, "bo", [add_morning("ann", 10, day: 2)])
-    second = add_offer(farmers.cy, "bo", [], [add_morning("bo", 10, day: 6)])
-    expect get_trade(farmers.cy, first).status() == 404
-      and get_trade(manager(), first).status() == 200
-    for (client, count) in [(farmers.ann, 1), (farmers.bo, 2), (farmers.di, 0), (manager(), 2)] {
-      expect client.get("/trades").int_at("items.size") == count
-    }
-
-    wait(12h)
-    expect farmers.bo.get("/trades").text_at("items.0.id") == second
-    expired = farmers.bo.get("/trades?status=expired")
-    expect expired.int_at("items.size") == 1 and expired.text_at("items.0.id") == first
   })
 }
 

@@ -1,9 +1,9 @@
 import server/scenarios { day, wait }
+import ./moments { march }
 import ./scenes {
   accept_offer, add_morning, add_offer, add_turn, is_refused, manager, post_turns, turn_json,
   with_five_segments_2027,
 }
-import ./moments { march }
 
 with scenarios
 

@@ -3,11 +3,11 @@
 import json
 import sim
 import server/scenarios { Reply, TestClient, kill, power_loss, start }
+import ./moments { moment }
 import ./scenes {
   accept_offer, get_trade, is_refused, manager, part_of, post_offer, post_turns, replace_token,
   set_capacity, set_clock, set_gate, turn_json, with_five_segments_2027, withdraw_offer,
 }
-import ./moments { moment }
 
 with scenarios
 
