@@ -1,6 +1,9 @@
 import server/scenarios { wait }
-import ./moments { march, moment }
-import ./scenes { add_turn, manager, post_turns, set_capacity, turn_json, with_five_segments_2027 }
+import ./moments { june, march, moment }
+import ./scenes {
+  add_turn, is_refused, manager, post_turns, set_capacity, turn_json, with_five_segments_2027,
+  with_three_segments_2035,
+}
 
 with scenarios
 
@@ -16,6 +19,20 @@ test "a schedule that overloads a segment is refused, with the bottleneck named"
     expect reply.json_at("bottleneck")
       == `{"segment":"main","at":"2027-03-05T03:30:00Z","load":101,"capacity":100}`
     expect manager().get("/turns").int_at("items.size") == 1
+  })
+}
+
+test "of two segments that are equally far over, the bottleneck is the one that was entered first" {
+  with_three_segments_2035((_, _) => {
+    turn = turn_json("bo", june("09:00"), june("10:00"), 11)
+    for (capacity, bottleneck) in [
+      (70, `{"segment":"main","at":"2035-06-01T03:30:00Z","load":71,"capacity":70}`),
+      (71, `{"segment":"west","at":"2035-06-01T03:30:00Z","load":31,"capacity":30}`),
+    ] {
+      expect set_capacity("main", capacity).status() == 200
+      reply = post_turns([turn])
+      expect is_refused(reply, 409, "overload") and reply.json_at("bottleneck") == bottleneck
+    }
   })
 }
 

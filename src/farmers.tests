@@ -1,4 +1,5 @@
-import server/scenarios
+import json
+import server/scenarios { Reply }
 import ./scenes { add_farmer, is_refused, manager, post_segment, signed_in, with_server }
 
 with scenarios
@@ -23,6 +24,24 @@ test "a farmer needs an id of their own and a gate on the canal" {
     expect is_refused(twin, 409, "taken")
     dry = manager().post("/farmers", `{"id":"bo","name":"Bo","gate":"nowhere"}`)
     expect dry.status() == 400 and dry.text_at("field") == "gate"
+  })
+}
+
+fn post_eve(name: Str) -> Reply {
+  body = json.object().put("id", "eve").put("name", name).put("gate", "main").finish()
+  manager().post("/farmers", body)
+}
+
+test "a farmer's name isn't blank, and has at most 200 characters, however many bytes they take" {
+  with_server(() => {
+    _ = post_segment("main", none, 100)
+    for name in ["   ", "é".repeat(201)] {
+      refused = post_eve(name)
+      expect refused.status() == 400 and refused.text_at("field") == "name"
+    }
+
+    added = post_eve("é".repeat(200))
+    expect added.status() == 201 and added.text_at("name") == "é".repeat(200)
   })
 }
 

@@ -51,6 +51,23 @@ test "the room goes by the corrected gate" {
   })
 }
 
+test "a piece follows its holder's corrected gate, and takes up room there" {
+  with_three_segments_2035((farmers, turns) => {
+    trade = add_offer(farmers.ann, "di", [part_of(turns.a, june("08:00"), june("10:00"), 10)])
+    expect accept_offer(farmers.di, trade).status() == 200
+    expect set_gate("di", "west").status() == 200
+
+    dis = farmers.di.get("/turns?holder=di")
+    expect periods(dis) == ["08:00-10:00 at 10"]
+    expect dis.text_at("items.0.gate") == "west" and dis.text_at("items.0.cut_from") == turns.a
+
+    anns = farmers.ann.get("/turns?holder=ann")
+    expect periods(anns)[1] == "08:00-10:00 at 30"
+    expect periods(farmers.ann.get("/turns/{anns.text_at("items.1.id")}/room?to=bo"))
+      == ["08:00-09:00 at 20", "09:00-10:00 at 0"]
+  })
+}
+
 test "an offer that didn't fit the wrong gate fits the corrected one" {
   with_three_segments_2035((farmers, turns) => {
     expect is_refused(post_offer(farmers.ann, "bo", [turns.a]), 409, "overload")

@@ -1,16 +1,26 @@
-// A full server stops any request that needs much memory. A scene has no such limit, so these
-// tests go by the size of the replies.
 import sim
 import server/scenarios { TestClient }
 import ./moments { june }
 import ./scenes {
   add_farmer, add_offer, ids_in, manager, part_of, post_segment, post_turns, turn_json, with_server,
-  withdraw_offer,
+  with_three_segments_2035, withdraw_offer,
 }
 
 with scenarios
 
-// A full server of 32 MB can send a page of about this size.
+test "every list takes a limit of 1 to 1,000" {
+  with_three_segments_2035((farmers, turns) => {
+    room = "/turns/{turns.a}/room?to=bo&"
+    for list in ["/segments?", "/farmers?", "/turns?", "/trades?", room] {
+      for (limit, status) in [(0, 400), (1, 200), (1_000, 200), (1_001, 400)] {
+        expect farmers.ann.get("{list}limit={limit}").status() == status
+      }
+    }
+  })
+}
+
+// A full server stops any request that needs much memory, and one of 32 MB can send a page of about
+// this size. A scene has no such limit, so the tests below go by the size of the replies.
 const max_reply_bytes = 190_000
 
 // `parts` has a part of each of their 100 turns, as JSON.

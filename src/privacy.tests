@@ -2,8 +2,8 @@
 import server/scenarios { anonymous, wait }
 import server/two_worlds
 import ./scenes {
-  add_farmer, add_morning, add_offer, get_trade, manager, post_offer, post_segment,
-  with_five_segments_2027, with_server, withdraw_offer,
+  add_farmer, add_morning, add_offer, get_trade, manager, post_offer, post_segment, status_of,
+  with_five_segments_2027, with_three_segments_2035, with_server, withdraw_offer,
 }
 
 with scenarios
@@ -22,6 +22,19 @@ test "only its two farmers and the manager see a trade" {
     expect farmers.bo.get("/trades").text_at("items.0.id") == second
     expired = farmers.bo.get("/trades?status=expired")
     expect expired.int_at("items.size") == 1 and expired.text_at("items.0.id") == first
+  })
+}
+
+test "accepting other farmers' trade is refused just as if it didn't exist, whatever the body" {
+  with_three_segments_2035((farmers, turns) => {
+    trade = add_offer(farmers.bo, "cy", [turns.b])
+    for (body, status) in [("", 404), (`{"flow": 5}`, 400)] {
+      real = farmers.ann.post("/trades/{trade}/accept", body)
+      unknown = farmers.ann.post("/trades/unknown/accept", body)
+      expect real.status() == status and unknown.status() == status and real.body == unknown.body
+    }
+
+    expect status_of(trade) == "open"
   })
 }
 

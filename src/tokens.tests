@@ -130,6 +130,30 @@ test "a new token outdates a request for a part, and changes no turn or closed t
   })
 }
 
+test "an offer that a new token has outdated can be withdrawn with that token" {
+  with_three_segments_2035((farmers, turns) => {
+    trade = add_offer(farmers.cy, "di", [turns.c])
+    cy = replace_token("cy")
+    withdrawn = withdraw_offer(cy, trade)
+    expect withdrawn.status() == 200 and withdrawn.text_at("status") == "withdrawn"
+    expect is_refused(accept_offer(farmers.di, trade), 409, "withdrawn")
+    expect listed(cy, "outdated").is_empty()
+  })
+}
+
+test "an idempotency key outlasts a token, so an outdated offer needs a new key to be made again" {
+  with_three_segments_2035((farmers, turns) => {
+    first = add_offer(farmers.cy.with_header("idempotency-key", "first"), "di", [turns.c])
+    cy = replace_token("cy")
+    expect add_offer(cy.with_header("idempotency-key", "first"), "di", [turns.c]) == first
+    expect ids_in(cy.get("/trades")) == [first] and listed(cy, "outdated") == [first]
+
+    second = add_offer(cy.with_header("idempotency-key", "second"), "di", [turns.c])
+    expect second != first and ids_in(cy.get("/trades")) == [second, first]
+    expect listed(cy, "open") == [second] and listed(cy, "outdated") == [first]
+  })
+}
+
 // The last release before tokens were numbered wrote this. It has the canal of
 // `with_three_segments_2035`, where Cy has offered Di all of C.
 const old_data: [(Str, [u8])] = embed "../test/data_with_open_offer/"
