@@ -10,6 +10,7 @@ import ./canal { Flow, Slug }
 import ./cutting
 import ./loads
 import ./midnight
+import ./refusals { bad_field }
 import ./state { Part, State, Terms, Trade, Turn, is_agreed_piece }
 
 // Whatever is left out is the turn's own.
@@ -116,7 +117,7 @@ pub fn offer(edit state: State, edit tx: Tx, offered: Offer, local: Zone) -> Tex
   access.check_is_farmer(state, tx)
   (proposer, partner) = (tx.user_id, offered.partner)
   if partner == proposer or not state.farmers.has(partner) {
-    fail error.with_field(error.bad_request("must be another farmer"), "partner")
+    fail bad_field("partner", "must be another farmer")
   }
 
   var turns = Map<Text, Turn>(), parts = Map<Text, Part>()
@@ -266,9 +267,7 @@ fn add_items(
 
     (id, item_field) = (item.turn_id(), "{field}[{index}]")
     turn = error.check_field(item_field, state.turns.get(id), "isn't a turn")
-    if turns.has(id) {
-      fail error.with_field(error.bad_request("is listed twice"), item_field)
-    }
+    if turns.has(id) { fail bad_field(item_field, "is listed twice") }
 
     part = error.check_field(
       item_field,

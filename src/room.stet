@@ -10,6 +10,7 @@ import ./bottleneck
 import ./canal { Capacity }
 import ./midnight
 import ./paging { Page, PageSize }
+import ./refusals { bad_field }
 import ./state { Turn, database }
 
 pub fn add_routes(edit router: http.Router<Text>) { router.read("GET /turns/:id/room", list) }
@@ -30,7 +31,7 @@ fn list(_: SignedIn<Text>, request: Request, id: Str, wanted: RoomWanted) -> Pag
     turn = error.found(state.turns.get(id))
     to = error.check_field("to", wanted.to, "is needed")
     if to == turn.holder or not state.farmers.has(to) {
-      fail error.with_field(error.bad_request("must be a farmer other than the holder"), "to")
+      fail bad_field("to", "must be a farmer other than the holder")
     }
 
     if now >= midnight.preceding(turn.starts, local) {

@@ -9,6 +9,7 @@ import ./bottleneck
 import ./canal { Flow, Slug }
 import ./no_input
 import ./paging { Page, PageSize }
+import ./refusals { bad_field }
 import ./state { State, Turn, database }
 
 pub fn add_routes(edit router: http.Router<Text>) {
@@ -108,10 +109,6 @@ fn add(manager: Staff<Text>, request: Request, new: NewTurns) -> Response {
     bottleneck.refuse_overload(state, bottleneck.period_of(added))
     http.json_of(201, AddedTurns { turns: views })
   })
-}
-
-fn bad_field(field: Str, take reason: error.Sentence) -> error.Error {
-  error.with_field(error.bad_request(reason), field)
 }
 
 // This is for mistakes in the starting schedule. What farmers have agreed isn't the manager's to
