@@ -9,6 +9,7 @@ import server/saved_state
 import ./access
 import ./bottleneck
 import ./farmers
+import ./gates
 import ./midnight
 import ./privacy
 import ./room
@@ -23,6 +24,7 @@ fn add_routes(edit router: http.Router<Text>) {
   // Checking the fullest schedule on the longest canal takes about a second.
   router.with(http.Options { cpu: 10s }, group => {
     segments.add_routes(edit group)
+    gates.add_routes(edit group)
     turns.add_routes(edit group)
     room.add_routes(edit group)
     trades.add_routes(edit group)
