@@ -132,6 +132,10 @@ pub fn State.segment(self, number: SegmentNumber) -> Segment {
   @segments.get(number) else panic("segments are never removed")
 }
 
+pub fn State.trade(self, id: Str) -> Trade {
+  @trades.get(id) else panic("trades are never removed")
+}
+
 pub fn State.farmer_with_token(self, token_hash: Str) -> Text? {
   (id, _) = try @farmers.find(it => it.token_hash, token_hash)
   id

@@ -6,6 +6,7 @@ import time { Timestamp }
 import zone { Zone }
 import server/http { Request, Response, SignedIn }
 import server/saved_state { Tx }
+import server/store
 import server/verbs { Verbs }
 import ./access
 import ./canal { Flow, Slug }
@@ -21,6 +22,11 @@ pub fn add_routes(edit router: http.Router<Text>) {
   router.write("POST /trades/:id/accept", accept)
   router.write("POST /trades/:id/withdraw", withdraw)
 }
+
+// A trade's status and deadline depend on the time, and on the zone whose midnights count.
+data AsOf { now: Moment, local: Frozen<Zone> }
+
+fn AsOf.new(now: Moment) -> AsOf { AsOf { now, local: settings.Given<Zone>.get() } }
 
 // What would change hands of the turn with this id. If that's only a part, `part_of` is the whole.
 data ItemView {
@@ -69,8 +75,9 @@ data TradeView is Json {
   closed_at: Timestamp?,
 }
 
-fn view(state: State, id: Str, trade: Trade, now: Moment, local: Zone) -> TradeView {
+fn view(state: State, id: Str, trade: Trade, as_of: AsOf) -> TradeView {
   Terms { proposer, partner, turns: offered, deadline, .. } = trade.terms
+  AsOf { now, local } = as_of
 
   // A change of time zone doesn't rewrite a trade that was accepted or withdrawn.
   closes = if trade.outcome is none { exchange.closing_time(trade.terms, local) } else { deadline }
@@ -97,69 +104,60 @@ data TradesWanted is http.Query {
   limit: PageSize = paging.usual_page_size,
 }
 
+fn TradesWanted.includes(self, state: State, trade: Trade, as_of: AsOf) -> Bool {
+  @status is none or @status == exchange.status(state, trade, as_of.now, as_of.local)
+}
+
+fn list(caller: SignedIn<Text>, request: Request, wanted: TradesWanted) -> Page<TradeView> {
+  as_of = AsOf(Clock.now())
+  database.read(request, state => if access.is_manager(caller.role) {
+    page_of(state.trades.all(), state, wanted, as_of)
+  } else {
+    page_of(state.trades.all_with_key(it => it.party, caller.id), state, wanted, as_of)
+  })
+}
+
 // A server whose memory is full stops any request that needs much, so a page ends once its trades
 // take this many bytes. That's enough for 100 of two turns each, even with the longest ids.
 const max_page_bytes = 110_000
 
 // The newest come first.
-fn list(caller: SignedIn<Text>, request: Request, wanted: TradesWanted) -> Page<TradeView> {
-  (now, local) = (Clock.now(), settings.Given<Zone>.get())
-  database.read(request, state => {
-    page = if access.is_manager(caller.role) {
-      all = state.trades.all().reversed()
-      all.page(
-        wanted.cursor,
-        wanted.limit,
-        (id, trade) => wanted.view(state, id, trade, now, local),
-        max_page_bytes,
-      )
-    } else {
-      own = state.trades.all_with_key(it => it.party, caller.id).reversed()
-      own.page(
-        wanted.cursor,
-        wanted.limit,
-        (id, trade) => wanted.view(state, id, trade, now, local),
-        max_page_bytes,
-      )
-    }
-
-    Page { items: page.items, next: page.next }
-  })
-}
-
-fn TradesWanted.view(
-  self,
+fn page_of<Order: store.Order<Text, Trade, store.InMemory>>(
+  take trades: store.Iter<Text, Trade, store.InMemory, Order>,
   state: State,
-  id: Str,
-  trade: Trade,
-  now: Moment,
-  local: Zone,
-) -> TradeView? {
-  if @status is some(status) and status != exchange.status(state, trade, now, local) { return none }
-  view(state, id, trade, now, local)
+  wanted: TradesWanted,
+  as_of: AsOf,
+) -> Page<TradeView> {
+  require not trades.has_started
+
+  page = trades.reversed().page(wanted.cursor, wanted.limit, (id, trade) => {
+    if wanted.includes(state, trade, as_of) { some(view(state, id, trade, as_of)) } else { none }
+  }, max_page_bytes)
+
+  Page { items: page.items, next: page.next }
 }
 
 fn show(caller: SignedIn<Text>, request: Request, id: Str) -> TradeView {
-  (now, local) = (Clock.now(), settings.Given<Zone>.get())
+  as_of = AsOf(Clock.now())
   database.read(request, state => {
-    view(state, id, access.visible_trade(state, id, caller.id, caller.role), now, local)
+    view(state, id, access.visible_trade(state, id, caller.id, caller.role), as_of)
   })
 }
 
 fn offer(caller: SignedIn<Text>, request: Request, offered: Offer) -> Response {
   database.write(request, caller, (state, tx) => {
-    local = settings.Given<Zone>.get()
-    id = exchange.offer(edit state, edit tx, offered, local)
-    http.json_of(201, view_saved(state, id, tx.now, local))
+    as_of = AsOf(tx.now)
+    id = exchange.offer(edit state, edit tx, offered, as_of.local)
+    http.json_of(201, view(state, id, state.trade(id), as_of))
   })
 }
 
 fn accept(caller: SignedIn<Text>, request: Request, id: Str) -> Response {
   no_input.refuse_any(caller, request)
   database.write(request, caller, (state, tx) => {
-    local = settings.Given<Zone>.get()
-    exchange.accept(edit state, edit tx, id, local)
-    http.json_of(200, view_saved(state, id, tx.now, local))
+    as_of = AsOf(tx.now)
+    exchange.accept(edit state, edit tx, id, as_of.local)
+    http.json_of(200, view(state, id, state.trade(id), as_of))
   })
 }
 
@@ -178,11 +176,7 @@ fn withdraw(caller: SignedIn<Text>, request: Request, id: Str) -> Response {
 }
 
 fn take_back(edit state: State, tx: Tx, id: Str) -> TradeView {
-  local = settings.Given<Zone>.get()
-  exchange.withdraw(edit state, tx, id, local)
-  view_saved(state, id, tx.now, local)
-}
-
-fn view_saved(state: State, id: Str, now: Moment, local: Zone) -> TradeView {
-  view(state, id, state.trades.get(id) else panic("this change has just saved it"), now, local)
+  as_of = AsOf(tx.now)
+  exchange.withdraw(edit state, tx, id, as_of.local)
+  view(state, id, state.trade(id), as_of)
 }
