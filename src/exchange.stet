@@ -11,7 +11,12 @@ import ./cutting
 import ./loads
 import ./midnight
 import ./refusals { bad_field }
-import ./state { Part, State, Terms, Trade, Turn, is_agreed_piece }
+import ./state { Part, State, Terms, Trade, Turn }
+import ./trade_spec {
+  are_turns_as_offered, can_be_accepted, can_be_offered, closes_at_midnight, has_item,
+  has_only_true_parts, is_as_listed, is_carried_out, is_handed_over, is_held, is_in_time,
+  is_kept_or_new, lists,
+}
 
 // Whatever is left out is the turn's own.
 pub data PartWanted { turn: Text, starts: Timestamp?, ends: Timestamp?, flow: Flow? }
@@ -20,7 +25,7 @@ pub data PartWanted { turn: Text, starts: Timestamp?, ends: Timestamp?, flow: Fl
 pub type Item = whole(Text) | part(PartWanted)
 pub Item is Json { tag = :untagged }
 
-fn Item.turn_id(self) -> Text {
+pub fn Item.turn_id(self) -> Text {
   match self {
     :whole(id) => id
     :part(wanted) => wanted.turn
@@ -28,7 +33,7 @@ fn Item.turn_id(self) -> Text {
 }
 
 // Returns none if that's empty, or isn't all within the turn.
-fn Item.part_of(self, turn: Turn) -> Part? {
+pub fn Item.part_of(self, turn: Turn) -> Part? {
   claim if self is :whole(_) {
     result == Part { starts: turn.starts, ends: turn.ends, flow: turn.flow }
   }
@@ -82,11 +87,6 @@ pub fn closing_time(terms: Terms, local: Zone) -> Moment {
   var closes = terms.deadline
   for _, turn in terms.turns { closes = min(closes, midnight.preceding(turn.starts, local)) }
   closes
-}
-
-spec fn is_in_time(terms: Terms, now: Moment, local: Zone) -> Bool {
-  now < terms.deadline
-    and every _, turn in terms.turns { now < midnight.preceding(turn.starts, local) }
 }
 
 // Returns the new trade's id. An offer reserves nothing, so a turn may be in several.
@@ -145,79 +145,6 @@ pub fn offer(edit state: State, edit tx: Tx, offered: Offer, local: Zone) -> Tex
 
   state.trades.insert(id, Trade { terms, offered_at: tx.now, outcome: none })
   id
-}
-
-// Two farmers would trade turns that they hold, or parts of those, none is listed twice, each has
-// its midnight still to come, and the canal has room for what's listed.
-spec fn can_be_offered(
-  state: State,
-  offered: Offer,
-  proposer: Text,
-  now: Moment,
-  local: Zone,
-) -> Bool {
-  Offer { partner, give, receive } = offered
-  proposer != partner
-    and state.farmers.row(proposer) is not none
-    and state.farmers.row(partner) is not none
-    and give.all_distinct(item => item.turn_id())
-    and receive.all_distinct(item => item.turn_id())
-    and (every item in give { can_be_listed(state, item, proposer, now, local) })
-    and (every item in receive { can_be_listed(state, item, partner, now, local) })
-    and every terms: Terms {
-      if is_as_listed(terms, offered, proposer, state) { loads.has_room_for(state, terms, now) }
-    }
-}
-
-spec fn can_be_listed(state: State, item: Item, holder: Text, now: Moment, local: Zone) -> Bool {
-  is_held(state, item, holder)
-    and state.turns.row(item.turn_id()) is some(turn)
-    and now < midnight.preceding(turn.starts, local)
-}
-
-spec fn is_held(state: State, item: Item, holder: Str) -> Bool {
-  state.turns.row(item.turn_id()) is some(turn)
-    and turn.holder == holder
-    and item.part_of(turn) is not none
-}
-
-spec fn closes_at_midnight(terms: Terms, local: Zone) -> Bool {
-  any _, earliest in terms.turns {
-    terms.deadline == midnight.preceding(earliest.starts, local)
-      and every _, turn in terms.turns { earliest.starts <= turn.starts }
-  }
-}
-
-// The terms have the listed turns as they're now stored, and no others. Those to give are the
-// proposer's and those to receive are the partner's, so each would go the way that was asked.
-spec fn is_as_listed(terms: Terms, offered: Offer, proposer: Str, state: State) -> Bool {
-  terms.proposer == proposer
-    and terms.partner == offered.partner
-    and (every item in offered.give { has_item(terms.turns, terms.parts, item, proposer) })
-    and (every item in offered.receive {
-      has_item(terms.turns, terms.parts, item, offered.partner)
-    })
-    and every id, turn in terms.turns {
-      (lists(offered.give, id) or lists(offered.receive, id)) and state.turns.row(id) == turn
-    }
-}
-
-spec fn lists(items: [Item], id: Text) -> Bool {
-  any item in items { item.turn_id() == id }
-}
-
-// The item's turn is the holder's, and what would change hands of it is just what the item asks
-// for.
-spec fn has_item(turns: Map<Text, Turn>, parts: Map<Text, Part>, item: Item, holder: Str) -> Bool {
-  turns.get(item.turn_id()) is some(turn)
-    and turn.holder == holder
-    and item.part_of(turn) == (parts.get(item.turn_id()) else turn.whole())
-}
-
-spec fn has_only_true_parts(turns: Map<Text, Turn>, parts: Map<Text, Part>) -> Bool {
-  every id, part in parts {
-    turns.get(id) is some(turn) and turn.contains(part) and part != turn.whole()
-  }
 }
 
 fn add_items(
@@ -312,17 +239,6 @@ pub fn accept(edit state: State, edit tx: Tx, id: Str, local: Zone) {
   hand_over(edit state, edit tx, id, trade.terms)
 }
 
-// The partner answers an open offer in time, its proposer's token and its turns are as they were,
-// and the canal has room.
-spec fn can_be_accepted(state: State, trade: Trade, farmer: Str, now: Moment, local: Zone) -> Bool {
-  farmer == trade.terms.partner
-    and trade.outcome is none
-    and is_in_time(trade.terms, now, local)
-    and state.farmers.row(trade.terms.proposer)?.token_number == trade.terms.token_number
-    and is_current(trade.terms, state)
-    and loads.has_room_for(state, trade.terms, now)
-}
-
 // An offer that has expired or is outdated can be withdrawn too.
 pub fn withdraw(edit state: State, tx: Tx, id: Str, local: Zone) {
   claim succeeds
@@ -348,7 +264,7 @@ fn not_open(current: Status) -> error.Error {
 // All of the turns move before the canal is checked, since one may make room for another.
 fn hand_over(edit state: State, edit tx: Tx, trade_id: Str, terms: Terms) {
   require state.farmers.has(terms.proposer), state.farmers.has(terms.partner)
-  proved require is_current(terms, state)
+  proved require are_turns_as_offered(terms, state)
   claim is_carried_out(old state, state, trade_id, terms)
   claim if loads.has_room_for(old state, terms, terms.deadline) { succeeds }
   claim if succeeds and loads.is_connected(state) {
@@ -373,43 +289,8 @@ fn hand_over(edit state: State, edit tx: Tx, trade_id: Str, terms: Terms) {
   bottleneck.refuse_overload(state, bottleneck.period_of(terms.turns.values()))
 }
 
-spec fn is_current(terms: Terms, state: State) -> Bool {
-  every id, turn in terms.turns { state.turns.row(id) == turn }
-}
-
-spec fn is_carried_out(before: State, after: State, trade_id: Str, terms: Terms) -> Bool {
-  identical(after, State { ..before, turns: after.turns })
-    and loads.moves_agreed_water(before, after, terms)
-    and every id: Text {
-      if terms.turns.has(id) {
-        is_handed_over(after.turns.row(id), id, trade_id, terms)
-      } else {
-        is_kept_or_new(before.turns.row(id), after.turns.row(id), trade_id, terms)
-      }
-    }
-}
-
-spec fn is_handed_over(row: Turn?, id: Text, trade_id: Str, terms: Terms) -> Bool {
-  if terms.parts.has(id) { return row is none }
-  terms.turns.get(id) is some(held)
-    and row is some(moved)
-    and moved.holder == (if held.holder == terms.proposer { terms.partner } else { terms.proposer })
-    and moved.last_trade == trade_id
-    and moved.cut_from == held.cut_from
-    and (moved.starts, moved.ends, moved.flow) == (held.starts, held.ends, held.flow)
-}
-
-// The row is as it was, or else it's a new piece of one of the trade's turns.
-spec fn is_kept_or_new(was: Turn?, row: Turn?, trade_id: Str, terms: Terms) -> Bool {
-  identical(row, was)
-    or (was is none
-      and row is some(piece)
-      and piece.last_trade == trade_id
-      and is_agreed_piece(terms, piece))
-}
-
 fn move_turns(edit state: State, edit tx: Tx, trade_id: Str, terms: Terms) {
-  proved require is_current(terms, state)
+  proved require are_turns_as_offered(terms, state)
   claim is_carried_out(old state, state, trade_id, terms)
 
   listed = terms.turns.entry_list()
