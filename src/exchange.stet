@@ -1,93 +1,20 @@
 // The steps of a trade. Each is made in one change, for the farmer whose id is `tx.user_id`.
 import error
-import json { Json }
-import time { Timestamp }
 import zone { Zone }
 import server/saved_state { Tx }
 import ./access
 import ./bottleneck
-import ./canal { Flow, Slug }
 import ./cutting
 import ./loads
 import ./midnight
+import ./offers { Offer }
 import ./refusals { bad_field }
 import ./state { Part, State, Terms, Trade, Turn }
 import ./trade_spec {
-  are_turns_as_offered, can_be_accepted, can_be_offered, closes_at_midnight, has_item,
-  has_only_true_parts, is_as_listed, is_carried_out, is_handed_over, is_held, is_in_time,
-  is_kept_or_new, lists,
+  are_turns_as_offered, can_be_accepted, can_be_offered, closes_at_midnight, is_as_listed,
+  is_carried_out, is_handed_over, is_kept_or_new,
 }
-
-// Whatever is left out is the turn's own.
-pub data PartWanted { turn: Text, starts: Timestamp?, ends: Timestamp?, flow: Flow? }
-
-// An offer lists a turn by its id, or a part of one.
-pub type Item = whole(Text) | part(PartWanted)
-pub Item is Json { tag = :untagged }
-
-pub fn Item.turn_id(self) -> Text {
-  match self {
-    :whole(id) => id
-    :part(wanted) => wanted.turn
-  }
-}
-
-// Returns none if that's empty, or isn't all within the turn.
-pub fn Item.part_of(self, turn: Turn) -> Part? {
-  claim if self is :whole(_) {
-    result == Part { starts: turn.starts, ends: turn.ends, flow: turn.flow }
-  }
-
-  claim if self is :part(asked) {
-    first = if asked.starts is some(time) { time.moment() } else { turn.starts }
-    last = if asked.ends is some(time) { time.moment() } else { turn.ends }
-    amount = asked.flow else turn.flow
-    match result {
-      some(part) =>
-        (part.starts, part.ends, part.flow) == (first, last, amount) and turn.contains(part)
-      none => first < turn.starts or last > turn.ends or first >= last or amount > turn.flow
-    }
-  }
-
-  :part(wanted) = self else return turn.whole()
-  starts = wanted.starts.map(time => time.moment()) else turn.starts
-  ends = wanted.ends.map(time => time.moment()) else turn.ends
-  flow = wanted.flow else turn.flow
-  if not (turn.starts <= starts < ends <= turn.ends and flow <= turn.flow) { return none }
-  Part { starts, ends, flow }
-}
-
-type Items = List<Item> where it.size <= 100, "must have at most 100 turns"
-
-// What the proposer would give their partner, and receive from them. One of those may be nothing.
-pub data Offer { partner: Slug, give: Items = [], receive: Items = [] }
-  where not (give.is_empty() and receive.is_empty()), "must give or receive at least one turn"
-
-pub Offer is Json
-
-// Only the first three are stored. The others follow from the time, the tokens and the schedule.
-pub type Status = open | accepted | withdrawn | expired | outdated
-
-pub fn status(state: State, trade: Trade, now: Moment, local: Zone) -> Status {
-  match trade.outcome {
-    some(:accepted(_)) => :accepted
-    some(:withdrawn(_)) => :withdrawn
-    none if now >= closing_time(trade.terms, local) => :expired
-    none if trade.terms.token_number != state.token_number_of(trade.terms.proposer) => :outdated
-    none if trade.terms.turns.any((id, turn) => state.turns.get(id) != turn) => :outdated
-    none => :open
-  }
-}
-
-// An offer closes at the deadline that it was made with, or sooner if the time zone or its rules
-// have changed since then, and brought midnight forward.
-pub fn closing_time(terms: Terms, local: Zone) -> Moment {
-  claim every now: Moment { (now < result) == is_in_time(terms, now, local) }
-
-  var closes = terms.deadline
-  for _, turn in terms.turns { closes = min(closes, midnight.preceding(turn.starts, local)) }
-  closes
-}
+import ./trade_status { Status }
 
 // Returns the new trade's id. An offer reserves nothing, so a turn may be in several.
 pub fn offer(edit state: State, edit tx: Tx, offered: Offer, local: Zone) -> Text {
@@ -121,8 +48,8 @@ pub fn offer(edit state: State, edit tx: Tx, offered: Offer, local: Zone) -> Tex
   }
 
   var turns = Map<Text, Turn>(), parts = Map<Text, Part>()
-  add_items(edit turns, edit parts, state, offered.give, proposer, "give")
-  add_items(edit turns, edit parts, state, offered.receive, partner, "receive")
+  offers.add_items(edit turns, edit parts, state, offered.give, proposer, "give")
+  offers.add_items(edit turns, edit parts, state, offered.receive, partner, "receive")
 
   // A cut affects the whole turn, so this doesn't go by the parts.
   period = bottleneck.period_of(turns.values())
@@ -147,71 +74,6 @@ pub fn offer(edit state: State, edit tx: Tx, offered: Offer, local: Zone) -> Tex
   id
 }
 
-fn add_items(
-  edit turns: Map<Text, Turn>,
-  edit parts: Map<Text, Part>,
-  state: State,
-  items: [Item],
-  holder: Str,
-  field: Str,
-) {
-  proved require has_only_true_parts(turns, parts)
-  claim has_only_true_parts(turns, parts)
-  claim succeeds
-    == (items.all_distinct(item => item.turn_id()) and every item in items {
-      is_held(state, item, holder) and not (old turns).has(item.turn_id())
-    })
-
-  claim if succeeds {
-    every item in items { has_item(turns, parts, item, holder) }
-  }
-
-  claim if succeeds {
-    every id: Text {
-      if lists(items, id) {
-        turns.get(id) == state.turns.row(id)
-      } else {
-        turns.get(id) == (old turns).get(id) and parts.get(id) == (old parts).get(id)
-      }
-    }
-  }
-
-  for index, item in items {
-    invariant has_only_true_parts(turns, parts)
-    invariant items[..index].all_distinct(each => each.turn_id())
-    invariant every each in items[..index] {
-      is_held(state, each, holder) and not (old turns).has(each.turn_id())
-    }
-
-    invariant every each in items[..index] { has_item(turns, parts, each, holder) }
-    invariant every each: Text {
-      if lists(items[..index], each) {
-        turns.get(each) == state.turns.row(each)
-      } else {
-        turns.get(each) == (old turns).get(each) and parts.get(each) == (old parts).get(each)
-      }
-    }
-
-    (id, item_field) = (item.turn_id(), "{field}[{index}]")
-    turn = error.check_field(item_field, state.turns.get(id), "isn't a turn")
-    if turns.has(id) { fail bad_field(item_field, "is listed twice") }
-
-    part = error.check_field(
-      item_field,
-      item.part_of(turn),
-      "must be within the turn's period and flow, and end after it starts",
-    )
-
-    if turn.holder != holder {
-      refusal = error.conflict("that turn is held by someone else", code: "not_held")
-      fail error.with_field(refusal, item_field)
-    }
-
-    turns[id] = turn
-    if part != turn.whole() { parts[id] = part }
-  }
-}
-
 // If the canal can't carry the trade, it stays open, since other trades may yet make room.
 pub fn accept(edit state: State, edit tx: Tx, id: Str, local: Zone) {
   claim if (old state).trades.row(id) is some(trade)
@@ -231,7 +93,7 @@ pub fn accept(edit state: State, edit tx: Tx, id: Str, local: Zone) {
     fail error.forbidden("only the farmer who was offered a trade can accept it")
   }
 
-  current = status(state, trade, tx.now, local)
+  current = trade_status.of(state, trade, tx.now, local)
   if current is not :open { fail not_open(current) }
 
   trade.outcome = :accepted(tx.now)
@@ -252,7 +114,7 @@ pub fn withdraw(edit state: State, tx: Tx, id: Str, local: Zone) {
     fail error.forbidden("only the farmer who offered a trade can withdraw it")
   }
 
-  if trade.outcome is not none { fail not_open(status(state, trade, tx.now, local)) }
+  if trade.outcome is not none { fail not_open(trade_status.of(state, trade, tx.now, local)) }
   trade.outcome = :withdrawn(tx.now)
   state.trades.put(id, trade)
 }

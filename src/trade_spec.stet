@@ -1,9 +1,9 @@
 // What a fair offer is, and what each step of a trade should do. Only claims use this. Keep it
 // apart from the code that it judges, so that one slip can't change both.
 import zone { Zone }
-import ./exchange { Item, Offer }
 import ./loads
 import ./midnight
+import ./offers { Item, Offer }
 import ./state { Part, State, Terms, Trade, Turn, is_agreed_piece }
 
 // ## Offering

@@ -10,10 +10,12 @@ import server/store
 import server/verbs { Verbs }
 import ./access
 import ./canal { Flow, Slug }
-import ./exchange { Offer, Status }
+import ./exchange
 import ./no_input
+import ./offers { Offer }
 import ./paging { Page, PageSize }
 import ./state { State, Terms, Trade, Turn, database }
+import ./trade_status { Status }
 
 pub fn add_routes(edit router: http.Router<Text>) {
   router.read("GET /trades", list)
@@ -80,11 +82,16 @@ fn view(state: State, id: Str, trade: Trade, as_of: AsOf) -> TradeView {
   AsOf { now, local } = as_of
 
   // A change of time zone doesn't rewrite a trade that was accepted or withdrawn.
-  closes = if trade.outcome is none { exchange.closing_time(trade.terms, local) } else { deadline }
+  closes = if trade.outcome is none {
+    trade_status.closing_time(trade.terms, local)
+  } else {
+    deadline
+  }
+
   shown = offered.map((turn_id, turn) => item_view(state, trade.terms, turn_id, turn))
   TradeView {
     id,
-    status: exchange.status(state, trade, now, local),
+    status: trade_status.of(state, trade, now, local),
     proposer,
     partner,
     give: shown.filter(turn => turn.holder == proposer),
@@ -105,7 +112,7 @@ data TradesWanted is http.Query {
 }
 
 fn TradesWanted.includes(self, state: State, trade: Trade, as_of: AsOf) -> Bool {
-  @status is none or @status == exchange.status(state, trade, as_of.now, as_of.local)
+  @status is none or @status == trade_status.of(state, trade, as_of.now, as_of.local)
 }
 
 fn list(caller: SignedIn<Text>, request: Request, wanted: TradesWanted) -> Page<TradeView> {
