@@ -107,80 +107,113 @@ fn State.check_token(self, farmer_id: Str, token_hash: Str) {
 // ## The manager's work
 
 inline fn keep_managers_rules(before: State, after: State, edit tx: Tx) {
-  State { segments, farmers, turns, trades } = after
-  is_manager = access.is_manager(tx.role)
-
-  // A segment can only branch off an earlier one, so water never flows in a circle.
-  is_a_tree = segments.all_changes(before.segments, (number, was, now) => match (was, now) {
-    (_, none) => false
-    (none, some(added)) => number < segments.size() and (added.upstream else -1) < number
-    (some(was_segment), some(edited)) => edited.upstream == was_segment.upstream
-  })
-
+  is_a_tree = grows_as_a_tree(before, after)
   tx.guard_rule("the canal is a tree that only grows", is_a_tree)
   proved require if loads.is_connected(before) and not tx.skips_proof { is_a_tree }
 
-  kept_canal = tx.keeps_rule(
-    "only the manager changes the canal",
-    is_manager or segments.all_changes(before.segments, (_, _, _) => false),
-  )
+  kept_canal =
+    tx.keeps_rule("only the manager changes the canal", manager_changes_canal(before, after, tx))
   proved require kept_canal
 
-  keeps_gate = farmers.all_changes(before.farmers, (_, was, now) => match (was, now) {
-    (_, none) => false
-    (none, some(added)) => segments.has(added.gate)
-    (some(was_farmer), some(edited)) => edited.gate == was_farmer.gate or segments.has(edited.gate)
-  })
-
-  kept_gates = tx.keeps_rule("a farmer keeps one gate on the canal", keeps_gate)
+  kept_gates =
+    tx.keeps_rule("a farmer keeps one gate on the canal", farmers_stay_on_canal(before, after))
   proved require kept_gates
 
-  kept_farmers = tx.keeps_rule(
-    "only the manager changes a farmer",
-    is_manager or farmers.all_changes(before.farmers, (_, _, _) => false),
-  )
+  kept_farmers =
+    tx.keeps_rule("only the manager changes a farmer", manager_changes_farmers(before, after, tx))
   proved require kept_farmers
 
   kept_schedule = tx.keeps_rule(
     "correcting a gate changes no turn or trade",
-    moves_no_gate(before, after)
-      or (turns.all_changes(before.turns, (_, _, _) => false)
-        and trades.all_changes(before.trades, (_, _, _) => false)),
+    corrections_leave_schedule(before, after),
   )
   proved require kept_schedule
 
-  // Pieces have rules of their own.
-  is_entered_by_manager = turns.all_changes(before.turns, (_, was, now) => match (was, now) {
-    (none, some(added)) => (is_manager or added.cut_from is not none) and tx.now < added.starts
-    else => true
-  })
-
-  kept_entries =
-    tx.keeps_rule("only the manager enters a turn, and before it starts", is_entered_by_manager)
+  kept_entries = tx.keeps_rule(
+    "only the manager enters a turn, and before it starts",
+    manager_enters_turns(before, after, tx),
+  )
   proved require kept_entries
-
-  is_only_corrected = turns.all_changes(before.turns, (id, was, now) => match (was, now) {
-    (some(removed), none) => is_cut(before, after, id)
-      or (is_manager and tx.now < removed.starts and removed.last_trade is none)
-    else => true
-  })
 
   kept_removals = tx.keeps_rule(
     "only the manager removes a turn, before it starts or is traded",
-    is_only_corrected,
+    manager_removes_turns(before, after, tx),
   )
   proved require kept_removals
+}
+
+// A segment can only branch off an earlier one, so water never flows in a circle.
+fn grows_as_a_tree(before: State, after: State) -> Bool {
+  after.segments.all_changes(before.segments, (number, was, now) => match (was, now) {
+    (_, none) => false
+    (none, some(added)) => number < after.segments.size() and (added.upstream else -1) < number
+    (some(was_segment), some(edited)) => edited.upstream == was_segment.upstream
+  })
+}
+
+fn manager_changes_canal(before: State, after: State, tx: Tx) -> Bool {
+  access.is_manager(tx.role) or after.segments.all_changes(before.segments, (_, _, _) => false)
+}
+
+// No farmer is removed, and a gate that's new or has moved is on a segment.
+fn farmers_stay_on_canal(before: State, after: State) -> Bool {
+  after.farmers.all_changes(before.farmers, (_, was, now) => match (was, now) {
+    (_, none) => false
+    (none, some(added)) => after.segments.has(added.gate)
+    (some(was_farmer), some(edited)) =>
+      edited.gate == was_farmer.gate or after.segments.has(edited.gate)
+  })
+}
+
+fn manager_changes_farmers(before: State, after: State, tx: Tx) -> Bool {
+  access.is_manager(tx.role) or after.farmers.all_changes(before.farmers, (_, _, _) => false)
+}
+
+fn corrections_leave_schedule(before: State, after: State) -> Bool {
+  moves_no_gate(before, after)
+    or (after.turns.all_changes(before.turns, (_, _, _) => false)
+      and after.trades.all_changes(before.trades, (_, _, _) => false))
 }
 
 fn moves_no_gate(before: State, after: State) -> Bool {
   after.farmers.all_changes(before.farmers, (_, was, now) => was is none or now?.gate == was?.gate)
 }
 
+// A cut adds turns too. Those pieces have rules of their own.
+fn manager_enters_turns(before: State, after: State, tx: Tx) -> Bool {
+  is_manager = access.is_manager(tx.role)
+  after.turns.all_changes(before.turns, (_, was, now) => match (was, now) {
+    (none, some(added)) => (is_manager or added.cut_from is not none) and tx.now < added.starts
+    else => true
+  })
+}
+
+fn manager_removes_turns(before: State, after: State, tx: Tx) -> Bool {
+  is_manager = access.is_manager(tx.role)
+  after.turns.all_changes(before.turns, (id, was, now) => match (was, now) {
+    (some(removed), none) => is_cut(before, after, id)
+      or (is_manager and tx.now < removed.starts and removed.last_trade is none)
+    else => true
+  })
+}
+
 // ## Tokens
 
 // Together these stop an offer from being accepted once the token that made it has been replaced.
 inline fn keep_token_rules(before: State, after: State, edit tx: Tx) {
-  is_numbered = after.farmers.all_changes(before.farmers, (_, was, now) => match (was, now) {
+  kept_numbers =
+    tx.keeps_rule("a new token has a number that's never been used", numbers_tokens(before, after))
+  proved require kept_numbers
+
+  kept_consent = tx.keeps_rule(
+    "a trade is offered and accepted under one token of its proposer's",
+    trades_under_latest_token(before, after),
+  )
+  proved require kept_consent
+}
+
+fn numbers_tokens(before: State, after: State) -> Bool {
+  after.farmers.all_changes(before.farmers, (_, was, now) => match (was, now) {
     (some(was_farmer), some(edited)) => if edited.token_hash == was_farmer.token_hash {
       edited.token_number >= was_farmer.token_number
     } else {
@@ -188,52 +221,57 @@ inline fn keep_token_rules(before: State, after: State, edit tx: Tx) {
     }
     else => true
   })
+}
 
-  kept_numbers = tx.keeps_rule("a new token has a number that's never been used", is_numbered)
-  proved require kept_numbers
-
-  is_current = after.trades.all_changes(before.trades, (_, _, now) => match now {
+fn trades_under_latest_token(before: State, after: State) -> Bool {
+  after.trades.all_changes(before.trades, (_, _, now) => match now {
     some(Trade { terms, outcome: none | some(:accepted(_)), .. }) =>
       after.farmers.get(terms.proposer)?.token_number == terms.token_number
     else => true
   })
-
-  kept_consent =
-    tx.keeps_rule("a trade is offered and accepted under one token of its proposer's", is_current)
-  proved require kept_consent
 }
 
 // ## Quotas
 
 // A request may break these. Each has a message, so the caller gets 409 and not 500.
 fn guard_quotas(before: State, after: State, edit tx: Tx) {
-  State { segments, farmers, turns, trades } = after
-
   tx.guard_rule(
     "the canal has a limited size",
-    segments.size() <= max_segments,
+    is_within_segment_quota(after),
     message: "the canal has too many segments",
   )
 
   tx.guard_rule(
     "the number of farmers is limited",
-    farmers.size() <= max_farmers,
+    is_within_farmer_quota(after),
     message: "the canal has too many farmers",
   )
 
   tx.guard_rule(
     "the schedule has a limited size",
-    turns.size() <= before.turns.size()
-      or turns.all_by(it => it.end).after(tx.now).count() <= max_upcoming_turns,
+    is_within_turn_quota(before, after, tx.now),
     message: "the schedule has too many turns that haven't ended",
   )
 
   tx.guard_rule(
     "a farmer makes a limited number of offers",
-    trades.size() <= before.trades.size()
-      or recent_offers(after, tx.user_id, tx.now) <= max_offers_a_day,
+    is_within_offer_quota(before, after, tx),
     message: "you have made too many offers in the last 24 hours",
   )
+}
+
+fn is_within_segment_quota(after: State) -> Bool { after.segments.size() <= max_segments }
+
+fn is_within_farmer_quota(after: State) -> Bool { after.farmers.size() <= max_farmers }
+
+fn is_within_turn_quota(before: State, after: State, now: Moment) -> Bool {
+  after.turns.size() <= before.turns.size()
+    or after.turns.all_by(it => it.end).after(now).count() <= max_upcoming_turns
+}
+
+fn is_within_offer_quota(before: State, after: State, tx: Tx) -> Bool {
+  after.trades.size() <= before.trades.size()
+    or recent_offers(after, tx.user_id, tx.now) <= max_offers_a_day
 }
 
 // Those of a replaced token don't count, since they may be a thief's.
