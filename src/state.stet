@@ -1,6 +1,13 @@
 // The stored data. Each change is synced to disk before its response is sent, and has to pass the
 // rules in rules.stet.
 part rules
+part rules/capacity
+part rules/cuts
+part rules/manager
+part rules/quotas
+part rules/tokens
+part rules/trades
+part rules/turns
 
 import error
 import settings
