@@ -30,11 +30,10 @@ fn is_cut(before: State, after: State, id: Str) -> Bool {
 
 fn cuts_as_agreed(before: State, after: State) -> Bool {
   after.turns.all_changes(before.turns, (_, was, now) => match (was, now) {
-    (none, some(piece)) if piece.cut_from is not none => piece.last_trade is some(trade_id)
-      and before.trades.get(trade_id) is some(offered)
-      and offered.outcome is none
-      and after.trades.get(trade_id)?.outcome is some(:accepted(_))
-      and is_agreed_piece(offered.terms, piece)
+    (none, some(piece)) if piece.cut_from is not none => {
+      terms = newly_accepted(before, after, piece.last_trade) else return false
+      is_agreed_piece(terms, piece)
+    }
     else => true
   })
 }

@@ -28,12 +28,9 @@ fn has_holders(before: State, after: State) -> Bool {
 
 fn moves_as_agreed(before: State, after: State) -> Bool {
   after.turns.all_changes(before.turns, (id, was, now) => match (was, now) {
-    (some(held), some(moved)) => moved.last_trade is some(trade_id)
-      and before.trades.get(trade_id) is some(offered)
-      and offered.outcome is none
-      and after.trades.get(trade_id)?.outcome is some(:accepted(_))
-      and offered.terms.turns.get(id) == held
-      and goes_to_other_party(offered.terms, held, moved)
+    (some(held), some(moved)) => newly_accepted(before, after, moved.last_trade) is some(terms)
+      and terms.turns.get(id) == held
+      and goes_to_other_party(terms, held, moved)
     else => true
   })
 }
@@ -59,6 +56,14 @@ fn moves_before_midnight(before: State, after: State, now: Moment, local: Zone) 
       now < midnight.preceding(held.starts, local)
     else => true
   })
+}
+
+// Returns the trade's terms, if it's this change that accepts it.
+fn newly_accepted(before: State, after: State, trade_id: Text?) -> Terms? {
+  id = try trade_id
+  offered = try before.trades.get(id)
+  if offered.outcome is not none { return none }
+  if after.trades.get(id)?.outcome is some(:accepted(_)) { offered.terms } else { none }
 }
 
 fn goes_to_other_party(terms: Terms, held: Turn, moved: Turn) -> Bool {
