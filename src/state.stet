@@ -1,5 +1,6 @@
 // The stored data. Each change is synced to disk before its response is sent, and has to pass the
 // rules in rules.stet.
+part proofs/state
 part rules
 part rules/capacity
 part rules/cuts

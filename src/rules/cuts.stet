@@ -10,7 +10,7 @@ inline fn keep_cut_rules(before: State, after: State, edit tx: Tx) {
 
   // The next rule checks a few moments, and this proves it of them all.
   if not tx.skips_proof {
-    proved require moves_agreed_water(before, after)
+    proved require trades_move_agreed_water(before, after)
   }
 
   kept_water = tx.keeps_rule(
@@ -74,45 +74,29 @@ fn parts_add_up(before: State, after: State, terms: Terms) -> Bool {
   })
 }
 
-// This is the same rule for every moment and every farmer, which only a proof can check.
-spec fn moves_agreed_water(before: State, after: State) -> Bool {
-  every id: Text {
-    if before.trades.row(id)?.outcome is none
-        and after.trades.row(id) is some(trade)
-        and trade.outcome is some(:accepted(_)) {
-      loads.moves_agreed_water(before, after, trade.terms)
-    }
-  }
-}
-
 fn gains_as_agreed(before: State, after: State, terms: Terms, farmer: Str, at: Moment) -> Bool {
   claim if loads.moves_agreed_water(before, after, terms)
       and (farmer == terms.proposer or farmer == terms.partner) {
     result
   }
 
-  agreed = terms.turns.entry_list().sum(entry => {
+  proof stored_gain_is_change_in_held(before, after, farmer, at)
+  stored_gain(before, after, farmer, at) == i128(agreed_gain(terms, farmer, at))
+}
+
+// How much more water the farmer holds at that moment than they did before the change.
+fn stored_gain(before: State, after: State, farmer: Str, at: Moment) -> i128 {
+  after.turns.total_change(before.turns, turn => turn.held_by(farmer, at))
+}
+
+// How much more the terms would give one of their two farmers.
+fn agreed_gain(terms: Terms, farmer: Str, at: Moment) -> Int {
+  claim if farmer == terms.proposer or farmer == terms.partner {
+    result == loads.gain(terms, terms.turns.entry_list(), farmer, at)
+  }
+
+  terms.turns.entry_list().sum(entry => {
     flow = (terms.parts.get(entry.key) else entry.value.whole()).flow_at(at)
     if entry.value.holder == farmer { -flow } else { flow }
   })
-
-  prove if farmer == terms.proposer or farmer == terms.partner {
-    agreed == loads.gain(terms, terms.turns.entry_list(), farmer, at)
-  }
-
-  gained = after.turns.total_change(before.turns, turn => turn.held_by(farmer, at))
-  prove if after.turns.has_same_origin(before.turns) {
-    after.turns.sum_change(before.turns, turn => turn.held_by(farmer, at)) is some(change)
-      and change == gained
-  }
-
-  prove if after.turns.has_same_origin(before.turns) {
-    gained
-      == after.turns.sum(turn => turn.held_by(farmer, at))
-        - before.turns.sum(turn => turn.held_by(farmer, at))
-  }
-
-  prove after.turns.sum(turn => turn.held_by(farmer, at)) == loads.held(after, farmer, at)
-  prove before.turns.sum(turn => turn.held_by(farmer, at)) == loads.held(before, farmer, at)
-  gained == i128(agreed)
 }
