@@ -17,9 +17,16 @@ pub State is saved_state.Stored {
     keep_trade_rules(before, after, edit tx)
     keep_turn_rules(before, after, edit tx)
     keep_cut_rules(before, after, edit tx)
+    guard_capacity(before, after, edit tx)
 
-    // This has to come last, since it only searches a state that has passed the others.
-    keep_capacity_rule(before, after, edit tx)
+    // No route needs that last guard, since every change leaves the canal sound. Only the tests
+    // that break a rule on purpose skip this proof. Don't move it to a helper: the groups' proofs
+    // are only passed on to the routes if this function has a `proved require` of its own.
+    if not tx.skips_proof {
+      proved require if loads.is_connected(before) { loads.is_connected(after) }
+      proof loads.other_moments_are_safe(before, after)
+      proved require if loads.is_sound(before, tx.now) { loads.is_sound(after, tx.now) }
+    }
   }
 
   fn check_caller(self, user: saved_state.AppUser, _now: Moment) {

@@ -1,17 +1,10 @@
 // The rule that no segment is overloaded.
 part of state
 
-inline fn keep_capacity_rule(before: State, after: State, edit tx: Tx) {
-  // The search takes the other rules for granted.
+// The search takes the other rules for granted, so call this after them.
+fn guard_capacity(before: State, after: State, edit tx: Tx) {
   if tx.broken_rule is none {
     tx.guard_rule("no segment is overloaded", adds_no_overload(before, after, tx.now))
-  }
-
-  // No route needs that guard. Only the tests that break a rule on purpose skip this proof.
-  if not tx.skips_proof {
-    proved require if loads.is_connected(before) { loads.is_connected(after) }
-    proof loads.other_moments_are_safe(before, after)
-    proved require if loads.is_sound(before, tx.now) { loads.is_sound(after, tx.now) }
   }
 }
 
