@@ -38,9 +38,17 @@ pub fn start(more_settings: List<exec.EnvVar> = []) -> exec.Child {
   server
 }
 
+pub fn stop(server: exec.Child) {
+  if exec.stop(server, :term, 10s) is not :exited(0) { panic("the server didn't stop cleanly") }
+}
+
 pub fn client(token: Str) -> web.Client {
   url = settings.url("URL") else panic("URL isn't set")
   web.Client { site: web.site(url), auth: web.bearer_from_secret(copy token, url) }
+}
+
+pub fn add_segment(manager: web.Client, segment: Segment) {
+  _ = manager.post_json<Segment>("/segments", json.encode(segment))
 }
 
 pub fn add_farmer(manager: web.Client, id: Str, gate: Str) -> web.Client {
@@ -50,27 +58,4 @@ pub fn add_farmer(manager: web.Client, id: Str, gate: Str) -> web.Client {
 
 pub fn add_turns(manager: web.Client, turns: List<NewTurn>) -> List<Turn> {
   manager.post_json<Turns<Turn>>("/turns", json.encode(Turns { turns })).turns
-}
-
-const offers_a_day = 200
-
-pub data Proposer { client: web.Client, trade_ids: List<Text> = [] }
-
-// New farmers make the same offer as often as they may, until there's no room for another.
-pub fn fill_memory(manager: web.Client, offer_json: Text) -> List<Proposer> {
-  var proposers = List<Proposer>()
-  for number in 0..100 {
-    proposers.push(Proposer { client: add_farmer(manager, "farmer-{number}", "main") })
-    edit proposer = proposers[number]
-    for _ in 0..offers_a_day {
-      trade = proposer.client.post_json<Trade>("/trades", offer_json) catch e {
-        if e.code == "507" { return proposers }
-        fail e
-      }
-
-      proposer.trade_ids.push(trade.id)
-    }
-  }
-
-  panic("the memory never filled")
 }
