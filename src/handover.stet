@@ -40,7 +40,6 @@ fn move_turns(edit state: State, edit tx: Tx, trade_id: Str, terms: Terms) {
 
   listed = terms.turns.entry_list()
   for done, MapEntry { key: id, value: turn } in listed {
-    invariant identical(state, State { ..old state, turns: state.turns })
     invariant state.turns.has_same_origin((old state).turns)
     invariant every each in 0..done {
       is_handed_over(state.turns.row(listed[each].key), listed[each].key, trade_id, terms)

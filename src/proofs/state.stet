@@ -1,16 +1,5 @@
-// What the proofs of the rules for cuts need.
+// Why the water that the rule for cuts adds up is the water that its claims speak of.
 part of state
-
-// This is `cuts_add_up` for every moment and every farmer, which only a proof can check.
-spec fn trades_move_agreed_water(before: State, after: State) -> Bool {
-  every id: Text {
-    if before.trades.row(id)?.outcome is none
-        and after.trades.row(id) is some(trade)
-        and trade.outcome is some(:accepted(_)) {
-      loads.moves_agreed_water(before, after, trade.terms)
-    }
-  }
-}
 
 // The rule adds up just the rows that changed, while `loads.held` adds up all of them.
 proof fn stored_gain_is_change_in_held(before: State, after: State, farmer: Str, at: Moment) {

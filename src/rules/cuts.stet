@@ -100,3 +100,14 @@ fn agreed_gain(terms: Terms, farmer: Str, at: Moment) -> Int {
     if entry.value.holder == farmer { -flow } else { flow }
   })
 }
+
+// This is `cuts_add_up` for every moment and every farmer, which only a proof can check.
+spec fn trades_move_agreed_water(before: State, after: State) -> Bool {
+  every id: Text {
+    if before.trades.row(id)?.outcome is none
+        and after.trades.row(id) is some(trade)
+        and trade.outcome is some(:accepted(_)) {
+      loads.moves_agreed_water(before, after, trade.terms)
+    }
+  }
+}
