@@ -6,13 +6,13 @@
 2. My turn goes to someone else only if we both agreed to the same terms, so an acceptance that states terms of its own moves no water. If we agreed on a part, only that part leaves me, and the rest stays mine.
 3. Nothing changes hands at or after the local midnight before the earliest turn in the trade. For a part, that goes by the whole turn's start.
 4. Each turn has exactly one holder, and a trade moves all of its turns and parts or none. An id always means the same times and flow, so a turn that's cut is gone, and each piece has a new id.
-5. Only I can offer, accept or withdraw in my name. Only the manager can enter the canal and its schedule, or change my gate.
+5. Only I can offer, accept or withdraw in my name. Only the manager can enter the canal and its schedule.
 6. What the service has confirmed is still there after a crash.
 7. An offer holds just the turns and parts that I listed, and a trade that's fair, in time and within the capacities and quotas goes through.
 8. Only its two farmers and the manager can read a trade. The others only see the schedule, and so which turns have changed hands or been cut.
 9. Cutting never makes or loses water. At every moment the pieces' flows add up to the turn's.
 10. A gift of a part fits the canal exactly when its flow is within the room shown throughout its period.
-11. Correcting a gate takes no water from anyone. Every turn keeps its id, holder, times and flow.
+11. Only the manager can correct my gate, and that takes no water from anyone. Every turn keeps its id, holder, times and flow.
 12. Once my token is replaced, nothing that was done with the old one can trade my turns or use up my share of requests.
 13. Even when the server's memory is full, I can find and withdraw my offers, and my token can be replaced.
 
@@ -20,9 +20,8 @@
 
 ### The canal
 
-- A corrected gate or a new capacity applies at once, with nobody's consent and no wait for a midnight. It's checked for overload from now on, which includes what's left of turns that are under way. A capacity that can't carry the schedule is refused even if the segment is damaged.
-- A correction isn't a trade. Open offers stay open with the same deadline, even if they no longer fit, and a turn that could be removed still can be. The new gate shows on every turn that the farmer holds, even one that's under way or over, and on every item in a trade that names them as its holder.
-- Two farmers on each other's full branches can be put right by raising one branch's capacity, correcting both gates, and lowering it again. The farmer who belongs on that branch goes first.
+- A corrected gate applies at once, with nobody's consent and no wait for a midnight. It shows on every turn that the farmer holds, even one that's under way or over, and on every item in a trade that names them as its holder. It isn't a trade, so it outdates no offer, even one that no longer fits, and makes no turn count as traded.
+- A corrected gate or a new capacity has to carry what's left of the turns that are under way, as well as those to come. A capacity that can't is refused even if the segment is damaged.
 - A farmer's name has 1 to 200 characters, and can't be blank.
 
 ### Turns
@@ -52,14 +51,14 @@
 
 ### Quotas
 
-- The quotas are 1,000 segments, 100,000 farmers, 50,000 turns that haven't ended, and 200 offers by one farmer in 24 hours. Going over one gets 409. Pieces count as turns, and an acceptance that would make too many leaves its offer open.
-- A new token starts a new quota of offers, or a thief's offers could stop the farmer from offering for a day.
+- The quotas are 1,000 segments, 100,000 farmers, 50,000 turns that haven't ended, and 200 offers by one farmer in 24 hours. A new token starts a new quota of offers, or a thief could use up the farmer's for a day. Going over a quota gets 409. Pieces count as turns, and an acceptance that would make too many leaves its offer open.
 - A request may add 1,000 turns, or offer 100 each way. A flow or a capacity is at most 1,000,000,000 L/s. A token with over 16 requests under way gets 429.
 - Once the server's memory is full, new offers get 507, and so may other writes. A withdrawal's idempotency key isn't kept then, so a repeat gets 409 `withdrawn`.
 
 ## Known limits
 
 - Cutting has no limit for each farmer, and no shortest piece. One trade can add 600 turns, so two farmers who cut theirs into slivers can use up the quota of turns, which everyone shares, in 84 trades. The manager can't remove pieces, so nobody can then enter or cut a turn until some have ended, or untraded ones are removed. Whole turns still trade.
+- Gates are corrected one at a time, so two farmers on each other's full branches are both refused. To put them right, raise one branch's capacity, correct both gates, and lower it again. The farmer who belongs on that branch goes first.
 - A turn that has been traded or has started can't be removed, so one that ends in 2072 by mistake holds its capacity until 2072.
 - Every trade is kept in memory for good, and so is every turn that wasn't removed or cut. A farmer who makes the largest offers that the quota allows adds 10 MB a day with whole turns, which fills a server of 1 GB in about 75 days, or about twice that much with parts. Nobody can then offer until it's given more memory.
 - A full server gives 503 to a request that needs more than about a hundredth of its memory. So a page of 1,000 farmers or turns may need a smaller `?limit=`. On one of only 32 MB, withdrawing an offer of 200 parts may take a second try.
